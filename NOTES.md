@@ -1,0 +1,51 @@
+# Notes
+
+## Open questions
+The brief leaves these open. Each says what the app does today.
+
+1. **Do the two days with too much breakage have to be in a row?** Yes. A careful day between them, even a slow one, clears the warning.
+2. **Does the daily weight count broken kernels?** Yes: it's whole and broken grams together. The whole share is by weight too.
+3. **What about someone who is careful but stays too slow?** They hold their rung for as long as that lasts, since only breakage lowers anyone.
+4. **Can an experienced sheller start higher?** No. Everyone starts on rung 1, and nobody sets a rung by hand.
+5. **Do shellers have email?** The app assumes not. A trainer hands each person a slip with a code, so a trainer could use the code first and sign in as that person, even another trainer.
+
+## Rules that must always hold
+
+### Who may see and do what
+| | Learner | Weigher | Trainer |
+|-|-|-|-|
+| See the ladder | yes | yes | yes |
+| See weights, targets and charts | only their own | everyone's | everyone's |
+| Record or correct a day | never | today and the 7 days before | today and any earlier day |
+| Set the ladder and the time zone | no | no | yes |
+| Add people, give roles, hand out slips | no | no | yes |
+
+- A visitor sees nothing, and nobody joins by themselves.
+- A learner can't find out anything about another learner's weights.
+- Nobody records or corrects their own weights, whatever their role.
+
+### Moving on the ladder
+- Three recorded days in a row that meet both targets raise a learner one rung. Nothing else does.
+- Two recorded days in a row with too much breakage lower a learner one rung, however much they shelled. Nothing else does, short of a trainer taking their rung off the ladder.
+- Absent days change nothing, and nor do days that nobody recorded. They don't count toward a run, and don't break one.
+- No day counts toward two moves: after a move, the count starts again.
+- Nobody goes above the top rung or below the first.
+
+### The record
+- A learner's day counts once, however often it's saved.
+- Nothing that was recorded is ever erased. A correction is added beside it, with who made it and when.
+- Nobody overwrites a record that they haven't seen.
+- Nobody is weighed for a day that hasn't come, or before there's a ladder.
+- A day is judged by the ladder that stood on that day. Once weighing has begun, a change to the ladder starts tomorrow.
+
+## Other rules that a user would notice
+- Reaching a target exactly meets it. Shares are compared without rounding, and the whole share is shown rounded down, so a miss never looks like a pass.
+- A move applies from the next day, so today's target doesn't change when today's kernels are weighed.
+- A late record or a correction works out that learner's later days again, which can change their rung.
+- A day of 0 g isn't a weighing. It's marked absent instead.
+- Weights and targets are in whole grams, up to 100,000. A ladder has 1 to 30 rungs, each heavier than the one below.
+- When the ladder changes, learners keep their rung's number and their run. Anyone above the new top stands on the top.
+- A run on the top rung is kept, so if a rung is added, the next good day can raise the learner to it.
+- "Today" is the date in the workshop's time zone, which is UTC until a trainer sets it.
+- Someone who has left, or has become a weigher or a trainer, is off the weigh sheet, and their days can be read but not changed.
+- A slip works once, within a week. A new slip ends the person's old password and signs them out.
