@@ -1,0 +1,40 @@
+// What a trainer asks of learners: a daily weight on each rung, and a share of whole kernels.
+import json { Json }
+
+// This is several times what anyone shells in a day, so it only stops a slip of the finger.
+pub const max_grams = 100_000
+pub const max_rungs = 30
+
+// A form shows the message that follows each `where`.
+pub type Target = Int where 1 <= it <= max_grams, "Enter a target from 1 to 100,000 grams."
+pub type Percent = Int where 1 <= it <= 100, "Enter a share from 1 to 100 percent."
+
+// Rungs are counted from 1, as people say them.
+pub type Rung = Int where 1 <= it <= max_rungs
+
+pub type Targets = List<Target>
+  where 1 <= it.size <= max_rungs and is_rising(it),
+    "Give 1 to 30 rungs, each heavier than the one before."
+
+pub data Ladder { targets: Targets, whole_percent: Percent }
+
+// Everyone may read the whole of a ladder.
+pub Ladder is Json
+
+pub fn is_rising(targets: [Target]) -> Bool {
+  for i in 1..targets.size {
+    if targets[i] <= targets[i - 1] { return false }
+  }
+
+  true
+}
+
+pub fn Ladder.top(self) -> Rung { @targets.size }
+
+// A rung that has been taken off the ladder counts as the top one.
+pub fn Ladder.target(self, rung: Rung) -> Target { @targets[min(rung, @top()) - 1] }
+
+expect Targets.of([1_000, 1_500]) is not none
+expect Targets.of([]) is none
+expect Targets.of([1_000, each(999, 1_000)]) is none
+expect Ladder { targets: [1_000, 1_500], whole_percent: 80 }.target(each(2, 3)) == 1_500
