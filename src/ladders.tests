@@ -1,11 +1,11 @@
 import test_tabs
 import server/scenarios { anonymous }
-import ./account { signed_in }
+import ./account { as_trainer }
 import ./main { play }
 
 test "a new workshop has no ladder, and a visitor can't ask" with scenarios, test_tabs {
   play(() => {
-    expect signed_in("admin").open_tab("/").is_visible("There's no ladder yet.")
+    expect as_trainer().open_tab("/").is_visible("There's no ladder yet.")
     expect anonymous().send(Server.ladders.current()) fails e and e.kind is :signed_out
   })
 }

@@ -8,13 +8,15 @@ import ../share/ladder { Ladder }
 import ./roles { Role }
 
 // A form shows the message that follows each `where`.
-pub type UserName = Text
+pub type PersonName = Text
   where not it.is_blank() and it.char_count() <= 100, "Enter a name of up to 100 characters."
 
-// Every user may see all of these rows. In a table that would hurt to leak, make them private.
+// `is_learning` is true while their account is a learner's and they haven't left. It's kept here
+// because a query that reads the State can't also read the accounts.
+pub data Person { name: PersonName, is_learning: Bool }
+
 pub type State {
-  // By user id. Show these to others, and not email addresses.
-  pub names: store.Table<Text, UserName> = store.Table(),
+  pub people: store.Table<Text, Person> = store.Table(),  // by account id
 
   // Each version of the ladder, by the day that it starts.
   pub ladders: store.Table<Date, Ladder> = store.Table(),
@@ -22,37 +24,33 @@ pub type State {
 
 pub State is store.Tables
 
+pub fn State.name_of(self, id: Str) -> Text { @people.get(id)?.name else "" }
+
 pub const database = saved_state.Database<State>.new()
 
-// Users sign in with an email address that they've shown is theirs. Their session is in a cookie.
 pub const store_options: saved_state.Options = saved_state.Options {
   members: members.Options {
     token_transport: :cookie,
-    names: :confirmed_emails,
-    // So that an admin who leaves can be removed by another. Any admin can then demote or disable
-    // the rest, so say that in your README.
-    top_role: Role.admin.rank(),
+    names: :words,
+    top_role: Role.trainer.rank(),  // so that a trainer who leaves can be removed by another
   },
 }
 
 pub State is saved_state.Stored {
   keeps_members = true
   keeps_jobs = true
-  staff_role = Role.staff.rank()  // The lowest rank for an export that takes `Staff`.
+  staff_role = Role.trainer.rank()
 
-  // This runs after every change, whichever mutation, job or sign-up made it. If a rule is broken,
-  // nothing is saved. To add a rule, copy one of these, and test it in state.tests.
+  // This runs after every change, whichever mutation made it. If a rule is broken, nothing is
+  // saved.
   fn rules(before: State, after: State, edit tx: saved_state.Tx) {
-    // A new table won't compile until it's listed here. Give it a rule, or write `name: _`.
-    State { names, ladders } = after
+    State { people, ladders } = after
 
-    only_own_name = names.all_changes(before.names, (member_id, _, _) => member_id == tx.user_id)
+    is_set_up_alike = people.all_changes(before.people, (_, _, _) => false)
+      and ladders.all_changes(before.ladders, (_, _, _) => false)
     tx.guard_rule(
-      "only staff can set someone else's name",
-      only_own_name or tx.role >= Role.staff.rank(),
+      "only a trainer changes the people or the ladder",
+      is_set_up_alike or tx.role >= Role.trainer.rank(),
     )
-
-    ladders_are_same = ladders.all_changes(before.ladders, (_, _, _) => false)
-    tx.guard_rule("only staff can set the ladder", ladders_are_same or tx.role >= Role.staff.rank())
   }
 }

@@ -1,23 +1,20 @@
 // These tests break each rule in `State.rules` on purpose. The mutations never do, so nothing else
-// would notice if a rule were weakened or removed. The same works for a rule that you add.
+// would notice if a rule were weakened or removed.
 
-// Returns whether the rules let `user_id` make this edit to an empty State.
-fn is_allowed(user_id: Str, role: Int = 0, make_edit: fn(edit State)) -> Bool {
+const one_rung = Ladder { targets: [1_000], whole_percent: 80 }
+
+// Returns whether the rules let someone in this role make this edit.
+fn is_allowed(role: Role, make_edit: fn(edit State)) -> Bool {
   before = State {}
-  var after = copy before, tx = saved_state.fake_tx(user_id, Moment.epoch(), role)
+  var after = copy before, tx = saved_state.fake_tx("me", Moment.epoch(), role.rank())
   make_edit(edit after)
   saved_state.run_rules(before, after, edit tx)
-  tx.broken_rule is none  // It's an Error, whose text() is the rule's message, or else its name.
+  tx.broken_rule is none
 }
 
-test "only staff can set someone else's name" {
-  expect is_allowed("ann", current => current.names.put("ann", "Ann"))
-  expect not is_allowed("bo", current => current.names.put("ann", "Ann"))
-  expect is_allowed("bo", Role.staff.rank(), current => current.names.put("ann", "Ann"))
-}
-
-test "only staff can set the ladder" {
-  (start, steps) = (time.date(Moment.epoch()), Ladder { targets: [1_000], whole_percent: 80 })
-  expect is_allowed("ann", Role.staff.rank(), current => current.ladders.put(start, steps))
-  expect not is_allowed("bo", current => current.ladders.put(start, steps))
+test "only a trainer changes the people or the ladder" {
+  role = each(Role.learner, Role.weigher, Role.trainer)
+  (person, start) = (Person { name: "Asha", is_learning: true }, time.date(Moment.epoch()))
+  expect is_allowed(role, db => db.people.put("asha", person)) == (role is :trainer)
+  expect is_allowed(role, db => db.ladders.put(start, one_rung)) == (role is :trainer)
 }
