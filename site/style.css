@@ -16,3 +16,5 @@
 .sign-in-again { width: 26rem }
 .sign-in-again[open] { display: grid; gap: 1rem }
 .sign-in-again::backdrop { background: var(--background) }
+
+.person { display: inline-flex; align-items: center; gap: 0.6rem; font-weight: 500 }

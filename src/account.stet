@@ -1,13 +1,14 @@
 // Signing in, and a user's own account. Nobody joins by themselves: see people.stet.
 import server/backend { Password, Session, User }
 import server/backend_password_reset
+import ./access
 import ./roles { Role }
 import ./state { database, State }
 
-pub data Me { name: Text, role: Role }
+pub data Me { name: Text, role: Role, allowed: List<access.Action> }
 
 export query me(user: User, db: State) -> Me {
-  Me { name: db.name_of(user.id), role: roles.with_rank(user.role) }
+  Me { name: db.name_of(user.id), role: roles.with_rank(user.role), allowed: access.allowed(user) }
 }
 
 // A server that was started with no settings has no trainer, and its first screen says how to add

@@ -4,12 +4,13 @@
 // Many shellers have no email address. So a trainer hands each person a slip with a code on it, and
 // they use that to choose their own password.
 import calls
+import fields
 import server/backend { ShownOnce, Staff, Tx }
 import server/members
 import server/password_reset
 import ../share/usernames { Username }
 import ./roles { Role }
-import ./state { database, Person, PersonName, State }
+import ./state { database, Person, State }
 
 // If the role went to whoever came first, a stranger could take over a new server. If no trainer
 // can sign in, a new ADMIN_EMAIL adds another.
@@ -25,6 +26,7 @@ pub fn add_first_trainer() {
   )
 }
 
+pub type PersonName = state.PersonName
 pub type Status = active | invited | left
 
 pub data Account {
@@ -35,6 +37,8 @@ pub data Account {
   status: Status,
   is_me: Bool,
 }
+
+pub Account is fields.Fields
 
 export query list(trainer: Staff) -> List<Account> {
   database.members().list().items.map(member => Account {

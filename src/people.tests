@@ -1,3 +1,4 @@
+import test_tabs { css }
 import server/scenarios { TestClient, anonymous }
 import ./account { as_trainer, signed_in }
 import ./main { play }
@@ -64,5 +65,48 @@ test "a trainer can remove another, even the first, but not themselves" with sce
     expect first.send(Server.people.list()) fails e and e.kind is :signed_out
     expect tara.send(Server.people.set_left(tara_id, true)) fails e and e.kind is :forbidden
     expect tara.send(Server.people.set_role(tara_id, :learner)) fails e and e.kind is :forbidden
+  })
+}
+
+// ## Through the page
+
+test "a trainer adds a weigher, whose slip then works" with scenarios, test_tabs {
+  play(() => {
+    tab = as_trainer().open_tab("/people")
+    tab.click("Add a person")
+    tab.type("Name", "Wen Li")
+    tab.type("Username or phone number", "wen li")
+    tab.type("Role", "weigher")
+    tab.click("Add and make a slip")
+    expect tab.has_text(css("dialog"), "with no spaces")
+    tab.type("Username or phone number", "wen")
+    tab.click("Add and make a slip")
+
+    [code, username] = tab.texts(css(".slip dd")) else panic("a slip has two values")
+    anonymous().send(Server.account.use_slip(code, "a-password"))
+    expect signed_in(username).send(Server.account.me()).role is :weigher
+  })
+}
+
+test "a trainer changes a role, makes a new slip, and marks who has left"
+    with scenarios, test_tabs {
+  play(() => {
+    ((asha, _), tab) = (added("Asha"), as_trainer().open_tab("/people"))
+    tab.click("Change Asha")
+    tab.click("Make a weigher")
+    tab.click("Change role")
+    expect asha.send(Server.account.me()).role is :weigher
+
+    tab.click("Change Asha")
+    tab.click("New slip")
+    tab.click("Make a slip")
+    expect tab.is_visible("For Asha")
+    tab.click("Done")
+    expect tab.texts(css("td .status")) == ["Slip not used yet", "Has a password"]
+
+    tab.click("Change Asha")
+    tab.click("Mark as left")
+    tab.click("Yes, they've left")
+    expect tab.texts(css("td .status")) == ["Has left", "Has a password"]
   })
 }

@@ -1,14 +1,13 @@
-// The page. Each screen is a view with an address. To add one, write it in a file of its own and
-// import that file here.
+// The page. Each screen is a view with an address. They're in the files that are imported here.
 import calls { CallError }
 import site
 import ./layout { Layout }
 import ./account_screen
 import ./ladder_screen
+import ./people_screen
 import ./slip_screen
-import ./sign_in { Welcome }
+import ./sign_in { Doorway, Welcome }
 
-// The page's settings, which an ordinary app leaves as they are.
 const config = site.Config {}
 
 // This takes a screen's place if there's no such address, or if a query that the screen awaits is
@@ -18,7 +17,9 @@ view ErrorPage(error: CallError) at else in Layout {
   if error.kind is :signed_out and not Server.session_ended {
     <Welcome/>
   } else {
-    <h1>{error.message}</h1>
-    <a href="/">"Go to the start"</a>
+    <Doorway>
+      <h2>{error.message}</h2>
+      <a href="/">"Go to the start"</a>
+    </Doorway>
   }
 }
