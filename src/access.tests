@@ -30,7 +30,7 @@ test "only a trainer can tell what someone's username is" with scenarios {
   })
 }
 
-const only_for_trainers = "/_calls/people/*"
+const only_for_trainers = "/_calls/people/* /_calls/ladders/* except /_calls/ladders/current"
 
 // This is called for each of two learners, on one server.
 fn set_up_users(name: Str) -> Customer {
@@ -41,7 +41,7 @@ fn set_up_users(name: Str) -> Customer {
   Customer {
     people: [learner],
     staff: [copy trainer, copy weigher],  // They may see every learner's weights.
-    staff_only: ["/_calls/people/*"],
+    staff_only: ["/_calls/people/*", "/_calls/ladders/set"],
     refused: [(signed_out, "/_calls/account/me"), (weigher, only_for_trainers)],
     leavers: [(leaver, trainer.new_call(Server.people.set_left(leaver_id, true)))],
   }

@@ -20,6 +20,7 @@ pub type State {
 
   // Each version of the ladder, by the day that it starts.
   pub ladders: store.Table<Date, Ladder> = store.Table(),
+  pub time_zone: Text = "UTC",
 }
 
 pub State is store.Tables
@@ -44,12 +45,13 @@ pub State is saved_state.Stored {
   // This runs after every change, whichever mutation made it. If a rule is broken, nothing is
   // saved.
   fn rules(before: State, after: State, edit tx: saved_state.Tx) {
-    State { people, ladders } = after
+    State { people, ladders, time_zone } = after
 
     is_set_up_alike = people.all_changes(before.people, (_, _, _) => false)
       and ladders.all_changes(before.ladders, (_, _, _) => false)
+      and time_zone == before.time_zone
     tx.guard_rule(
-      "only a trainer changes the people or the ladder",
+      "only a trainer changes the people, the ladder or the time zone",
       is_set_up_alike or tx.role >= Role.trainer.rank(),
     )
   }

@@ -12,9 +12,10 @@ fn is_allowed(role: Role, make_edit: fn(edit State)) -> Bool {
   tx.broken_rule is none
 }
 
-test "only a trainer changes the people or the ladder" {
+test "only a trainer changes the people, the ladder or the time zone" {
   role = each(Role.learner, Role.weigher, Role.trainer)
   (person, start) = (Person { name: "Asha", is_learning: true }, time.date(Moment.epoch()))
   expect is_allowed(role, db => db.people.put("asha", person)) == (role is :trainer)
   expect is_allowed(role, db => db.ladders.put(start, one_rung)) == (role is :trainer)
+  expect is_allowed(role, db => { db.time_zone = "Asia/Kolkata" }) == (role is :trainer)
 }

@@ -1,0 +1,20 @@
+.rungs {
+  display: grid;
+  grid-template-columns: max-content 1fr max-content;
+  gap: 0.375rem 0.75rem;
+  padding: 0;
+}
+
+li { display: grid; grid-column: 1 / -1; grid-template-columns: subgrid; align-items: center }
+
+.bar {
+  display: block;
+  min-width: max-content;
+  padding: 0.3rem 0.6rem;
+  border-radius: 6px;
+  background: color-mix(in oklab, var(--kernel) 28%, var(--background));
+  font-weight: 600;
+  text-align: end;
+}
+
+li:has(:global([aria-current])) .bar { background: var(--primary); color: var(--primary-foreground) }

@@ -1,0 +1,4 @@
+// How the screens write weights and shares.
+import locale
+
+pub fn grams(amount: Int) -> Text { "{locale.number(amount)} g" }
