@@ -1,8 +1,12 @@
 // Who may see and do what. Queries and mutations ask these functions, and don't test the user
 // themselves. The page is sent `allowed`, so it offers only what the server would accept.
 import calls
-import server/backend { User }
+import time { Date }
+import server/backend { Tx, User }
+import server/private_rows { Private }
+import ./calendar
 import ./roles { Role }
+import ./state { Entry, State, weigher_days_back }
 
 pub type Action = see_everyone | weigh | run_workshop
 
@@ -26,4 +30,42 @@ pub fn allowed(user: User) -> List<Action> {
 // In a mutation, `rank` is `tx.role`, which is the one that `State.rules` goes by.
 pub fn permit(rank: Int, action: Action) {
   if not may(roles.with_rank(rank), action) { fail calls.forbidden(refusal(action)) }
+}
+
+// ## Seeing
+
+// This is the only way for a query or a mutation to look inside an entry (see main.stet).
+pub fn open(user: User, stored: Private<Entry>) -> Entry {
+  claim succeeds == (stored.owner == user.id or user.role >= Role.weigher.rank())
+
+  if stored.owner != user.id { permit(user.role, :see_everyone) }
+  stored.read(private_rows.read_as(stored.owner)) else never
+}
+
+// The ids of everyone who is in training.
+pub fn learners(db: State, user: User) -> List<Text> {
+  permit(user.role, :see_everyone)
+  db.people.all().keys().filter(id => db.is_learning(id))
+}
+
+// ## Recording
+
+// Returns why someone of this rank can't record on `date`, or none if they can.
+pub fn date_refusal(rank: Int, date: Date, today: Date) -> Str? {
+  if date > today { return "That day hasn't come yet." }
+  if rank < Role.trainer.rank() and time.days_between(date, today) > weigher_days_back {
+    return "That day is more than a week ago, so only a trainer can change it."
+  }
+
+  none
+}
+
+pub fn permit_recording(db: State, tx: Tx, learner_id: Str, date: Date) {
+  permit(tx.role, :weigh)
+  if learner_id == tx.user_id { fail calls.forbidden("You can't record your own weights.") }
+  if not db.is_learning(learner_id) { fail calls.not_found("That person isn't in training.") }
+  if db.ladders.size() == 0 { fail calls.invalid("A trainer has to set the ladder first.") }
+  if date_refusal(tx.role, date, calendar.today(db, tx.now)) is some(reason) {
+    fail calls.forbidden(reason)
+  }
 }

@@ -41,7 +41,7 @@ fn set_up_users(name: Str) -> Customer {
   Customer {
     people: [learner],
     staff: [copy trainer, copy weigher],  // They may see every learner's weights.
-    staff_only: ["/_calls/people/*", "/_calls/ladders/set"],
+    staff_only: ["/_calls/people/*", "/_calls/ladders/set", "/_calls/weighing/*"],
     refused: [(signed_out, "/_calls/account/me"), (weigher, only_for_trainers)],
     leavers: [(leaver, trainer.new_call(Server.people.set_left(leaver_id, true)))],
   }

@@ -10,10 +10,16 @@ import server/compression
 import server/config
 import server/earlier_pages
 import server/http
+import server/private_rows
 import server/saved_state
+import ./access
 import ./people
 import ./routes
 import ./state { database }
+
+// Nothing can look inside a learner's entry but the function that checks who is asking, and the
+// rules, which send nothing to anyone.
+claim never uses private_rows.read_as except [access.open, state.State.rules]
 
 fn main() {
   system.private_file_modes()  // so that this machine's other users can't read what it saves

@@ -5,6 +5,7 @@ import ./account
 import ./ladders
 import ./people
 import ./state { database }
+import ./weighing
 
 pub fn config() -> http.Config {
   http.Config {
@@ -17,6 +18,7 @@ pub fn add(edit router: backend.Router) {
   account.add_routes(edit router)
   ladders.add_routes(edit router)
   people.add_routes(edit router)
+  weighing.add_routes(edit router)
   backend.add_sign_out(edit router, database)
 }
 

@@ -2,30 +2,46 @@
 // synced to a log on disk before the reply is sent.
 import time { Date }
 import server/members
+import server/private_rows { Private }
 import server/saved_state
 import server/store
 import ../share/ladder { Ladder }
+import ../share/marks { Mark }
+import ./calendar
 import ./roles { Role }
 
 // A form shows the message that follows each `where`.
 pub type PersonName = Text
   where not it.is_blank() and it.char_count() <= 100, "Enter a name of up to 100 characters."
 
-// `is_learning` is true while their account is a learner's and they haven't left. It's kept here
-// because a query that reads the State can't also read the accounts.
+// `is_learning` is true while their account is a learner's and they haven't left. It's kept_set_up
+// here because a query that reads the State can't also read the accounts.
 pub data Person { name: PersonName, is_learning: Bool }
+
+// What was put down for a learner's day, by whom and when.
+pub data Entry { mark: Mark, by: Text, at: Moment }
+
+// The learner's id, the day, and how many entries that day already had. The last one counts.
+pub type EntryKey = (Text, Date, Int)
+
+pub const weigher_days_back = 7
 
 pub type State {
   pub people: store.Table<Text, Person> = store.Table(),  // by account id
 
   // Each version of the ladder, by the day that it starts.
   pub ladders: store.Table<Date, Ladder> = store.Table(),
+
+  // Each is owned by its learner, and only access.stet can look inside one.
+  pub entries: store.Table<EntryKey, Private<Entry>> = store.Table(),
+
   pub time_zone: Text = "UTC",
 }
 
 pub State is store.Tables
 
 pub fn State.name_of(self, id: Str) -> Text { @people.get(id)?.name else "" }
+pub fn State.is_learning(self, id: Str) -> Bool { @people.get(id)?.is_learning == true }
 
 pub const database = saved_state.Database<State>.new()
 
@@ -45,14 +61,51 @@ pub State is saved_state.Stored {
   // This runs after every change, whichever mutation made it. If a rule is broken, nothing is
   // saved.
   fn rules(before: State, after: State, edit tx: saved_state.Tx) {
-    State { people, ladders, time_zone } = after
+    State { people, ladders, entries, time_zone } = after
+    (is_trainer, today) = (tx.role >= Role.trainer.rank(), calendar.today(before, tx.now))
 
     is_set_up_alike = people.all_changes(before.people, (_, _, _) => false)
       and ladders.all_changes(before.ladders, (_, _, _) => false)
       and time_zone == before.time_zone
-    tx.guard_rule(
+    kept_set_up = tx.keeps_rule(
       "only a trainer changes the people, the ladder or the time zone",
-      is_set_up_alike or tx.role >= Role.trainer.rank(),
+      is_set_up_alike or is_trainer,
     )
+    proved require kept_set_up
+
+    is_by_staff = entries.all_changes(before.entries, (key, _, _) => {
+      tx.role >= Role.weigher.rank() and key.0 != tx.user_id
+    })
+
+    kept_is_by_staff =
+      tx.keeps_rule("only a weigher or a trainer records a day, and never their own", is_by_staff)
+    proved require kept_is_by_staff
+
+    is_only_added_to = entries.all_old_rows(before.entries, _ => false)
+    kept_is_only_added_to = tx.keeps_rule("an entry is never changed or erased", is_only_added_to)
+    proved require kept_is_only_added_to
+
+    is_for_learner = entries.all_changes(before.entries, (key, _, stored) => {
+      before.is_learning(key.0) and stored?.owner == key.0 and before.ladders.size() > 0
+    })
+
+    kept_is_for_learner =
+      tx.keeps_rule("an entry belongs to a learner who has a ladder to climb", is_for_learner)
+    proved require kept_is_for_learner
+
+    is_in_time = entries.all_changes(before.entries, (key, _, _) => {
+      key.1 <= today and (is_trainer or time.days_between(key.1, today) <= weigher_days_back)
+    })
+
+    kept_is_in_time =
+      tx.keeps_rule("no day is recorded early, or over a week late but by a trainer", is_in_time)
+    proved require kept_is_in_time
+
+    is_signed = entries.all_changes(before.entries, (key, _, stored) => {
+      entry = stored?.read(private_rows.read_as(key.0)) else return false
+      entry.by == tx.user_id and entry.at == tx.now
+    })
+
+    tx.guard_rule("an entry says who made it, and when", is_signed)
   }
 }

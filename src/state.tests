@@ -2,20 +2,77 @@
 // would notice if a rule were weakened or removed.
 
 const one_rung = Ladder { targets: [1_000], whole_percent: 80 }
+const today = Date { year: 2027, month: 3, day: 10 }
 
-// Returns whether the rules let someone in this role make this edit.
-fn is_allowed(role: Role, make_edit: fn(edit State)) -> Bool {
-  before = State {}
-  var after = copy before, tx = saved_state.fake_tx("me", Moment.epoch(), role.rank())
+fn day(offset: Int) -> Date { today.plus_days(offset) else panic("that's a date") }
+
+fn absence(owner: Str, by: Str = "me", at: Moment = today.start_of_day()) -> Private<Entry> {
+  Private(owner, Entry { mark: :absent, by, at })
+}
+
+// Asha was absent yesterday, and Bo has left. The user is "me", and is on the weigh sheet too.
+fn workshop() -> State {
+  var db = State {}
+  for id in ["asha", "bo", "me"] {
+    db.people.put(id, Person { name: id, is_learning: id != "bo" })
+  }
+
+  db.ladders.put(calendar.beginning, one_rung)
+  db.entries.put(("asha", day(-1), 0), absence("asha"))
+  db
+}
+
+// Returns whether the rules let someone in this role make this edit today.
+fn is_allowed(role: Role, before: State = workshop(), make_edit: fn(edit State)) -> Bool {
+  var after = copy before, tx = saved_state.fake_tx("me", today.start_of_day(), role.rank())
   make_edit(edit after)
   saved_state.run_rules(before, after, edit tx)
   tx.broken_rule is none
 }
 
+fn may_record(role: Role, learner_id: Str, date: Date) -> Bool {
+  is_allowed(role, db => db.entries.put((learner_id, date, 0), absence(learner_id)))
+}
+
 test "only a trainer changes the people, the ladder or the time zone" {
   role = each(Role.learner, Role.weigher, Role.trainer)
-  (person, start) = (Person { name: "Asha", is_learning: true }, time.date(Moment.epoch()))
-  expect is_allowed(role, db => db.people.put("asha", person)) == (role is :trainer)
-  expect is_allowed(role, db => db.ladders.put(start, one_rung)) == (role is :trainer)
+  expect is_allowed(role, db => db.people.remove("bo")) == (role is :trainer)
+  expect is_allowed(role, db => db.ladders.put(day(1), one_rung)) == (role is :trainer)
   expect is_allowed(role, db => { db.time_zone = "Asia/Kolkata" }) == (role is :trainer)
+}
+
+test "only a weigher or a trainer records a day, and never their own" {
+  role = each(Role.learner, Role.weigher, Role.trainer)
+  expect may_record(role, "asha", today) == (role is not :learner)
+  expect not may_record(role, "me", today)
+}
+
+test "an entry is never changed or erased" {
+  key = ("asha", day(-1), 0)
+  cleared = Private("asha", Entry { mark: :blank, by: "me", at: today.start_of_day() })
+  expect is_allowed(:trainer, db => db.entries.put(("asha", day(-1), 1), cleared))
+  expect not is_allowed(:trainer, db => db.entries.put(key, cleared))
+  expect not is_allowed(:trainer, db => db.entries.remove(key))
+}
+
+test "an entry belongs to a learner who has a ladder to climb" {
+  expect not may_record(:trainer, each("bo", "nobody"), today)
+  expect not is_allowed(:trainer, db => db.entries.put(("asha", today, 0), absence("bo")))
+
+  var no_ladder = workshop()
+  no_ladder.ladders.clear()
+  expect not is_allowed(:trainer, before: no_ladder, db => {
+    db.entries.put(("asha", today, 0), absence("asha"))
+  })
+}
+
+test "no day is recorded early, or over a week late but by a trainer" {
+  expect not may_record(each(Role.weigher, Role.trainer), "asha", day(1))
+  expect may_record(:weigher, "asha", day(-7)) and not may_record(:weigher, "asha", day(-8))
+  expect may_record(:trainer, "asha", day(-400))
+}
+
+test "an entry says who made it, and when" {
+  forged = each(absence("asha", by: "bo"), absence("asha", at: Moment.epoch()))
+  expect not is_allowed(:trainer, db => db.entries.put(("asha", today, 0), forged))
 }

@@ -1,0 +1,114 @@
+import calls { ExportCall }
+import server/scenarios { TestClient, anonymous }
+import ../share/climb { Weights }
+import ./account { as_trainer }
+import ./ladders { set_ladder, three_rungs }
+import ./main { play }
+import ./people { added }
+
+// The day that's `offset` days after the one on which a scene starts.
+pub fn day(offset: Int) -> Date {
+  Date { year: 2027, month: 3, day: 1 }.plus_days(offset) else panic("that's a date")
+}
+
+pub fn weighed(whole: Int, broken: Int) -> Mark { :weighed(Weights { whole, broken }) }
+
+pub fn line_of(staff: TestClient, learner_id: Str, date: Date) -> Line {
+  lines = staff.send(Server.weighing.sheet(date)).lines
+  copy (lines.first_where(it => it.slot.learner_id == learner_id) else panic("not on the sheet"))
+}
+
+// Records or corrects a day, having looked at it first.
+pub fn put_down(staff: TestClient, learner_id: Str, date: Date, mark: Mark) {
+  staff.send(Server.weighing.record(Seen.of(line_of(staff, learner_id, date).slot), mark))
+}
+
+// Records the days that lead up to the scene's first, the last of them on the day before it.
+pub fn put_down_past(learner_id: Str, marks: [Mark]) {
+  trainer = as_trainer()
+  for i, mark in marks { put_down(trainer, learner_id, day(i - marks.size), mark) }
+}
+
+// The call that makes a day's first entry.
+pub fn first_entry(learner_id: Str, date: Date, mark: Mark) -> ExportCall<()> {
+  Server.weighing.record(Seen.of(Slot { learner_id, date }), mark)
+}
+
+test "a correction or a late record works out the later days again" with scenarios {
+  play(() => {
+    set_ladder(three_rungs)
+    ((wen, _), (_, asha)) = (added("Wen", :weigher), added("Asha"))
+    put_down_past(asha, [weighed(900, 100), :blank, :absent, weighed(900, 100)])
+    expect line_of(wen, asha, day(0)).start == Standing { rung: 1, good_run: 2 }
+
+    put_down(wen, asha, day(-3), weighed(900, 100))
+    expect line_of(wen, asha, day(0)).start == Standing { rung: 2 }
+    expect line_of(wen, asha, day(-1)).start == Standing { rung: 1, good_run: 2 }
+
+    put_down(wen, asha, day(-3), weighed(100, 900))
+    expect line_of(wen, asha, day(0)).start == Standing { rung: 1, good_run: 1 }
+
+    put_down(wen, asha, day(-3), :blank)
+    expect line_of(wen, asha, day(0)).start == Standing { rung: 1, good_run: 2 }
+  })
+}
+
+test "a day that's saved three times counts once" with scenarios {
+  play(() => {
+    set_ladder(three_rungs)
+    (trainer, (_, asha)) = (as_trainer(), added("Asha"))
+    for whole in [1_100, 1_200, 1_300] { put_down(trainer, asha, day(-1), weighed(whole, 0)) }
+    expect line_of(trainer, asha, day(0)).start == Standing { rung: 1, good_run: 1 }
+  })
+}
+
+test "a learner or a visitor can't see the sheet, or record anyone's day" with scenarios {
+  play(() => {
+    set_ladder(three_rungs)
+    ((asha, asha_id), (_, bo_id)) = (added("Asha"), added("Bo"))
+    recording = first_entry(each(copy asha_id, copy bo_id), day(0), weighed(5_000, 0))
+    expect asha.send(recording) fails e
+      and e.message == "Only a weigher or a trainer can record weights."
+    expect asha.send(Server.weighing.sheet(none)) fails e and e.kind is :forbidden
+    expect anonymous().send(recording) fails e and e.kind is :signed_out
+  })
+}
+
+test "a weigher can go back a week, a trainer further, and nobody forward" with scenarios {
+  play(() => {
+    set_ladder(three_rungs)
+    ((wen, _), (_, asha)) = (added("Wen", :weigher), added("Asha"))
+    wen.send(first_entry(asha, day(-7), :absent))
+    expect wen.send(first_entry(asha, day(-8), :absent)) fails e
+      and e.message == "That day is more than a week ago, so only a trainer can change it."
+    as_trainer().send(first_entry(asha, day(-8), :absent))
+    expect as_trainer().send(first_entry(asha, day(1), :absent)) fails e
+      and e.message == "That day hasn't come yet."
+  })
+}
+
+test "nobody is weighed before there's a ladder" with scenarios {
+  play(() => {
+    expect as_trainer().send(first_entry(added("Asha").1, day(0), :absent)) fails e
+      and e.message == "A trainer has to set the ladder first."
+  })
+}
+
+test "only those in training are weighed, and a new weigher can't mend their own days"
+    with scenarios {
+  play(() => {
+    set_ladder(three_rungs)
+    (trainer, (asha, asha_id), (_, bo_id)) = (as_trainer(), added("Asha"), added("Bo"))
+    trainer.send(Server.people.set_role(asha_id, :weigher))
+    trainer.send(Server.people.set_left(bo_id, true))
+    trainer.send(Server.people.set_role(bo_id, :learner))
+    expect asha.send(Server.weighing.sheet(none)).lines.is_empty()
+    expect asha.send(first_entry(asha_id, day(-1), :absent)) fails e
+      and e.message == "You can't record your own weights."
+    expect asha.send(first_entry(bo_id, day(0), :absent)) fails e
+      and e.message == "That person isn't in training."
+
+    trainer.send(Server.people.set_left(bo_id, false))
+    asha.send(first_entry(bo_id, day(0), :absent))
+  })
+}
