@@ -1,18 +1,28 @@
 // The ladder, which everyone may read and trainers set.
 import calls { Edit }
-import server/backend { Now, Staff, User }
+import server/backend { Now, Staff, Tx, User }
 import ../share/ladder { Ladder }
 import ./calendar
 import ./state { State }
 
-export query current(_user: User, db: State, now: Now) -> Ladder? {
-  calendar.ladder_on(db, calendar.today(db, now))
+// The two differ only on a day when a trainer has changed the ladder.
+pub data Ladders { today: Ladder?, tomorrow: Ladder? }
+
+export query current(_user: User, db: State, now: Now) -> Ladders {
+  today = calendar.today(db, now)
+  Ladders {
+    today: calendar.ladder_on(db, today),
+    tomorrow: calendar.ladder_on(db, calendar.day_after(today)),
+  }
 }
 
+// Once weighing has begun, a change waits for tomorrow, since learners are already working toward
+// the targets that they saw this morning. Until then, a trainer can mend a mistake at once.
 // allow(mass-assignment): a trainer is meant to set every part of a ladder.
-export mutation set(_trainer: Staff, edit db: State, change: Edit<Ladder?>) -> Ladder? {
-  ladder = change.over(db.ladders.get(calendar.beginning))
+export mutation set(_: Staff, edit db: State, edit tx: Tx, change: Edit<Ladder?>) -> Ladder? {
+  tomorrow = calendar.day_after(calendar.today(db, tx.now))
+  ladder = change.over(calendar.ladder_on(db, tomorrow))
     else fail calls.invalid("The ladder needs at least one rung.")
-  db.ladders.put(calendar.beginning, ladder)
+  db.ladders.put(if db.has_begun_weighing() { tomorrow } else { calendar.beginning }, ladder)
   ladder
 }

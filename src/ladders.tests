@@ -1,15 +1,16 @@
 import test_tabs { css }
-import server/scenarios { anonymous }
+import server/scenarios { anonymous, wait }
 import ./account { as_trainer }
 import ./main { play }
 import ./people { added }
 import ./roles { Role }
+import ./weighing { day, line_of, put_down, put_down_past, weighed }
 
 pub const three_rungs = Ladder { targets: [1_000, 1_500, 2_000], whole_percent: 80 }
 
 pub fn set_ladder(ladder: Ladder) {
   trainer = as_trainer()
-  seen = trainer.send(Server.ladders.current())
+  seen = trainer.send(Server.ladders.current()).tomorrow
   _ = trainer.send(Server.ladders.set(Edit.of(seen, some(copy ladder))))
 }
 
@@ -60,5 +61,37 @@ test "the suggested ladder can be saved as it is" with scenarios, test_tabs {
     tab.click("Set the ladder")
     tab.click("Save the ladder")
     expect tab.count(css(".rungs li")) == 6
+  })
+}
+
+test "a mistake in the ladder can be mended at once, until someone is weighed" with scenarios {
+  play(() => {
+    set_ladder(Ladder { targets: [100], whole_percent: 8 })
+    set_ladder(three_rungs)
+    expect as_trainer().send(Server.ladders.current()).today == three_rungs
+  })
+}
+
+test "a later change starts tomorrow, and leaves earlier days alone" with scenarios, test_tabs {
+  play(() => {
+    set_ladder(three_rungs)
+    (trainer, (_, asha), good_day) = (as_trainer(), added("Asha"), weighed(850, 150))
+    put_down_past(asha, [good_day, good_day])
+
+    tab = trainer.open_tab("/ladder")
+    tab.click("Change the ladder")
+    tab.type("Whole share", "90")
+    tab.click("Save the ladder")
+    expect tab.texts(css(".card > .row"))
+      == ["Today At least 80% whole", "From tomorrow At least 90% whole"]
+    tab.close()
+
+    // This is recorded a day late, and is still judged by the old ladder.
+    wait(24h)
+    put_down(trainer, asha, day(0), good_day)
+    put_down(trainer, asha, day(1), weighed(1_700, 300))
+    expect line_of(trainer, asha, day(1)).start.rung == 2
+    expect line_of(trainer, asha, day(2)).start.broken_run == 1
+    expect trainer.open_tab("/ladder").texts(css(".card > .row")) == ["Today At least 90% whole"]
   })
 }

@@ -41,6 +41,7 @@ pub type State {
 pub State is store.Tables
 
 pub fn State.name_of(self, id: Str) -> Text { @people.get(id)?.name else "" }
+pub fn State.has_begun_weighing(self) -> Bool { @entries.size() > 0 }
 pub fn State.is_learning(self, id: Str) -> Bool { @people.get(id)?.is_learning == true }
 
 pub const database = saved_state.Database<State>.new()
@@ -72,6 +73,12 @@ pub State is saved_state.Stored {
       is_set_up_alike or is_trainer,
     )
     proved require kept_set_up
+
+    starts_later = not before.has_begun_weighing()
+      or ladders.all_changes(before.ladders, (start, _, _) => start > today)
+    kept_starts_later =
+      tx.keeps_rule("once weighing has begun, a new ladder waits for tomorrow", starts_later)
+    proved require kept_starts_later
 
     is_by_staff = entries.all_changes(before.entries, (key, _, _) => {
       tx.role >= Role.weigher.rank() and key.0 != tx.user_id

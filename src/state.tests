@@ -41,6 +41,14 @@ test "only a trainer changes the people, the ladder or the time zone" {
   expect is_allowed(role, db => { db.time_zone = "Asia/Kolkata" }) == (role is :trainer)
 }
 
+test "once weighing has begun, a new ladder waits for tomorrow" {
+  harder = Ladder { targets: [2_000], whole_percent: 90 }
+  start = each(calendar.beginning, day(-1), today)
+  expect not is_allowed(:trainer, db => db.ladders.put(start, harder))
+  expect not is_allowed(:trainer, db => db.ladders.remove(calendar.beginning))
+  expect is_allowed(:trainer, before: State {}, db => db.ladders.put(start, harder))
+}
+
 test "only a weigher or a trainer records a day, and never their own" {
   role = each(Role.learner, Role.weigher, Role.trainer)
   expect may_record(role, "asha", today) == (role is not :learner)

@@ -19,14 +19,17 @@ view LadderScreen() at "/ladder" in Shell {
       <hgroup><h1>"The ladder"</h1><p>"Everyone starts on rung 1."</p></hgroup>
       if @me.allowed.has(:run_workshop) {
         <button class="primary" on.click={@is_editing = true}>
-          if @current is none { "Set the ladder" } else { "Change the ladder" }
+          if @current.today is none { "Set the ladder" } else { "Change the ladder" }
         </button>
       }
     </header>
     <div class="columns">
       <div class="wide stack">
-        if @current is some(current) {
-          <Version title="Today" ladder={current}/>
+        if @current.today is some(today) {
+          <Version title="Today" ladder={today}/>
+          if @current.tomorrow is some(tomorrow) and tomorrow != today {
+            <Version title="From tomorrow" ladder={tomorrow}/>
+          }
         } else {
           <p class="empty">
             "There's no ladder yet. Weighing can begin once a trainer has set it."
@@ -39,7 +42,10 @@ view LadderScreen() at "/ladder" in Shell {
   if @is_editing {
     <dialog.AlertDialog aria-label="Set the ladder" on.close={@is_editing = false}>
       <h2>"Set the ladder"</h2>
-      <LadderEditor saved={@current} on.close={@is_editing = false}/>
+      <p class="muted">
+        "Once weighing has begun, a change starts tomorrow. Learners keep their rung's number."
+      </p>
+      <LadderEditor saved={@current.tomorrow} on.close={@is_editing = false}/>
     </dialog.AlertDialog>
   }
 }
