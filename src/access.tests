@@ -1,9 +1,11 @@
+import calls { Edit }
 import server/access_test { Customer }
 import server/scenarios { anonymous }
 import server/two_worlds
 import ./account { as_trainer }
 import ./main { play }
 import ./people { added }
+import ./time_zone
 
 // This fails if a learner can see or change what's another's, or if anyone can use what's above
 // their role. It finds each export by itself.
@@ -21,6 +23,7 @@ test "only a trainer can tell what someone's username is" with scenarios {
   set_time_limit(5m)
   two_worlds.run(play, worlds => {
     (trainer, (wen, _)) = (as_trainer(), added("Wen", :weigher))
+    _ = trainer.send(Server.time_zone.set(Edit.of(some("UTC"), some("Asia/Kolkata"))))
     _ = worlds.secretly_either(
       owner: trainer,
       outsiders: [wen, anonymous()],
@@ -30,7 +33,8 @@ test "only a trainer can tell what someone's username is" with scenarios {
   })
 }
 
-const only_for_trainers = "/_calls/people/* /_calls/ladders/* except /_calls/ladders/current"
+const only_for_trainers =
+  "/_calls/people/* /_calls/time_zone/* /_calls/ladders/* except /_calls/ladders/current"
 
 // This is called for each of two learners, on one server.
 fn set_up_users(name: Str) -> Customer {
@@ -41,7 +45,9 @@ fn set_up_users(name: Str) -> Customer {
   Customer {
     people: [learner],
     staff: [copy trainer, copy weigher],  // They may see every learner's weights.
-    staff_only: ["/_calls/people/*", "/_calls/ladders/set", "/_calls/weighing/*"],
+    staff_only: [
+      "/_calls/people/*", "/_calls/ladders/set", "/_calls/time_zone/*", "/_calls/weighing/*",
+    ],
     refused: [(signed_out, "/_calls/account/me"), (weigher, only_for_trainers)],
     leavers: [(leaver, trainer.new_call(Server.people.set_left(leaver_id, true)))],
   }

@@ -21,6 +21,7 @@ pub fn add_first_trainer() {
     database,
     Role.trainer.rank(),
     (draft, trainer) => {
+      if draft.tx.role < Role.trainer.rank() { panic("this change is the new trainer's own") }
       draft.state.people.insert(trainer.id, Person { name: "Trainer", is_learning: false })
     },
   )

@@ -5,6 +5,7 @@ import ./account
 import ./ladders
 import ./people
 import ./state { database }
+import ./time_zone
 import ./weighing
 
 pub fn config() -> http.Config {
@@ -18,6 +19,7 @@ pub fn add(edit router: backend.Router) {
   account.add_routes(edit router)
   ladders.add_routes(edit router)
   people.add_routes(edit router)
+  time_zone.add_routes(edit router)
   weighing.add_routes(edit router)
   backend.add_sign_out(edit router, database)
 }

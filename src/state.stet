@@ -80,6 +80,10 @@ pub State is saved_state.Stored {
       tx.keeps_rule("once weighing has begun, a new ladder waits for tomorrow", starts_later)
     proved require kept_starts_later
 
+    goes_forward = not before.has_begun_weighing() or calendar.today(after, tx.now) >= today
+    kept_goes_forward = tx.keeps_rule("a new time zone doesn't bring back yesterday", goes_forward)
+    proved require kept_goes_forward
+
     is_by_staff = entries.all_changes(before.entries, (key, _, _) => {
       tx.role >= Role.weigher.rank() and key.0 != tx.user_id
     })

@@ -49,6 +49,11 @@ test "once weighing has begun, a new ladder waits for tomorrow" {
   expect is_allowed(:trainer, before: State {}, db => db.ladders.put(start, harder))
 }
 
+test "a new time zone doesn't bring back yesterday" {
+  expect not is_allowed(:trainer, db => { db.time_zone = "America/Fortaleza" })
+  expect is_allowed(:trainer, before: State {}, db => { db.time_zone = "America/Fortaleza" })
+}
+
 test "only a weigher or a trainer records a day, and never their own" {
   role = each(Role.learner, Role.weigher, Role.trainer)
   expect may_record(role, "asha", today) == (role is not :learner)

@@ -7,6 +7,7 @@ import ../../src/ladders
 import ./ladder_editor { LadderEditor }
 import ./layout { Shell }
 import ./rungs { Rungs }
+import ./time_zone_form { TimeZoneCard }
 
 view LadderScreen() at "/ladder" in Shell {
   live me = await Server.account.me()
@@ -36,7 +37,10 @@ view LadderScreen() at "/ladder" in Shell {
           </p>
         }
       </div>
-      <div class="stack"><HowItWorks/></div>
+      <div class="stack">
+        <HowItWorks/>
+        if @me.allowed.has(:run_workshop) { <TimeZoneCard/> }
+      </div>
     </div>
   </main>
   if @is_editing {

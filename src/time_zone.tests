@@ -1,0 +1,40 @@
+import test_tabs
+import server/scenarios { wait }
+import ./account { as_trainer }
+import ./ladders { set_ladder, three_rungs }
+import ./main { play }
+import ./people { added }
+import ./weighing { day, first_entry }
+
+fn set_zone(name: Str) {
+  trainer = as_trainer()
+  seen = trainer.send(Server.time_zone.current())
+  _ = trainer.send(Server.time_zone.set(Edit.of(some(seen), some(Text(name)))))
+}
+
+test "the day turns at midnight in the zone that the trainer picks" with scenarios, test_tabs {
+  play(() => {
+    trainer = as_trainer()
+    tab = trainer.open_tab("/ladder")
+    tab.type("Time zone", "ho chi")
+    tab.click("Asia/Ho_Chi_Minh")
+    tab.click("Save the time zone")
+    tab.close()
+
+    // The scene starts at 16:00 there.
+    wait(7h + 50m)
+    expect trainer.send(Server.weighing.sheet(none)).date == day(0)
+    wait(10m)
+    expect trainer.send(Server.weighing.sheet(none)).date == day(1)
+  })
+}
+
+test "a zone is refused if it's unknown, or would bring back a weighed day" with scenarios {
+  play(() => {
+    expect set_zone("Cashew/Shed") fails e and e.message == "Choose a time zone from the list."
+    set_ladder(three_rungs)
+    as_trainer().send(first_entry(added("Asha").1, day(0), :absent))
+    expect set_zone("Pacific/Honolulu") fails e and e.message.starts_with("It's still yesterday")
+    set_zone("America/Fortaleza")
+  })
+}
