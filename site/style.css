@@ -18,3 +18,4 @@
 .sign-in-again::backdrop { background: var(--background) }
 
 .person { display: inline-flex; align-items: center; gap: 0.6rem; font-weight: 500 }
+.badges { display: inline-flex; flex-wrap: wrap; gap: 0.375rem }

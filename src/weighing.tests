@@ -1,4 +1,5 @@
 import calls { ExportCall }
+import test_tabs { BrowserTab, css }
 import server/scenarios { TestClient, anonymous }
 import ../share/climb { Weights }
 import ./account { as_trainer }
@@ -110,5 +111,81 @@ test "only those in training are weighed, and a new weigher can't mend their own
 
     trainer.send(Server.people.set_left(bo_id, false))
     asha.send(first_entry(bo_id, day(0), :absent))
+  })
+}
+
+// ## Through the page
+
+pub fn weigh_by_form(tab: BrowserTab, name: Str, whole: Str, broken: Str) {
+  tab.click("Weigh {name}")
+  tab.type("Whole grams", whole)
+  tab.type("Broken grams", broken)
+  tab.click("Save")
+}
+
+test "a weigher fills in the sheet, which shows how each day went" with scenarios, test_tabs {
+  play(() => {
+    set_ladder(three_rungs)
+    ids = ["Di", "Cy", "Bo", "Asha", "Ed"].map(name => added(name).1)
+    good_day = weighed(1_000, 0)
+    put_down_past(ids[3], [good_day, good_day])
+    put_down_past(ids[2], [good_day, good_day, good_day, weighed(1, 1)])
+
+    tab = added("Wen", :weigher).0.open_tab("/weigh")
+    weigh_by_form(tab, "Asha", "800", "200")
+    weigh_by_form(tab, "Bo", "1,599", "400")
+    weigh_by_form(tab, "Cy", "900", "0")
+    tab.click("Weigh Di")
+    tab.click("Mark absent")
+    expect tab.texts(css(".tally p")) == ["3 weighed, 1 absent, 1 to go"]
+
+    // Each row begins with the initial in its avatar.
+    expect tab.texts(css("tbody tr")) == [
+      "A Asha 1,000 g 800 g 200 g 80% Met both Up to rung 2 Change",
+      "B Bo 1,500 g 1,599 g 400 g 79.9% Too many broken Down to rung 1 Change",
+      "C Cy 1,000 g 900 g 0 g 100% Careful but slow Change",
+      "D Di 1,000 g Absent Change",
+      "E Ed 1,000 g Not recorded Weigh",
+    ]
+  })
+}
+
+test "a weigher is told of a mistake before it's saved" with scenarios, test_tabs {
+  play(() => {
+    set_ladder(three_rungs)
+    ((wen, _), (_, asha)) = (added("Wen", :weigher), added("Asha"))
+    tab = wen.open_tab("/weigh")
+    weigh_by_form(tab, "Asha", "0", "0")
+    expect tab.is_visible("That's 0 g in all. If they didn't work, mark them absent.")
+    tab.type("Whole grams", each("-5", "1.2", "100001"))
+    tab.type("Broken grams", "100")
+    tab.click("Save")
+    expect tab.attribute("Whole grams", "aria-invalid") == "true"
+
+    tab.type("Whole grams", "9000")
+    expect tab.texts(css(".preview")) == ["9,100 g, 98.9% whole Met both"]
+    tab.click("Save")
+    expect tab.is_visible("Is 9,100 g right?")
+    expect line_of(wen, asha, day(0)).slot.mark is :blank
+    tab.click("Yes, save it")
+    expect line_of(wen, asha, day(0)).slot.mark == weighed(9_000, 100)
+  })
+}
+
+test "a weigher corrects an earlier day, until it's over a week old" with scenarios, test_tabs {
+  play(() => {
+    set_ladder(three_rungs)
+    ((wen, _), (_, asha)) = (added("Wen", :weigher), added("Asha"))
+    put_down_past(asha, [weighed(900, 100)])
+    tab = wen.open_tab("/weigh")
+    expect tab.is_disabled("The day after")
+    tab.click("The day before")
+    tab.click("Change Asha")
+    expect tab.value("Whole grams") == "900" and tab.value("Broken grams") == "100"
+    tab.click("Clear")
+    expect line_of(wen, asha, day(-1)).slot.mark is :blank
+
+    tab.type("Day", "{day(-8)}")
+    expect tab.has_text(css(".alert"), "only a trainer") and not tab.is_visible("Weigh Asha")
   })
 }

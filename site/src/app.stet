@@ -7,6 +7,7 @@ import ./home_screen
 import ./ladder_screen
 import ./people_screen
 import ./slip_screen
+import ./weigh_screen
 import ./sign_in { Doorway, Welcome }
 
 const config = site.Config {}

@@ -34,6 +34,9 @@ pub view Shell(children: view()) in Layout {
     <header>
       <a class="brand" href="/"><Kernel/>"Whole Kernels First"</a>
       <nav>
+        if @me.allowed.has(:weigh) {
+          <a href="/weigh" aria-current={current("weigh")}><Icon name={icons.scale}/>"Weigh"</a>
+        }
         <a href="/ladder" aria-current={current("ladder")}>
           <Icon name={icons.list_ordered}/>"Ladder"
         </a>

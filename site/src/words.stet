@@ -1,4 +1,46 @@
-// How the screens write weights and shares.
+// How the screens write weights, shares and results.
 import locale
+import ../../share/climb { Verdict }
+import ../../share/marks { Mark }
 
 pub fn grams(amount: Int) -> Text { "{locale.number(amount)} g" }
+
+// A share in tenths of a percent. It's rounded down, so that a miss never looks like a pass.
+pub fn whole_tenths(whole: Int, broken: Int) -> Int {
+  require whole >= 0 and broken >= 0 and whole + broken > 0
+  claim every asked in 1..=100 {
+    (result >= 10 * asked) == (100 * whole >= asked * (whole + broken))
+  }
+
+  whole * 1_000 / (whole + broken)
+}
+
+pub fn percent(tenths: Int) -> Text { "{locale.number(F64(tenths) / 10.0)}%" }
+
+pub fn describe(mark: Mark) -> Text {
+  match mark {
+    :weighed(weights) => "{grams(weights.whole)} whole, {grams(weights.broken)} broken"
+    :absent => "absent"
+    :blank => "not recorded"
+  }
+}
+
+// How a day went, whether or not it was weighed.
+pub table Outcome  | label: Str         | tone: Literal {
+  not_recorded     | "Not recorded"     | "muted"
+  absent           | "Absent"           | "muted"
+  too_many_broken  | "Too many broken"  | "danger"
+  careful_but_slow | "Careful but slow" | "warning"
+  met_both         | "Met both"         | "success"
+}
+
+pub fn outcome(mark: Mark, verdict: Verdict?) -> Outcome {
+  match verdict {
+    some(:met) => :met_both
+    some(:slow) => :careful_but_slow
+    some(:broken) => :too_many_broken
+    none => if mark is :absent { :absent } else { :not_recorded }
+  }
+}
+
+expect whole_tenths(7_999, 2_001) == 799

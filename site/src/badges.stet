@@ -1,0 +1,23 @@
+// The small labels that say how a day went.
+import icons { Icon }
+import ../../share/climb { JudgedDay }
+import ./words { Outcome }
+
+pub view OutcomeBadges(outcome: Outcome, day: JudgedDay?) {
+  <span class="badges">
+    <span class="badge {outcome.tone}">{outcome.label}</span>
+    if day is some(judged) { <MoveBadge day={judged}/> }
+  </span>
+}
+
+view MoveBadge(day: JudgedDay) {
+  match day.move() {
+    :up => <span class="badge primary">
+      <Icon name={icons.arrow_up}/>"Up to rung {day.after.rung}"
+    </span>
+    :down => <span class="badge">
+      <Icon name={icons.arrow_down}/>"Down to rung {day.after.rung}"
+    </span>
+    :hold => {}
+  }
+}

@@ -1,0 +1,95 @@
+// The table of learners on a weigh sheet.
+import avatar { Avatar }
+import fields
+import extra/data_table
+import ../../share/climb { JudgedDay }
+import ../../share/ladder { Ladder }
+import ../../src/weighing { Line }
+import ./badges { OutcomeBadges }
+import ./words { grams, Outcome }
+
+// A line of the sheet, with the values that its columns sort by.
+data Row {
+  id: Text,
+  name: Text,
+  target: Int,
+  whole: Int?,
+  broken: Int?,
+  share: Int?,
+  outcome: Outcome,
+}
+
+Row is fields.Fields
+
+fn judged(line: Line, ladder: Ladder) -> JudgedDay? {
+  line.start.work_day(line.slot.date, try line.slot.mark.weights(), ladder)
+}
+
+fn Row.new(line: Line, ladder: Ladder) -> Row {
+  weights = line.slot.mark.weights()
+  Row {
+    id: line.slot.learner_id,
+    name: line.name,
+    target: ladder.target(line.start.rung),
+    whole: weights?.whole,
+    broken: weights?.broken,
+    share: weights.map(it => words.whole_tenths(it.whole, it.broken)),
+    outcome: words.outcome(line.slot.mark, judged(line, ladder)?.verdict),
+  }
+}
+
+// `on.pick` is given the id of the learner to weigh.
+pub view SheetTable(lines: List<Line>, ladder: Ladder, may_record: Bool, on.pick: Text) {
+  live columns = [
+    data_table.column("name", "Learner"),
+    data_table.column("target", "Target", searchable: false),
+    data_table.column("whole", "Whole", cell_class: "wide-only", searchable: false),
+    data_table.column("broken", "Broken", cell_class: "wide-only", searchable: false),
+    data_table.column("share", "Whole share", cell_class: "wide-only", searchable: false),
+    data_table.column("outcome", "Result", filter: true, searchable: false),
+    data_table.actions_column("Record", width: 116),
+  ]
+  live rows = lines.map(line => Row(line, ladder))
+  var query = data_table.Query { page_size: 100 }
+  live table = data_table.table(
+    @rows,
+    row => row.id,
+    @columns,
+    @query,
+    default_sort: "name",
+    on.query: @query = value,
+  )
+
+  <div class="row">
+    <data_table.Search table={@table} label="Find a learner"/>
+    <data_table.Filter table={@table} field="outcome"/>
+  </div>
+  <data_table.Table
+    table={@table}
+    label="Weigh sheet"
+    empty="There are no learners yet. A trainer adds them under People."
+  >
+    view cell(row, field) {
+      match field {
+        "name" => <span class="person"><Avatar name={row.name}/>{row.name}</span>
+        "target" => "{grams(row.target)}"
+        "whole" => if row.whole is some(whole) { {grams(whole)} }
+        "broken" => if row.broken is some(broken) { {grams(broken)} }
+        "share" => if row.share is some(share) { {words.percent(share)} }
+        "outcome" => {
+          line = lines.first_where(it => it.slot.learner_id == row.id) else return
+          <OutcomeBadges outcome={row.outcome} day={judged(line, ladder)}/>
+        }
+        else => if may_record { <RecordButton row={row} on.click={on.pick(row.id)}/> }
+      }
+    }
+  </data_table.Table>
+  if @table.page_count > 1 { <data_table.Footer table={@table}/> }
+}
+
+view RecordButton(row: Row, ...button) {
+  live is_new = row.outcome is :not_recorded
+  live verb = if @is_new { "Weigh" } else { "Change" }
+
+  <button class.primary={@is_new} aria-label="{@verb} {row.name}" ...>{@verb}</button>
+}

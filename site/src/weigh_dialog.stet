@@ -1,0 +1,118 @@
+// Where a weigher types one learner's weights, and sees what they'll mean before saving them.
+import calls
+import locale
+import widgets/dialog
+import widgets/toasts
+import ../../share/climb { Grams, Weights }
+import ../../share/ladder { Ladder }
+import ../../share/marks { Mark }
+import ../../src/weighing { Line }
+import ./badges { OutcomeBadges }
+import ./words { grams }
+
+// A weight of this many times the target is more likely to be a typing mistake than a good day.
+const suspicious_times_target = 3
+
+pub view WeighDialog(line: Line, ladder: Ladder, on.close) {
+  live decision = calls.deciding_on(line.slot)
+  live start = line.start.on(ladder)
+  live target = ladder.target(@start.rung)
+  var whole: Grams? = line.slot.mark.weights()?.whole
+  var broken: Grams? = line.slot.mark.weights()?.broken
+
+  fn save(mark: Mark) {
+    await Server.weighing.record(@decision.seen, mark)
+    toasts.show("{line.name}: {words.describe(mark)}.", kind: :success)
+    await on.close()
+  }
+
+  fn save_weights(whole_grams: Grams, broken_grams: Grams) {
+    weights = weights_of(whole_grams, broken_grams)
+      else fail calls.invalid("That's 0 g in all. If they didn't work, mark them absent.")
+    if weights.total() >= suspicious_times_target * @target {
+      detail = "That's far above {line.name}'s target of {grams(@target)}."
+      if not await dialog.confirm(
+        "Is {grams(weights.total())} right?",
+        detail: detail,
+        accept: "Yes, save it",
+      ) {
+        return
+      }
+    }
+
+    await save(:weighed(weights))
+  }
+
+  <dialog.Dialog aria-label="Weights for {line.name}" on.close={on.close()}>
+    <hgroup>
+      <h2>{line.name}</h2>
+      <p>"{locale.date(line.slot.date, :full)}"</p>
+    </hgroup>
+    <form key={line.slot.learner_id} on.submit={await save_weights(form)}>
+      <p>
+        "Rung {@start.rung}: "
+        <b>{grams(@target)}</b>
+        ", at least "
+        <b>"{ladder.whole_percent}%"</b>
+        " whole"
+      </p>
+      if line.recorded_by is some(name) {
+        <p class="alert">
+          "{name} put down: {words.describe(line.slot.mark)}. A change is kept beside that."
+        </p>
+      }
+      <div class="scales">
+        <GramsField label="Whole" name="whole_grams" amount={edit @whole} autofocus/>
+        <GramsField label="Broken" name="broken_grams" amount={edit @broken}/>
+      </div>
+      <Preview line={line} ladder={ladder} weights={weights_of(@whole, @broken)}/>
+      <footer>
+        if line.slot.mark is not :blank {
+          <button type="button" class="ghost" on.click={await save(:blank)}>"Clear"</button>
+        }
+        if line.slot.mark is not :absent {
+          <button type="button" class="ghost" on.click={await save(:absent)}>"Mark absent"</button>
+        }
+        <button type="button" class="end" on.click={on.close()}>"Cancel"</button>
+        <button class="primary">"Save"</button>
+      </footer>
+    </form>
+  </dialog.Dialog>
+}
+
+fn weights_of(typed_whole: Grams?, typed_broken: Grams?) -> Weights? {
+  (whole, broken) = (try typed_whole, try typed_broken)
+  if whole + broken > 0 { Weights { whole, broken } } else { none }
+}
+
+view GramsField(label: Str, edit amount: Grams?, ...input) {
+  <div>
+    <label>
+      {label}
+      <span class="input">
+        <input
+          aria-label="{label} grams"
+          inputmode="numeric"
+          autocomplete="off"
+          required
+          value={edit @amount}
+          ...
+        />
+        <span>"g"</span>
+      </span>
+    </label>
+  </div>
+}
+
+view Preview(line: Line, ladder: Ladder, weights: Weights?) {
+  <div class="preview" role="status">
+    if weights is some(typed) {
+      day = line.start.work_day(line.slot.date, typed, ladder)
+      share = words.percent(words.whole_tenths(typed.whole, typed.broken))
+      <b>"{grams(typed.total())}, {share} whole"</b>
+      <OutcomeBadges outcome={words.outcome(:weighed(typed), day.verdict)} day={day}/>
+    } else {
+      <span class="muted">"Type both weights to see how the day went."</span>
+    }
+  </div>
+}

@@ -1,0 +1,89 @@
+// The weigh sheet for one day, which is today unless the address has a date.
+import icons { Icon }
+import locale
+import router
+import time { Date }
+import ../../src/weighing { Line, Sheet }
+import ./layout { Shell }
+import ./sheet_table { SheetTable }
+import ./weigh_dialog { WeighDialog }
+
+view WeighScreen(date: Date? = none) at "/weigh" in Shell {
+  live sheet = await Server.weighing.sheet(date)
+  var picked_id: Text? = none
+  live picked = @sheet.lines.first_where(line => line.slot.learner_id == @picked_id)
+
+  <title>"Weigh sheet"</title>
+  <main class="flow">
+    <header>
+      <hgroup>
+        <h1>"Weigh sheet"</h1>
+        <p>{locale.date(@sheet.date, :full)}</p>
+      </hgroup>
+      <DayPicker sheet={@sheet}/>
+    </header>
+    if @sheet.refusal is some(reason) {
+      <p class="alert warning">{reason}</p>
+    } else if @sheet.date != @sheet.today {
+      <p class="alert warning">
+        "This isn't today's sheet. A change here can move a learner's rung."
+      </p>
+    }
+    if @sheet.ladder is some(ladder) {
+      if not @sheet.lines.is_empty() { <Tally lines={@sheet.lines}/> }
+      <SheetTable
+        lines={@sheet.lines}
+        ladder={ladder}
+        may_record={@sheet.refusal is none}
+        on.pick={@picked_id = value}
+      />
+      if @picked is some(line) {
+        <WeighDialog
+          key={line.slot.learner_id}
+          line={line}
+          ladder={ladder}
+          on.close={@picked_id = none}
+        />
+      }
+    } else {
+      <p class="empty">"Weighing can begin once a trainer has set the ladder."</p>
+    }
+  </main>
+}
+
+view DayPicker(sheet: Sheet) {
+  // Today's sheet has no date in its address, so that a screen that's left open turns with the day.
+  fn show(day: Date?) {
+    if day is some(other) and other != sheet.today {
+      router.replace("/weigh?date={other}")
+    } else {
+      router.replace("/weigh")
+    }
+  }
+
+  <div class="row">
+    if sheet.date != sheet.today { <button on.click={show(none)}>"Today"</button> }
+    <button class="icon" aria-label="The day before" on.click={show(sheet.date.plus_days(-1))}>
+      <Icon name={icons.chevron_left}/>
+    </button>
+    <input class="day" type="date" aria-label="Day" value={sheet.date} on.change={show(value)}/>
+    <button
+      class="icon"
+      aria-label="The day after"
+      disabled={sheet.date >= sheet.today}
+      on.click={show(sheet.date.plus_days(1))}
+    >
+      <Icon name={icons.chevron_right}/>
+    </button>
+  </div>
+}
+
+view Tally(lines: List<Line>) {
+  live weighed = lines.count(line => line.slot.mark is :weighed(_))
+  live absent = lines.count(line => line.slot.mark is :absent)
+
+  <div class="tally">
+    <p>"{@weighed} weighed, {@absent} absent, " <b>"{lines.size - @weighed - @absent} to go"</b></p>
+    <progress aria-label="Learners recorded" value={@weighed + @absent} max={lines.size}></progress>
+  </div>
+}
