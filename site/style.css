@@ -5,12 +5,15 @@
 
 :root {
   --font-size: 16px;
+  --spacing: 4.5px;
   --radius: 10px;
   --kernel: light-dark(#d9a441, #e6bd6b);
   --cream: light-dark(#fcf5e4, #2b261c);
 }
 
 .kernel { width: 1.4em; height: 1.4em; flex: none; fill: var(--kernel) }
+
+.list small { white-space: normal }
 
 .signed-out { visibility: hidden }
 .sign-in-again { width: 26rem }

@@ -28,7 +28,7 @@ pub view LadderEditor(saved: Ladder?, on.close) {
         "Kernels that must be whole"
         <span class="input">
           <input aria-label="Whole share" inputmode="numeric" value={edit @draft.whole_percent}/>
-          "%"
+          <span>"%"</span>
         </span>
       </label>
     </div>
@@ -45,7 +45,7 @@ pub view LadderEditor(saved: Ladder?, on.close) {
                   inputmode="numeric"
                   value={edit @draft.targets[i]}
                 />
-                "g"
+                <span>"g"</span>
               </span>
             </label>
           </div>

@@ -25,7 +25,7 @@ view LadderScreen() at "/ladder" in Shell {
       }
     </header>
     <div class="columns">
-      <div class="wide stack">
+      <div class="stack">
         if @current.today is some(today) {
           <Version title="Today" ladder={today}/>
           if @current.tomorrow is some(tomorrow) and tomorrow != today {

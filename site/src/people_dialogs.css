@@ -9,5 +9,5 @@
 .slip dd { margin: 0; font: 600 1.25rem ui-monospace, monospace; overflow-wrap: anywhere }
 
 @media print {
-  footer.row { display: none }
+  footer, p.muted { display: none }
 }

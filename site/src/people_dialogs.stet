@@ -64,9 +64,9 @@ pub view SlipDialog(slip: Slip, on.close) {
       </dl>
       <small>"The code works once, within a week."</small>
     </div>
-    <footer class="row">
-      <small class="muted">"Print it or copy it now. It isn't shown again."</small>
-      <button class="end" on.click={Window.print()}><Icon name={icons.printer}/>"Print"</button>
+    <p class="muted">"Print it or copy it now. It isn't shown again."</p>
+    <footer>
+      <button on.click={Window.print()}><Icon name={icons.printer}/>"Print"</button>
       <button class="primary" on.click={on.close()}>"Done"</button>
     </footer>
   </dialog.AlertDialog>

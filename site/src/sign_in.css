@@ -10,6 +10,7 @@
 }
 
 .motto { display: grid; gap: 0.75rem }
+.motto > * { margin: 0 }
 .motto :global(.kernel) { font-size: 3rem }
 .motto h1 { font-size: 2.25rem; line-height: 1.1 }
 .motto p { font-size: 1.125rem }
