@@ -12,6 +12,9 @@
 }
 
 .kernel { width: 1.4em; height: 1.4em; flex: none; fill: var(--kernel) }
+.kernel.hollow { fill: none; stroke: var(--input); stroke-dasharray: 2 1.5 }
+
+.columns.even { align-items: stretch }
 
 .list small { white-space: normal }
 

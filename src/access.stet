@@ -6,7 +6,7 @@ import server/backend { Tx, User }
 import server/private_rows { Private }
 import ./calendar
 import ./roles { Role }
-import ./state { Entry, State, weigher_days_back }
+import ./state { Entry, Person, State, weigher_days_back }
 
 pub type Action = see_everyone | weigh | run_workshop
 
@@ -40,6 +40,16 @@ pub fn open(user: User, stored: Private<Entry>) -> Entry {
 
   if stored.owner != user.id { permit(user.role, :see_everyone) }
   stored.read(private_rows.read_as(stored.owner)) else never
+}
+
+// A learner gets the same answer for someone else as for nobody, so can't tell who exists.
+pub fn person(db: State, user: User, id: Str) -> Person {
+  claim succeeds
+    == (db.people.row(id) is not none and (id == user.id or user.role >= Role.weigher.rank()))
+
+  may_see = id == user.id or may(roles.with_rank(user.role), :see_everyone)
+  if may_see and db.people.get(id) is some(found) { return found }
+  fail calls.not_found("There's no such learner, or their page isn't yours to see.")
 }
 
 // The ids of everyone who is in training.

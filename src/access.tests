@@ -3,9 +3,11 @@ import server/access_test { Customer }
 import server/scenarios { anonymous }
 import server/two_worlds
 import ./account { as_trainer }
+import ./ladders { set_ladder, three_rungs }
 import ./main { play }
 import ./people { added }
 import ./time_zone
+import ./weighing { day, first_entry, weighed }
 
 // This fails if a learner can see or change what's another's, or if anyone can use what's above
 // their role. It finds each export by itself.
@@ -19,6 +21,20 @@ test "each route keeps learners apart" with scenarios {
 
 // This plays a scene twice, changing only a secret, and fails if any route then sends an outsider
 // something different.
+test "a learner can't tell whether another was weighed, or how it went" with scenarios {
+  set_time_limit(5m)
+  two_worlds.run(play, worlds => {
+    set_ladder(three_rungs)
+    (trainer, (_, asha_id), (bo, bo_id)) = (as_trainer(), added("Asha"), added("Bo"))
+    trainer.send(first_entry(bo_id, day(0), weighed(700, 300)))
+    _ = worlds.secretly(owner: trainer, outsiders: [copy bo, anonymous()], () => {
+      trainer.post_call(first_entry(asha_id, day(0), weighed(900, 100)))
+    })
+
+    expect bo.send(first_entry(asha_id, day(0), :absent)) fails e and e.kind is :forbidden
+  })
+}
+
 test "only a trainer can tell what someone's username is" with scenarios {
   set_time_limit(5m)
   two_worlds.run(play, worlds => {
@@ -38,10 +54,12 @@ const only_for_trainers =
 
 // This is called for each of two learners, on one server.
 fn set_up_users(name: Str) -> Customer {
-  ((learner, _), (signed_out, _), trainer) = (added(name), added("old-{name}"), as_trainer())
+  ((learner, id), (signed_out, _), trainer) = (added(name), added("old-{name}"), as_trainer())
   expect signed_out.post("/_calls/sign_out", "").status() == 204
   (weigher, _) = added("weigher-{name}", :weigher)
   (leaver, leaver_id) = added("left-{name}", :trainer)
+  set_ladder(three_rungs)
+  weigher.send(first_entry(id, day(0), weighed(900, 100)))
   Customer {
     people: [learner],
     staff: [copy trainer, copy weigher],  // They may see every learner's weights.

@@ -4,6 +4,7 @@ import server/http
 import ./account
 import ./ladders
 import ./people
+import ./progress
 import ./state { database }
 import ./time_zone
 import ./weighing
@@ -19,6 +20,7 @@ pub fn add(edit router: backend.Router) {
   account.add_routes(edit router)
   ladders.add_routes(edit router)
   people.add_routes(edit router)
+  progress.add_routes(edit router)
   time_zone.add_routes(edit router)
   weighing.add_routes(edit router)
   backend.add_sign_out(edit router, database)

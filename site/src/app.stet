@@ -6,6 +6,7 @@ import ./account_screen
 import ./home_screen
 import ./ladder_screen
 import ./people_screen
+import ./progress_screens
 import ./slip_screen
 import ./weigh_screen
 import ./sign_in { Doorway, Welcome }

@@ -1,9 +1,18 @@
 // The first address, which leads each person to the screen that they work in.
 import router
+import ../../src/account
 import ./layout { Shell }
 
 view Home() at "/" in Shell {
-  task go_on { router.replace("/ladder") }
+  live me = await Server.account.me()
+
+  task go_on {
+    match @me.role {
+      :learner => router.replace("/today")
+      :weigher => router.replace("/weigh")
+      :trainer => router.replace("/ladder")
+    }
+  }
 
   <main></main>
 }

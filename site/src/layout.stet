@@ -34,6 +34,9 @@ pub view Shell(children: view()) in Layout {
     <header>
       <a class="brand" href="/"><Kernel/>"Whole Kernels First"</a>
       <nav>
+        if @me.role is :learner {
+          <a href="/today" aria-current={current("today")}><Icon name={icons.sun}/>"Today"</a>
+        }
         if @me.allowed.has(:weigh) {
           <a href="/weigh" aria-current={current("weigh")}><Icon name={icons.scale}/>"Weigh"</a>
         }

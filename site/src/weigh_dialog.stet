@@ -108,8 +108,7 @@ view Preview(line: Line, ladder: Ladder, weights: Weights?) {
   <div class="preview" role="status">
     if weights is some(typed) {
       day = line.start.work_day(line.slot.date, typed, ladder)
-      share = words.percent(words.whole_tenths(typed.whole, typed.broken))
-      <b>"{grams(typed.total())}, {share} whole"</b>
+      <b>{words.total_and_share(typed)}</b>
       <OutcomeBadges outcome={words.outcome(:weighed(typed), day.verdict)} day={day}/>
     } else {
       <span class="muted">"Type both weights to see how the day went."</span>

@@ -1,6 +1,6 @@
 // How the screens write weights, shares and results.
 import locale
-import ../../share/climb { Verdict }
+import ../../share/climb { Verdict, Weights }
 import ../../share/marks { Mark }
 
 pub fn grams(amount: Int) -> Text { "{locale.number(amount)} g" }
@@ -16,6 +16,10 @@ pub fn whole_tenths(whole: Int, broken: Int) -> Int {
 }
 
 pub fn percent(tenths: Int) -> Text { "{locale.number(F64(tenths) / 10.0)}%" }
+
+pub fn total_and_share(weights: Weights) -> Text {
+  "{grams(weights.total())}, {percent(whole_tenths(weights.whole, weights.broken))} whole"
+}
 
 pub fn describe(mark: Mark) -> Text {
   match mark {

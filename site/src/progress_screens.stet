@@ -1,0 +1,57 @@
+// A learner's own screen, and the same as a weigher or a trainer sees it.
+import locale
+import ../../src/progress { Place, Progress }
+import ./kernel { Kernel }
+import ./layout { Shell }
+import ./rungs { Rungs }
+import ./target_card { TargetCard }
+
+view TodayScreen() at "/today" in Shell {
+  live mine = await Server.progress.mine()
+
+  <title>"Today"</title>
+  <Report title="Hello, {@mine.name}" shown={@mine}/>
+}
+
+view LearnerScreen(id: Text) at "/learners/{id}" in Shell {
+  live theirs = await Server.progress.of(id)
+
+  <title>{@theirs.name}</title>
+  <Report title={@theirs.name} shown={@theirs}/>
+}
+
+view Report(title: Str, shown: Progress) {
+  live recorded_today =
+    shown.days.last_where(day => day.date == shown.date and day.entry.mark is not :blank)
+
+  <main class="flow">
+    <header>
+      <hgroup><h1>{title}</h1><p>{locale.date(shown.date, :full)}</p></hgroup>
+    </header>
+    if not shown.is_learning {
+      <p class="alert">"{shown.name} isn't in training, so has no target."</p>
+    } else if shown.today is some(today) and shown.tomorrow is some(tomorrow) {
+      <div class="columns even">
+        <TargetCard today={today} tomorrow={tomorrow} recorded={@recorded_today}/>
+        <PlaceCard place={today}/>
+      </div>
+    } else {
+      <p class="empty">"The first target will be here once a trainer has set the ladder."</p>
+    }
+  </main>
+}
+
+view PlaceCard(place: Place) {
+  <section class="card stack">
+    <h2>"Rung {place.standing.rung} of {place.ladder.top()}"</h2>
+    <Rungs ladder={place.ladder}>
+      view marker(rung) {
+        if rung == place.standing.rung {
+          <span class="row" role="img" aria-current="step" aria-label="Today's rung">
+            <Kernel/>
+          </span>
+        }
+      }
+    </Rungs>
+  </section>
+}

@@ -1,0 +1,72 @@
+// Today's target, and what it would take to move from it.
+import ../../share/climb { days_to_rise }
+import ../../src/progress { LoggedDay, Place }
+import ./badges { OutcomeBadges }
+import ./kernel { Kernel }
+import ./words { grams }
+
+// `recorded` is today's entry, once there is one.
+pub view TargetCard(today: Place, tomorrow: Place, recorded: LoggedDay?) {
+  <section class="card target" aria-label="Today's target">
+    <div>
+      <h2>"Today's target"</h2>
+      <p class="figure">{grams(target(today))}</p>
+      <p class="care">"with at least " <b>"{today.ladder.whole_percent}% whole"</b></p>
+    </div>
+    if recorded is some(day) {
+      <Result day={day} tomorrow={tomorrow}/>
+      <Run place={tomorrow}/>
+    } else {
+      <Run place={today}/>
+    }
+  </section>
+}
+
+fn target(place: Place) -> Int { place.ladder.target(place.standing.rung) }
+
+view Result(day: LoggedDay, tomorrow: Place) {
+  <div class="result">
+    <OutcomeBadges outcome={words.outcome(day.entry.mark, day.judged?.verdict)} day={day.judged}/>
+    if day.entry.mark is :weighed(weights) {
+      <p>"Weighed today: " <b>{words.total_and_share(weights)}</b></p>
+    }
+    <p>
+      "Tomorrow's target: "
+      <b>"{grams(target(tomorrow))}, {tomorrow.ladder.whole_percent}% whole"</b>
+    </p>
+  </div>
+}
+
+// A kernel is filled in for each good day, so that the run can be read without the words.
+view Run(place: Place) {
+  <div class="run" class.at-risk={place.standing.broken_run > 0}>
+    <span role="img" aria-label="{place.standing.good_run} of {days_to_rise} good days">
+      for day in 1..=days_to_rise { <Kernel class.hollow={day > place.standing.good_run}/> }
+    </span>
+    <p>{advice(place)}</p>
+  </div>
+}
+
+fn advice(place: Place) -> Text {
+  (rung, ladder) = (place.standing.rung, place.ladder)
+  if place.standing.broken_run > 0 {
+    if rung == 1 {
+      return "Go gently. Whole kernels matter more than the weight."
+    }
+
+    return "Go gently. One more day with too many broken eases the target to {grams(ladder.target(rung - 1))}."
+  }
+
+  if rung == ladder.top() {
+    return "This is the top of the ladder. Keep those kernels whole!"
+  }
+
+  days_left = max(days_to_rise - place.standing.good_run, 1)
+  days = if days_left == days_to_rise {
+    "{days_left} good days in a row"
+  } else {
+    days_left.with_noun("more good day", "more good days")
+  }
+
+  "{days} to move up to {grams(ladder.target(rung + 1))}."
+}

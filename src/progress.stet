@@ -1,0 +1,66 @@
+// All that's shown about one learner, whether to them or to a weigher or a trainer.
+import time { Date }
+import server/backend { Now, User }
+import ../share/climb { Climb, JudgedDay, Standing }
+import ../share/ladder { Ladder }
+import ../share/marks { Mark }
+import ./access
+import ./calendar
+import ./logbook
+import ./state { Entry, State }
+
+// Where a learner stands on a day's ladder, before that day is weighed.
+pub data Place { ladder: Ladder, standing: Standing }
+
+pub data SignedMark { mark: Mark, by: Text, at: Moment }
+
+// `judged` is none unless the day was weighed.
+pub data LoggedDay {
+  key date: Date,
+  judged: JudgedDay?,
+  entry: SignedMark,
+  replaced: List<SignedMark>,
+}
+
+// The places are none until there's a ladder. The days are oldest first.
+pub data Progress {
+  name: Text,
+  is_learning: Bool,
+  date: Date,
+  today: Place?,
+  tomorrow: Place?,
+  days: List<LoggedDay>,
+}
+
+export query mine(user: User, db: State, now: Now) -> Progress { of(user, db, now, user.id) }
+
+export query of(user: User, db: State, now: Now, id: Text) -> Progress {
+  person = access.person(db, user, id)
+  days = logbook.days_of(db, user, id)
+  today = calendar.today(db, now)
+  tomorrow = calendar.day_after(today)
+  so_far = logbook.climb_before(db, days, tomorrow)
+  judged = Map.of(so_far.days, day => (day.date, copy day))
+  Progress {
+    name: person.name,
+    is_learning: person.is_learning,
+    date: today,
+    today: place(db, logbook.climb_before(db, days, today), today),
+    tomorrow: place(db, so_far, tomorrow),
+    days: days.map(day => LoggedDay {
+      date: day.date,
+      judged: judged.get(day.date),
+      entry: signed(db, day.entry),
+      replaced: day.replaced.map(entry => signed(db, entry)),
+    }),
+  }
+}
+
+fn place(db: State, so_far: Climb, date: Date) -> Place? {
+  ladder = try calendar.ladder_on(db, date)
+  Place { standing: so_far.standing().on(ladder), ladder }
+}
+
+fn signed(db: State, entry: Entry) -> SignedMark {
+  SignedMark { mark: entry.mark, by: db.name_of(entry.by), at: entry.at }
+}

@@ -1,0 +1,91 @@
+import test_tabs { BrowserTab, css }
+import server/scenarios { becomes_true, wait }
+import ./account { as_trainer }
+import ./ladders { set_ladder, three_rungs }
+import ./main { play }
+import ./people { added }
+import ./weighing { day, put_down, put_down_past, weighed }
+
+// These are good and broken on every rung of `three_rungs`.
+pub fn good_day() -> Mark { weighed(1_800, 200) }
+pub fn broken_day() -> Mark { weighed(1_500, 500) }
+
+// Opens the page of a new learner who has these days behind her.
+fn after_days(marks: [Mark]) -> BrowserTab {
+  set_ladder(three_rungs)
+  (asha, id) = added("Asha")
+  put_down_past(id, marks)
+  asha.open_tab("/")
+}
+
+fn target_shown(tab: BrowserTab) -> Text { tab.texts(css(".figure, .care")).join(" ") }
+
+test "a learner sees today's target, and how near the next one is" with scenarios, test_tabs {
+  play(() => {
+    (good, broken) = (good_day(), broken_day())
+    cases: List<(List<Mark>, Text, Int, Text)> = [
+      ([], "1,000 g", 0, "3 good days in a row to move up to 1,500 g."),
+      ([broken, broken], "1,000 g", 0, "Go gently. Whole kernels matter more than the weight."),
+      ([good, :absent, good], "1,000 g", 2, "1 more good day to move up to 1,500 g."),
+      ([good, good, good, good], "1,500 g", 1, "2 more good days to move up to 2,000 g."),
+      (
+        [good, good, good, broken],
+        "1,500 g",
+        0,
+        "Go gently. One more day with too many broken eases the target to 1,000 g.",
+      ),
+      (
+        List.filled(6, good),
+        "2,000 g",
+        0,
+        "This is the top of the ladder. Keep those kernels whole!",
+      ),
+    ]
+
+    (marks, target, good_run, advice) = cases[each(0..6)]
+    tab = after_days(marks)
+    expect target_shown(tab) == "{target} with at least 80% whole"
+    expect tab.texts(css(".rungs li:has([aria-current]) b")) == [target]
+    expect tab.count(css(".run .kernel:not(.hollow)")) == good_run
+    expect tab.texts(css(".run p")) == [advice]
+  })
+}
+
+test "a weighing shows at once, and the target moves at midnight" with scenarios, test_tabs {
+  play(() => {
+    wait(14h + 55m)
+    tab = after_days([good_day(), good_day()])
+    trainer = as_trainer()
+    put_down(trainer, people.id_of(trainer, "Asha"), day(0), weighed(1_001, 99))
+    expect becomes_true(3s, () => tab.is_visible("Up to rung 2"))
+    expect target_shown(tab) == "1,000 g with at least 80% whole"
+    expect tab.texts(css(".result p"))
+      == ["Weighed today: 1,100 g, 91% whole", "Tomorrow's target: 1,500 g, 80% whole"]
+
+    // The page asks again every two seconds.
+    wait(5m + 3s)
+    expect target_shown(tab) == "1,500 g with at least 80% whole" and tab.is_visible("Rung 2 of 3")
+    expect tab.count(css(".result")) == 0
+  })
+}
+
+test "a learner whose rung is taken off the ladder is on its top from tomorrow" with scenarios {
+  play(() => {
+    set_ladder(three_rungs)
+    (asha, id) = added("Asha")
+    put_down_past(id, List.filled(6, good_day()))
+    set_ladder(Ladder { targets: [1_000, 1_200], whole_percent: 80 })
+    mine = asha.send(Server.progress.mine())
+    expect mine.today?.standing.rung == 3 and mine.tomorrow?.standing.rung == 2
+  })
+}
+
+test "a learner can't open another's page, though a weigher can" with scenarios, test_tabs {
+  play(() => {
+    ((_, asha_id), (bo, _), (wen, _)) = (added("Asha"), added("Bo"), added("Wen", :weigher))
+    expect bo.send(Server.progress.of(each(copy asha_id, "nobody"))) fails e
+      and e.kind is :not_found
+    expect not bo.open_tab("/learners/{asha_id}").screen().contains("Asha")
+    expect wen.open_tab("/learners/{asha_id}").has_text(css(".empty"), "once a trainer has set")
+  })
+}
