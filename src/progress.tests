@@ -86,6 +86,47 @@ test "a learner can't open another's page, though a weigher can" with scenarios,
     expect bo.send(Server.progress.of(each(copy asha_id, "nobody"))) fails e
       and e.kind is :not_found
     expect not bo.open_tab("/learners/{asha_id}").screen().contains("Asha")
-    expect wen.open_tab("/learners/{asha_id}").has_text(css(".empty"), "once a trainer has set")
+    expect wen.open_tab("/learners/{asha_id}").texts(css("h1")) == ["Asha"]
+  })
+}
+
+// Returns the style of each of the chart's marks of this kind, from left to right.
+fn styles(tab: BrowserTab, panel: Str, mark: Str) -> List<Text> {
+  List.filled_by(tab.count(css(".{panel} .day")), i => {
+    tab.attribute(css(".{panel} .day:nth-of-type({i + 1}) .{mark}"), "style") else ""
+  })
+}
+
+fn heights(property: Str, percents: [Str]) -> List<Text> {
+  percents.map(percent => "{property}: {percent}%;")
+}
+
+test "the chart draws each weighed day against that day's targets" with scenarios, test_tabs {
+  play(() => {
+    tab = after_days([
+      weighed(900, 100), weighed(1_000, 0), :absent, weighed(1_200, 300), weighed(450, 150),
+    ])
+    expect tab.texts(css(".axis span")) == ["2,000 g", "1,000 g", "0", "40%", "20%", "0"]
+    expect tab.texts(css(".dates span")) == ["Feb 24", "Feb 25", "Feb 27", "Feb 28"]
+    expect styles(tab, "speed", "whole") == heights("height", ["45", "50", "60", "22.5"])
+    expect styles(tab, "speed", "broken") == heights("height", ["5", "0", "15", "7.5"])
+    expect styles(tab, "speed", "target") == heights("bottom", ["50", "50", "50", "75"])
+    expect styles(tab, "breakage", "dot") == heights("bottom", ["25", "0", "50", "62.5"])
+    expect styles(tab, "breakage", "limit") == heights("bottom", ["50", "50", "50", "50"])
+    expect tab.attribute(css(".breakage line:last-child"), "y2") == "37.5"
+    expect tab.attribute(css(".day:has(.over)"), "data-tip")
+      == "Feb 28: 600 g, 75% whole. The target was 1,500 g."
+    expect tab.attribute(css(".day:has(.success)"), "data-tip")
+      == "Feb 27: 1,500 g, 80% whole. The target was 1,000 g."
+  })
+}
+
+test "the chart starts with the latest 14 days, and can show them all" with scenarios, test_tabs {
+  play(() => {
+    tab = after_days(List.filled(15, good_day()))
+    expect tab.count(css(".speed .day")) == 14
+    expect tab.texts(css(".dates span")) == ["Feb 16", "Feb 20", "Feb 24", "Feb 28"]
+    tab.click("All")
+    expect tab.count(css(".speed .day")) == 15
   })
 }

@@ -1,6 +1,7 @@
 // A learner's own screen, and the same as a weigher or a trainer sees it.
 import locale
 import ../../src/progress { Place, Progress }
+import ./chart { Chart }
 import ./kernel { Kernel }
 import ./layout { Shell }
 import ./rungs { Rungs }
@@ -23,6 +24,7 @@ view LearnerScreen(id: Text) at "/learners/{id}" in Shell {
 view Report(title: Str, shown: Progress) {
   live recorded_today =
     shown.days.last_where(day => day.date == shown.date and day.entry.mark is not :blank)
+  live weighed = shown.days.filter_map(day => day.judged)
 
   <main class="flow">
     <header>
@@ -37,6 +39,11 @@ view Report(title: Str, shown: Progress) {
       </div>
     } else {
       <p class="empty">"The first target will be here once a trainer has set the ladder."</p>
+    }
+    if @weighed.is_empty() {
+      <p class="empty">"A chart of speed and breakage starts with the first weighing."</p>
+    } else {
+      <Chart days={@weighed}/>
     }
   </main>
 }
