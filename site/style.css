@@ -23,5 +23,6 @@
 .sign-in-again[open] { display: grid; gap: 1rem }
 .sign-in-again::backdrop { background: var(--background) }
 
-.person { display: inline-flex; align-items: center; gap: 0.6rem; font-weight: 500 }
+.person { display: inline-flex; align-items: center; gap: 0.6rem; color: inherit; font-weight: 500; text-decoration: none }
+a.person:hover { color: var(--primary-text) }
 .badges { display: inline-flex; flex-wrap: wrap; gap: 0.375rem }

@@ -1,4 +1,3 @@
-import calls { Edit }
 import server/access_test { Customer }
 import server/scenarios { anonymous }
 import server/two_worlds
@@ -6,14 +5,14 @@ import ./account { as_trainer }
 import ./ladders { set_ladder, three_rungs }
 import ./main { play }
 import ./people { added }
-import ./time_zone
+import ./time_zone { set_zone }
 import ./weighing { day, first_entry, weighed }
 
 // This fails if a learner can see or change what's another's, or if anyone can use what's above
 // their role. It finds each export by itself.
 test "each route keeps learners apart" with scenarios {
   set_time_limit(5m)
-  access_test.run(play, set_up_users, [
+  access_test.run(play_in_workshop, set_up_users, [
     :shared("/_calls/account/use_slip"),
     :shared("/_calls/ladders/current"),
   ])
@@ -23,8 +22,7 @@ test "each route keeps learners apart" with scenarios {
 // something different.
 test "a learner can't tell whether another was weighed, or how it went" with scenarios {
   set_time_limit(5m)
-  two_worlds.run(play, worlds => {
-    set_ladder(three_rungs)
+  two_worlds.run(play_in_workshop, worlds => {
     (trainer, (_, asha_id), (bo, bo_id)) = (as_trainer(), added("Asha"), added("Bo"))
     trainer.send(first_entry(bo_id, day(0), weighed(700, 300)))
     _ = worlds.secretly(owner: trainer, outsiders: [copy bo, anonymous()], () => {
@@ -37,15 +35,22 @@ test "a learner can't tell whether another was weighed, or how it went" with sce
 
 test "only a trainer can tell what someone's username is" with scenarios {
   set_time_limit(5m)
-  two_worlds.run(play, worlds => {
+  two_worlds.run(play_in_workshop, worlds => {
     (trainer, (wen, _)) = (as_trainer(), added("Wen", :weigher))
-    _ = trainer.send(Server.time_zone.set(Edit.of(some("UTC"), some("Asia/Kolkata"))))
     _ = worlds.secretly_either(
       owner: trainer,
       outsiders: [wen, anonymous()],
       () => trainer.post_call(Server.people.add("Asha", "9000000001", :learner)),
       () => trainer.post_call(Server.people.add("Asha", "9000000002", :learner)),
     )
+  })
+}
+
+fn play_in_workshop(scene: fn()) {
+  play(() => {
+    set_ladder(three_rungs)
+    set_zone("Asia/Kolkata")
+    scene()
   })
 }
 
@@ -58,7 +63,6 @@ fn set_up_users(name: Str) -> Customer {
   expect signed_out.post("/_calls/sign_out", "").status() == 204
   (weigher, _) = added("weigher-{name}", :weigher)
   (leaver, leaver_id) = added("left-{name}", :trainer)
-  set_ladder(three_rungs)
   weigher.send(first_entry(id, day(0), weighed(900, 100)))
   Customer {
     people: [learner],

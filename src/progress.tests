@@ -130,3 +130,28 @@ test "the chart starts with the latest 14 days, and can show them all" with scen
     expect tab.count(css(".speed .day")) == 15
   })
 }
+
+test "a learner reads each day, and what a correction replaced" with scenarios, test_tabs {
+  play(() => {
+    tab = after_days([weighed(700, 300), :absent, weighed(90, 100)])
+    put_down(
+      added("Wen", :weigher).0,
+      people.id_of(as_trainer(), "Asha"),
+      day(-1),
+      weighed(900, 100),
+    )
+    expect becomes_true(3s, () => tab.is_visible("Corrected"))
+    expect tab.texts(css("tbody tr")) == [
+      "Sun, Feb 28, 2027 1,000 g 900 g 100 g 90% Met both Wen Corrected",
+      "Sat, Feb 27, 2027 – – – – Absent Trainer",
+      "Fri, Feb 26, 2027 1,000 g 700 g 300 g 70% Too many broken Trainer",
+    ]
+    expect tab.count(css("main :is(a, input)")) == 0
+
+    wait(1s)
+    tab.click("Corrected")
+    [first, second] = tab.texts(css("ol.list li")) else panic("there are two entries")
+    expect first.starts_with("90 g whole, 100 g broken Trainer, Mar 1")
+    expect second.starts_with("900 g whole, 100 g broken Wen, Mar 1")
+  })
+}

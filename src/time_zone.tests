@@ -6,7 +6,7 @@ import ./main { play }
 import ./people { added }
 import ./weighing { day, first_entry }
 
-fn set_zone(name: Str) {
+pub fn set_zone(name: Str) {
   trainer = as_trainer()
   seen = trainer.send(Server.time_zone.current())
   _ = trainer.send(Server.time_zone.set(Edit.of(some(seen), some(Text(name)))))

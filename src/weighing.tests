@@ -144,8 +144,8 @@ test "a weigher fills in the sheet, which shows how each day went" with scenario
       "A Asha 1,000 g 800 g 200 g 80% Met both Up to rung 2 Change",
       "B Bo 1,500 g 1,599 g 400 g 79.9% Too many broken Down to rung 1 Change",
       "C Cy 1,000 g 900 g 0 g 100% Careful but slow Change",
-      "D Di 1,000 g Absent Change",
-      "E Ed 1,000 g Not recorded Weigh",
+      "D Di 1,000 g – – – Absent Change",
+      "E Ed 1,000 g – – – Not recorded Weigh",
     ]
   })
 }

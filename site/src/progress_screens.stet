@@ -1,7 +1,9 @@
 // A learner's own screen, and the same as a weigher or a trainer sees it.
 import locale
+import ../../src/account
 import ../../src/progress { Place, Progress }
 import ./chart { Chart }
+import ./days_table { DaysTable }
 import ./kernel { Kernel }
 import ./layout { Shell }
 import ./rungs { Rungs }
@@ -11,17 +13,18 @@ view TodayScreen() at "/today" in Shell {
   live mine = await Server.progress.mine()
 
   <title>"Today"</title>
-  <Report title="Hello, {@mine.name}" shown={@mine}/>
+  <Report title="Hello, {@mine.name}" shown={@mine} may_correct={false}/>
 }
 
 view LearnerScreen(id: Text) at "/learners/{id}" in Shell {
+  live me = await Server.account.me()
   live theirs = await Server.progress.of(id)
 
   <title>{@theirs.name}</title>
-  <Report title={@theirs.name} shown={@theirs}/>
+  <Report title={@theirs.name} shown={@theirs} may_correct={@me.allowed.has(:weigh)}/>
 }
 
-view Report(title: Str, shown: Progress) {
+view Report(title: Str, shown: Progress, may_correct: Bool) {
   live recorded_today =
     shown.days.last_where(day => day.date == shown.date and day.entry.mark is not :blank)
   live weighed = shown.days.filter_map(day => day.judged)
@@ -44,6 +47,12 @@ view Report(title: Str, shown: Progress) {
       <p class="empty">"A chart of speed and breakage starts with the first weighing."</p>
     } else {
       <Chart days={@weighed}/>
+    }
+    if not shown.days.is_empty() {
+      <section>
+        <h2>"Day by day"</h2>
+        <DaysTable days={shown.days} links_to_sheets={may_correct and shown.is_learning}/>
+      </section>
     }
   </main>
 }

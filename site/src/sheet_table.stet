@@ -5,8 +5,8 @@ import extra/data_table
 import ../../share/climb { JudgedDay }
 import ../../share/ladder { Ladder }
 import ../../src/weighing { Line }
-import ./badges { OutcomeBadges }
-import ./words { grams, Outcome }
+import ./cells { Grams, OutcomeBadges, Share }
+import ./words { Outcome }
 
 // A line of the sheet, with the values that its columns sort by.
 data Row {
@@ -71,11 +71,13 @@ pub view SheetTable(lines: List<Line>, ladder: Ladder, may_record: Bool, on.pick
   >
     view cell(row, field) {
       match field {
-        "name" => <span class="person"><Avatar name={row.name}/>{row.name}</span>
-        "target" => "{grams(row.target)}"
-        "whole" => if row.whole is some(whole) { {grams(whole)} }
-        "broken" => if row.broken is some(broken) { {grams(broken)} }
-        "share" => if row.share is some(share) { {words.percent(share)} }
+        "name" => <a class="person" href="/learners/{row.id}">
+          <Avatar name={row.name}/>{row.name}
+        </a>
+        "target" => <Grams amount={row.target}/>
+        "whole" => <Grams amount={row.whole}/>
+        "broken" => <Grams amount={row.broken}/>
+        "share" => <Share tenths={row.share}/>
         "outcome" => {
           line = lines.first_where(it => it.slot.learner_id == row.id) else return
           <OutcomeBadges outcome={row.outcome} day={judged(line, ladder)}/>

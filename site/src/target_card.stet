@@ -1,7 +1,7 @@
 // Today's target, and what it would take to move from it.
 import ../../share/climb { days_to_rise }
 import ../../src/progress { LoggedDay, Place }
-import ./badges { OutcomeBadges }
+import ./cells { OutcomeBadges }
 import ./kernel { Kernel }
 import ./words { grams }
 

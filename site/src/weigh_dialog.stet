@@ -7,7 +7,7 @@ import ../../share/climb { Grams, Weights }
 import ../../share/ladder { Ladder }
 import ../../share/marks { Mark }
 import ../../src/weighing { Line }
-import ./badges { OutcomeBadges }
+import ./cells { OutcomeBadges }
 import ./words { grams }
 
 // A weight of this many times the target is more likely to be a typing mistake than a good day.

@@ -1,4 +1,4 @@
-// The small labels that say how a day went.
+// The small pieces that say how a day went, which several tables share.
 import icons { Icon }
 import ../../share/climb { JudgedDay }
 import ./words { Outcome }
@@ -20,4 +20,12 @@ view MoveBadge(day: JudgedDay) {
     </span>
     :hold => {}
   }
+}
+
+pub view Grams(amount: Int?) {
+  if amount is some(known) { {words.grams(known)} } else { <span class="muted">"–"</span> }
+}
+
+pub view Share(tenths: Int?) {
+  if tenths is some(known) { {words.percent(known)} } else { <span class="muted">"–"</span> }
 }
