@@ -45,7 +45,7 @@ test "a learner sees today's target, and how near the next one is" with scenario
     (marks, target, good_run, advice) = cases[each(0..6)]
     tab = after_days(marks)
     expect target_shown(tab) == "{target} with at least 80% whole"
-    expect tab.texts(css(".rungs li:has([aria-current]) b")) == [target]
+    expect tab.texts(css(".rungs [aria-current] b")) == [target]
     expect tab.count(css(".run .kernel:not(.hollow)")) == good_run
     expect tab.texts(css(".run p")) == [advice]
   })

@@ -3,6 +3,7 @@ import server/backend
 import server/http
 import ./account
 import ./ladders
+import ./overview
 import ./people
 import ./progress
 import ./state { database }
@@ -19,6 +20,7 @@ pub fn config() -> http.Config {
 pub fn add(edit router: backend.Router) {
   account.add_routes(edit router)
   ladders.add_routes(edit router)
+  overview.add_routes(edit router)
   people.add_routes(edit router)
   progress.add_routes(edit router)
   time_zone.add_routes(edit router)

@@ -5,6 +5,7 @@ import ./layout { Layout }
 import ./account_screen
 import ./home_screen
 import ./ladder_screen
+import ./overview_screen
 import ./people_screen
 import ./progress_screens
 import ./slip_screen

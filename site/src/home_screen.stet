@@ -10,7 +10,7 @@ view Home() at "/" in Shell {
     match @me.role {
       :learner => router.replace("/today")
       :weigher => router.replace("/weigh")
-      :trainer => router.replace("/ladder")
+      :trainer => router.replace("/learners")
     }
   }
 

@@ -37,6 +37,11 @@ pub view Shell(children: view()) in Layout {
         if @me.role is :learner {
           <a href="/today" aria-current={current("today")}><Icon name={icons.sun}/>"Today"</a>
         }
+        if @me.allowed.has(:see_everyone) {
+          <a href="/learners" aria-current={current("learners")}>
+            <Icon name={icons.chart_column}/>"Learners"
+          </a>
+        }
         if @me.allowed.has(:weigh) {
           <a href="/weigh" aria-current={current("weigh")}><Icon name={icons.scale}/>"Weigh"</a>
         }

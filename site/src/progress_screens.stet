@@ -4,7 +4,6 @@ import ../../src/account
 import ../../src/progress { Place, Progress }
 import ./chart { Chart }
 import ./days_table { DaysTable }
-import ./kernel { Kernel }
 import ./layout { Shell }
 import ./rungs { Rungs }
 import ./target_card { TargetCard }
@@ -60,14 +59,6 @@ view Report(title: Str, shown: Progress, may_correct: Bool) {
 view PlaceCard(place: Place) {
   <section class="card stack">
     <h2>"Rung {place.standing.rung} of {place.ladder.top()}"</h2>
-    <Rungs ladder={place.ladder}>
-      view marker(rung) {
-        if rung == place.standing.rung {
-          <span class="row" role="img" aria-current="step" aria-label="Today's rung">
-            <Kernel/>
-          </span>
-        }
-      }
-    </Rungs>
+    <Rungs ladder={place.ladder} current={place.standing.rung}/>
   </section>
 }

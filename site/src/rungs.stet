@@ -1,19 +1,21 @@
 // A drawing of the ladder, with its top rung first.
 import ../../share/ladder { Ladder, Rung }
+import ./kernel { Kernel }
 import ./words { grams }
 
-// `marker` draws whatever stands on a rung.
-pub view Rungs(ladder: Ladder, marker: view(Rung), ...ol) {
-  <ol class="rungs" reversed ...>
+// `current` is the rung to pick out, and `note` draws what goes beside each rung.
+pub view Rungs(ladder: Ladder, current: Rung? = none, note: view(Rung)) {
+  <ol class="rungs" reversed>
     for rung in reverse 1..=ladder.top() {
-      <li>
+      <li aria-current={if rung == current { "step" }}>
         <span class="muted">"Rung {rung}"</span>
-        <div class="track">
+        <div>
           <b class="bar" style.width="{ladder.target(rung) * 100 / ladder.target(ladder.top())}%">
+            if rung == current { <Kernel/> }
             {grams(ladder.target(rung))}
           </b>
         </div>
-        <div class="marker">marker(rung)</div>
+        <div class="note">note(rung)</div>
       </li>
     }
   </ol>

@@ -1,0 +1,69 @@
+// Every learner at a glance, for a trainer who is deciding whom to sit with.
+import time { Date }
+import server/backend { Now, User }
+import ../share/climb { days_to_rise, JudgedDay, Standing }
+import ../share/ladder { Ladder, Rung }
+import ./access
+import ./calendar
+import ./logbook
+import ./state { State }
+
+const week_days = 7
+const recent_days = 7
+const days_to_be_stuck = 5
+
+// Why a trainer might want a word with someone, with the most pressing first.
+pub type Note = breaking | eased_down | stuck | finished
+
+// What was shelled today and in the six days before.
+pub data Week { whole: Int = 0, broken: Int = 0 }
+
+// `rung` is today's. `recent` has the latest weighed days, oldest first.
+pub data Summary {
+  key id: Text,
+  name: Text,
+  rung: Rung,
+  is_recorded_today: Bool,
+  week: Week,
+  recent: List<JudgedDay>,
+  note: Note?,
+}
+
+pub data Overview { date: Date, ladder: Ladder?, learners: List<Summary> }
+
+export query everyone(user: User, db: State, now: Now) -> Overview {
+  today = calendar.today(db, now)
+  learners = access.learners(db, user).map(id => summary(db, user, id, today))
+  Overview { date: today, ladder: calendar.ladder_on(db, today), learners }
+}
+
+fn summary(db: State, user: User, id: Str, today: Date) -> Summary {
+  days = logbook.days_of(db, user, id)
+  weighed = logbook.climb_before(db, days, calendar.day_after(today)).days
+  morning = weighed.last_where(day => day.date < today)?.after else Standing {}
+  this_week = weighed.filter(day => time.days_between(day.date, today) < week_days)
+  Summary {
+    id,
+    name: db.name_of(id),
+    rung: min(morning.rung, calendar.ladder_on(db, today)?.top() else 1),
+    is_recorded_today: days.any(day => day.date == today and day.entry.mark is not :blank),
+    week: Week {
+      whole: this_week.sum(day => day.weights.whole),
+      broken: this_week.sum(day => day.weights.broken),
+    },
+    recent: latest(weighed, recent_days),
+    note: note(weighed),
+  }
+}
+
+fn latest(days: [JudgedDay], count: Size) -> List<JudgedDay> { days[max(days.size - count, 0)..] }
+
+fn note(weighed: [JudgedDay]) -> Note? {
+  last = try weighed.last()
+  if last.move() is :down { return :eased_down }
+  if last.verdict is :broken { return :breaking }
+  if last.after.good_run == days_to_rise { return :finished }
+
+  slow_days = latest(weighed, days_to_be_stuck).count(day => day.verdict is :slow)
+  if slow_days == days_to_be_stuck { :stuck } else { none }
+}

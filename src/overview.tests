@@ -1,0 +1,68 @@
+import test_tabs { css }
+import server/scenarios
+import ./account { as_trainer }
+import ./ladders { set_ladder, three_rungs }
+import ./main { play }
+import ./people { added }
+import ./progress { broken_day, good_day }
+import ./weighing { day, put_down, put_down_past, weighed }
+
+test "a new trainer is shown what's left to set up" with scenarios, test_tabs {
+  play(() => {
+    expect as_trainer().open_tab("/").texts(css("li .badge")) == ["To do", "To do"]
+    set_ladder(three_rungs)
+    expect as_trainer().open_tab("/").texts(css("li .badge")) == ["Done", "To do"]
+  })
+}
+
+test "the overview adds up the last seven days of those in training" with scenarios, test_tabs {
+  play(() => {
+    set_ladder(three_rungs)
+    (trainer, asha, bo, cy, di) =
+      (as_trainer(), added("Asha").1, added("Bo").1, added("Cy").1, added("Di").1)
+
+    // Asha's first day is just outside the week, and today's raises her from tomorrow.
+    for offset in [-7, -6, 0] { put_down(trainer, asha, day(offset), good_day()) }
+    put_down_past(bo, [good_day(), good_day(), good_day(), weighed(300, 200)])
+    put_down(trainer, cy, day(0), :absent)
+    put_down(trainer, di, day(0), good_day())
+    trainer.send(Server.people.set_left(di, true))
+
+    tab = trainer.open_tab("/")
+    expect tab.texts(css(".stats dd")) == ["2 of 3", "10.5 kg", "88.5%"]
+    expect tab.texts(css(".rungs li"))
+      == ["Rung 3 2,000 g", "Rung 2 1,500 g 1 learner", "Rung 1 1,000 g 2 learners"]
+    expect tab.texts(css("tbody tr"))
+      == ["A Asha 1 1,000 g 4,000 g 90%", "B Bo 2 1,500 g 6,500 g 87.6%", "C Cy 1 1,000 g 0 g –"]
+    expect tab.count(css(".recent .success")) == 6
+    expect tab.attribute(css(".recent .danger"), "aria-label") == "Feb 28: Too many broken"
+  })
+}
+
+test "the overview says who is worth a word, and why" with scenarios, test_tabs {
+  play(() => {
+    set_ladder(three_rungs)
+    (good, broken, slow) = (good_day(), broken_day(), weighed(500, 0))
+    put_down_past(added("Asha").1, List.filled(9, good))
+    put_down_past(added("Bo").1, List.filled(5, slow))
+    put_down_past(added("Cy").1, [good, good, good, broken, broken])
+    put_down_past(added("Di").1, [good, broken, :absent])
+    put_down_past(added("Ed").1, [broken, slow, slow, slow, slow])
+    put_down_past(added("Flo").1, List.filled(8, good))
+
+    expect as_trainer().open_tab("/").texts(css("ul.list li > div")) == [
+      "Di Too many broke on their last day.",
+      "Cy Has just been eased down a rung.",
+      "Bo Careful, but short of the weight five days running.",
+      "Asha Has three good days in a row on the top rung.",
+    ]
+  })
+}
+
+test "a learner isn't offered the overview, and is refused it" with scenarios, test_tabs {
+  play(() => {
+    (asha, _) = added("Asha")
+    expect asha.open_tab("/").texts(css("header nav a")) == ["Today", "Ladder"]
+    expect asha.send(Server.overview.everyone()) fails e and e.kind is :forbidden
+  })
+}
