@@ -19,6 +19,12 @@ pub fn Weights.total(self) -> Int { @whole + @broken }
 // that misses both targets is `broken`.
 pub type Verdict = met | slow | broken
 
+pub table Verdict.label(self) -> Str {
+  :met    => "Met both"
+  :slow   => "Careful but slow"
+  :broken => "Too many broken"
+}
+
 pub fn judge(weights: Weights, target: Target, whole_percent: Percent) -> Verdict {
   spec total = weights.whole + weights.broken
   spec has_too_much_breakage = 100 * weights.broken > (100 - whole_percent) * total

@@ -52,10 +52,15 @@ pub fn person(db: State, user: User, id: Str) -> Person {
   fail calls.not_found("There's no such learner, or their page isn't yours to see.")
 }
 
-// The ids of everyone who is in training.
-pub fn learners(db: State, user: User) -> List<Text> {
+// The ids of everyone who has an account.
+pub fn everyone(db: State, user: User) -> List<Text> {
   permit(user.role, :see_everyone)
-  db.people.all().keys().filter(id => db.is_learning(id))
+  db.people.all().keys()
+}
+
+// The ids of those who are in training.
+pub fn learners(db: State, user: User) -> List<Text> {
+  everyone(db, user).filter(id => db.is_learning(id))
 }
 
 // ## Recording

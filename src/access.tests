@@ -69,7 +69,7 @@ fn set_up_users(name: Str) -> Customer {
     staff: [copy trainer, copy weigher],  // They may see every learner's weights.
     staff_only: [
       "/_calls/people/*", "/_calls/ladders/set", "/_calls/time_zone/*", "/_calls/weighing/*",
-      "/_calls/overview/*",
+      "/_calls/overview/*", "/_calls/spreadsheet/*",
     ],
     refused: [(signed_out, "/_calls/account/me"), (weigher, only_for_trainers)],
     leavers: [(leaver, trainer.new_call(Server.people.set_left(leaver_id, true)))],

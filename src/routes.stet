@@ -6,6 +6,7 @@ import ./ladders
 import ./overview
 import ./people
 import ./progress
+import ./spreadsheet
 import ./state { database }
 import ./time_zone
 import ./weighing
@@ -23,6 +24,7 @@ pub fn add(edit router: backend.Router) {
   overview.add_routes(edit router)
   people.add_routes(edit router)
   progress.add_routes(edit router)
+  spreadsheet.add_routes(edit router)
   time_zone.add_routes(edit router)
   weighing.add_routes(edit router)
   backend.add_sign_out(edit router, database)

@@ -1,9 +1,12 @@
 // How the whole class is doing.
 import avatar { Avatar }
+import browser
+import icons { Icon }
 import locale
 import ../../share/ladder { Ladder }
 import ../../src/account
 import ../../src/overview { Note, Summary }
+import ../../src/spreadsheet
 import ./cells { Share }
 import ./layout { Shell }
 import ./learners_table { LearnersTable }
@@ -14,10 +17,20 @@ view OverviewScreen() at "/learners" in Shell {
   live me = await Server.account.me()
   live everyone = await Server.overview.everyone()
 
+  fn download_log() {
+    log = await Server.spreadsheet.all_days()
+    Files.download(File([log], "whole-kernels-{@everyone.date}.csv"))
+  }
+
   <title>"Learners"</title>
   <main class="flow">
     <header>
       <hgroup><h1>"Learners"</h1><p>{locale.date(@everyone.date, :full)}</p></hgroup>
+      if @everyone.ladder is not none {
+        <button on.click={await download_log()}>
+          <Icon name={icons.download}/>"Download the log"
+        </button>
+      }
     </header>
     if @everyone.ladder is some(ladder) and not @everyone.learners.is_empty() {
       <Totals learners={@everyone.learners}/>

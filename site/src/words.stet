@@ -30,12 +30,12 @@ pub fn describe(mark: Mark) -> Text {
 }
 
 // How a day went, whether or not it was weighed.
-pub table Outcome  | label: Str         | tone: Literal {
-  not_recorded     | "Not recorded"     | "muted"
-  absent           | "Absent"           | "muted"
-  too_many_broken  | "Too many broken"  | "danger"
-  careful_but_slow | "Careful but slow" | "warning"
-  met_both         | "Met both"         | "success"
+pub table Outcome  | label: Str             | tone: Literal {
+  not_recorded     | "Not recorded"         | "muted"
+  absent           | "Absent"               | "muted"
+  too_many_broken  | Verdict.broken.label() | "danger"
+  careful_but_slow | Verdict.slow.label()   | "warning"
+  met_both         | Verdict.met.label()    | "success"
 }
 
 pub fn outcome(mark: Mark, verdict: Verdict?) -> Outcome {

@@ -1,0 +1,42 @@
+// The whole log as a CSV file, for a workshop's own records.
+import csv
+import server/backend { Now, User }
+import ../share/climb { JudgedDay }
+import ./access
+import ./progress
+import ./state { State }
+
+const headings: List<Text> = [
+  "Learner", "Day", "Result", "Whole g", "Broken g", "Rung", "Target g", "Target % whole",
+  "Next rung", "Recorded by",
+]
+
+// This has a row for each day that's weighed or absent, including those of people who have left.
+export query all_days(user: User, db: State, now: Now) -> Text {
+  var sheet = csv.Writer.for_people(',', [:words])
+  sheet.write_row(headings)
+  for id in access.everyone(db, user) {
+    learner = progress.of(user, db, now, id)
+    for day in learner.days {
+      if day.entry.mark is :blank { continue }
+      who_and_when: List<Text> = [learner.name, "{day.date}"]
+      sheet.write_row(who_and_when + result_cells(day.judged) + [copy day.entry.by])
+    }
+  }
+
+  // Without this mark, Excel garbles accented names.
+  "\u{feff}{sheet.take_text()}"
+}
+
+fn result_cells(judged: JudgedDay?) -> List<Text> {
+  day = judged else return ["Absent", "", "", "", "", "", ""]
+  numbers = [
+    day.weights.whole,
+    day.weights.broken,
+    day.rung,
+    day.target,
+    day.whole_percent,
+    day.after.rung,
+  ]
+  [Text(day.verdict.label())] + numbers.map(number => "{number}")
+}
