@@ -43,9 +43,11 @@ The brief leaves these open. Each says what the app does today.
 - A move applies from the next day, so today's target doesn't change when today's kernels are weighed.
 - A late record or a correction works out that learner's later days again, which can change their rung.
 - A day of 0 g isn't a weighing. It's marked absent instead.
+- A weigher is asked to confirm a day that's three times the target or more.
 - Weights and targets are in whole grams, up to 100,000. A ladder has 1 to 30 rungs, each heavier than the one below.
 - When the ladder changes, learners keep their rung's number and their run. Anyone above the new top stands on the top.
 - A run on the top rung is kept, so if a rung is added, the next good day can raise the learner to it.
-- "Today" is the date in the workshop's time zone, which is UTC until a trainer sets it.
+- "Today" is the date in the workshop's time zone, which is UTC until a trainer sets it. Once weighing has begun, it can't be changed to a zone where it's still yesterday.
 - Someone who has left, or has become a weigher or a trainer, is off the weigh sheet, and their days can be read but not changed.
-- A slip works once, within a week. A new slip ends the person's old password and signs them out.
+- No two people have the same name, so that a weigher can tell them apart.
+- A slip works once, within a week. A new slip ends the person's old password and signs them out. A trainer has to be made a weigher before they can be given one.

@@ -1,10 +1,11 @@
-// What trainers do to other people's accounts. Nobody can change their own, so a trainer is always
-// left.
+// What trainers do to people's accounts. Nobody can change their own role or mark themselves as
+// left, so there's always a trainer.
 //
 // Many shellers have no email address. So a trainer hands each person a slip with a code on it, and
 // they use that to choose their own password.
-import calls
+import calls { Edit }
 import fields
+import unicode
 import server/backend { ShownOnce, Staff, Tx }
 import server/members
 import server/password_reset
@@ -32,7 +33,7 @@ pub type Status = active | invited | left
 
 pub data Account {
   key id: Text,
-  name: Text,
+  name: PersonName,
   username: Text,
   role: Role,
   status: Status,
@@ -44,7 +45,7 @@ pub Account is fields.Fields
 export query list(trainer: Staff) -> List<Account> {
   database.members().list().items.map(member => Account {
     id: member.id,
-    name: database.state().name_of(member.id),
+    name: database.state().people.get(member.id)?.name else "Unnamed",
     username: member.name,
     role: roles.with_rank(member.role),
     status: if member.disabled { :left } else if member.invited { :invited } else { :active },
@@ -61,6 +62,8 @@ export mutation add(
   username: Username,
   role: Role,
 ) -> ShownOnce {
+  check_name_is_free(db, name, except_id: "")
+
   // Inviting the same username again would hand this person someone else's account.
   if tx.members.by_name(username) is not none {
     fail calls.invalid("Someone already has that username.", field: "username")
@@ -71,6 +74,24 @@ export mutation add(
   members.set_role(edit tx, member.id, role.rank(), permission, database)
   db.people.insert(member.id, Person { name, is_learning: role is :learner })
   backend.show_once(code)
+}
+
+export mutation rename(_: Staff, edit db: State, id: Text, change: Edit<PersonName>) -> PersonName {
+  saved = db.people.get(id) else fail calls.not_found("There's no such person.")
+  name = change.over(saved.name)
+  check_name_is_free(db, name, except_id: id)
+  db.people.put(id, Person { ..saved, name })
+  name
+}
+
+// A weigher picks each learner by name, so two who shared one would get each other's weights.
+fn check_name_is_free(db: State, name: Str, except_id: Str) {
+  wanted = unicode.name_key(name)
+  for row in db.people.all() {
+    if row.key() != except_id and unicode.name_key(row.value().name) == wanted {
+      fail calls.invalid("Someone already has that name. Add something that tells them apart.")
+    }
+  }
 }
 
 // For a lost slip or a forgotten password, neither of which works after this.

@@ -25,6 +25,17 @@ test "a username that's taken is refused, even if its slip hasn't been used" wit
   })
 }
 
+test "no two people have the same name" with scenarios {
+  play(() => {
+    (trainer, _, (_, bo)) = (as_trainer(), added("Asha"), added("Bo"))
+    expect trainer.send(Server.people.add(each("Asha", " asha"), "asha2", :learner)) fails e
+      and e.message.starts_with("Someone already has that name.")
+    expect trainer.send(Server.people.rename(bo, Edit.of("Bo", "ASHA"))) fails e
+      and e.message.starts_with("Someone already has that name.")
+    expect trainer.send(Server.people.rename(bo, Edit.of("Bo", "BO"))) == "BO"
+  })
+}
+
 test "a new slip ends the old password, and keeps the role" with scenarios {
   play(() => {
     role = each(Role.learner, Role.weigher)
@@ -52,6 +63,8 @@ test "only a trainer can see or change accounts" with scenarios {
     ((user, _), (_, id)) = (added("Wen", each(Role.learner, Role.weigher)), added("Asha"))
     expect user.send(Server.people.list()) fails e and e.kind is :forbidden
     expect user.send(Server.people.add("Cy", "cy", :learner)) fails e and e.kind is :forbidden
+    expect user.send(Server.people.rename(id, Edit.of("Asha", "Cy"))) fails e
+      and e.kind is :forbidden
     expect user.send(Server.people.renew_slip(id)) fails e and e.kind is :forbidden
     expect user.send(Server.people.set_role(id, :weigher)) fails e and e.kind is :forbidden
     expect user.send(Server.people.set_left(id, true)) fails e and e.kind is :forbidden
@@ -108,5 +121,18 @@ test "a trainer changes a role, makes a new slip, and marks who has left"
     tab.click("Mark as left")
     tab.click("Yes, they've left")
     expect tab.texts(css("td .status")) == ["Has left", "Has a password"]
+  })
+}
+
+test "the first trainer gives themselves a name, but can't demote themselves"
+    with scenarios, test_tabs {
+  play(() => {
+    tab = as_trainer().open_tab("/people")
+    tab.click("Change Trainer")
+    expect tab.texts(css("[role=menuitem]")) == ["Rename"]
+    tab.click("Rename")
+    tab.type("New name", "Tara Menon")
+    tab.click("Save")
+    expect tab.has_text("Your account", "Tara Menon")
   })
 }

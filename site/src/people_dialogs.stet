@@ -1,9 +1,10 @@
-// Adding a person, and the slip that they're handed.
+// Adding or renaming a person, and the slip that they're handed.
 import browser
+import editing { Draft }
 import icons { Icon }
 import widgets/dialog
 import ../../share/usernames { Username }
-import ../../src/people { PersonName }
+import ../../src/people { Account, PersonName }
 import ../../src/roles { Role }
 import ./kernel { Kernel }
 import ./layout { Field }
@@ -45,6 +46,28 @@ pub view AddDialog(on.add: Slip, on.close) {
       <footer>
         <button type="button" on.click={on.close()}>"Cancel"</button>
         <button class="primary">"Add and make a slip"</button>
+      </footer>
+    </form>
+  </dialog.Dialog>
+}
+
+pub view RenameDialog(person: Account, on.close) {
+  var draft = Draft.of(person.name)
+
+  <dialog.Dialog aria-label="Rename" on.close={on.close()}>
+    <h2>"Rename {person.name}"</h2>
+    <form
+      edits={edit @draft}
+      key={person.id}
+      on.submit={
+        await Server.people.rename(person.id, form)
+        on.close()
+      }
+    >
+      <Field label="New name" value={edit @draft} required autofocus/>
+      <footer>
+        <button type="button" on.click={on.close()}>"Cancel"</button>
+        <button class="primary">"Save"</button>
       </footer>
     </form>
   </dialog.Dialog>

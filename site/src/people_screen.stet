@@ -7,7 +7,7 @@ import widgets/menus
 import ../../src/people { Account, Status }
 import ../../src/roles { Role }
 import ./layout { Shell }
-import ./people_dialogs { AddDialog, Slip, SlipDialog }
+import ./people_dialogs { AddDialog, RenameDialog, Slip, SlipDialog }
 
 view PeopleScreen() at "/people" in Shell {
   live everyone = await Server.people.list()
@@ -21,6 +21,7 @@ view PeopleScreen() at "/people" in Shell {
   live table = data_table.table(@everyone, person => person.id, @columns, default_sort: "name")
   var is_adding = false
   var slip: Slip? = none
+  var renaming_id: Text? = none
 
   <title>"People"</title>
   <main class="flow">
@@ -39,7 +40,11 @@ view PeopleScreen() at "/people" in Shell {
         match field {
           "name" => <span class="person"><Avatar name={person.name}/>{person.name}</span>
           "status" => <span class="status {tone(person.status)}">{describe(person.status)}</span>
-          "actions" => if not person.is_me { <Actions person={person} on.slip={@slip = value}/> }
+          "actions" => <Actions
+            person={person}
+            on.slip={@slip = value}
+            on.rename={@renaming_id = person.id}
+          />
           else => "{@table.cell_text(person, field)}"
         }
       }
@@ -47,6 +52,9 @@ view PeopleScreen() at "/people" in Shell {
   </main>
   if @is_adding {
     <AddDialog on.close={@is_adding = false} on.add={(@is_adding, @slip) = (false, value)}/>
+  }
+  if @everyone.first_where(person => person.id == @renaming_id) is some(person) {
+    <RenameDialog person={person} on.close={@renaming_id = none}/>
   }
   if @slip is some(slip) { <SlipDialog slip={slip} on.close={@slip = none}/> }
 }
@@ -63,7 +71,7 @@ table tone(status: Status) -> Literal {
   :left    => "muted"
 }
 
-view Actions(person: Account, on.slip: Slip) {
+view Actions(person: Account, on.slip: Slip, on.rename) {
   fn renew_slip() {
     detail = "Their password and any earlier slip will stop working."
     if await dialog.confirm(
@@ -96,11 +104,15 @@ view Actions(person: Account, on.slip: Slip) {
 
   <menus.Menu class="ghost icon" aria-label="Change {person.name}">
     view label() { <Icon name={icons.ellipsis}/> }
+    <menus.MenuItem on.click={on.rename()}>"Rename"</menus.MenuItem>
+    if person.role is :learner {
+      <menus.MenuLink href="/learners/{person.id}">"See their days"</menus.MenuLink>
+    }
     if person.status is :left {
       <menus.MenuItem on.click={await Server.people.set_left(person.id, false)}>
         "Bring back"
       </menus.MenuItem>
-    } else {
+    } else if not person.is_me {
       <menus.MenuItem on.click={await renew_slip()}>"New slip"</menus.MenuItem>
       for role in Role.all if role != person.role {
         <menus.MenuItem on.click={await set_role(role)}>"Make a {role.name}"</menus.MenuItem>
