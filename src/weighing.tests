@@ -1,6 +1,7 @@
 import calls { ExportCall }
+import tasks
 import test_tabs { BrowserTab, css }
-import server/scenarios { TestClient, anonymous }
+import server/scenarios { TestClient, anonymous, becomes_true, kill, start, wait }
 import ../share/climb { Weights }
 import ./account { as_trainer }
 import ./ladders { set_ladder, three_rungs }
@@ -114,6 +115,65 @@ test "only those in training are weighed, and a new weigher can't mend their own
   })
 }
 
+// ## Several people, and bad luck
+
+// How many entries the learner's day has.
+fn revisions(learner_id: Str, date: Date) -> Int {
+  line_of(as_trainer(), learner_id, date).slot.revision
+}
+
+test "of three weighers who record the same day at once, one succeeds" with scenarios {
+  play(() => {
+    set_ladder(three_rungs)
+    (asha, weighers) = (added("Asha").1, ["Wen", "Xi", "Yan"].map(name => added(name, :weigher).0))
+    simulate(only: [], () => {
+      replies = tasks.map_index(
+        3,
+        i => weighers[i].post_call(first_entry(asha, day(0), weighed(900 + i, 0))),
+      )
+      expect replies.count(reply => reply.status() == 200) == 1
+      winner = replies.find_where(reply => reply.status() == 200) else never
+      expect line_of(weighers[0], asha, day(0)).slot.mark == weighed(900 + winner, 0)
+    })
+  })
+}
+
+test "a late save is refused, even if the day has been cleared since" with scenarios {
+  play(() => {
+    set_ladder(three_rungs)
+    (trainer, (_, asha)) = (as_trainer(), added("Asha"))
+    put_down(trainer, asha, day(0), :absent)
+    put_down(trainer, asha, day(0), :blank)
+    expect trainer.send(first_entry(asha, day(0), :absent)) fails e
+      and e.code == "changed_elsewhere"
+  })
+}
+
+test "a weighing is saved once, even if the server crashes or its disk fails" with scenarios {
+  play(() => {
+    set_ladder(three_rungs)
+    ((wen, _), (_, asha)) = (added("Wen", :weigher), added("Asha"))
+    same_call = wen.with_header("idempotency-key", "first-weighing")
+    _ = simulate(() => same_call.post_call(first_entry(asha, day(0), weighed(900, 100))))
+    same_call.send(first_entry(asha, day(0), weighed(900, 100)))
+    kill()
+    start([])
+    expect line_of(wen, asha, day(0)).slot.mark == weighed(900, 100)
+      and revisions(asha, day(0)) == 1
+  })
+}
+
+test "the server refuses weights that the form wouldn't send" with scenarios {
+  play(() => {
+    set_ladder(three_rungs)
+    ((wen, _), (_, asha)) = (added("Wen", :weigher), added("Asha"))
+    honest = wen.new_call(first_entry(asha, day(0), weighed(9_876, 0)))
+    forged = honest.body.replace("9876", each("0", "-5", "100001"))
+    expect wen.post("/_calls/weighing/record", forged).status() == 400
+    expect wen.post("/_calls/weighing/record", honest.body).status() == 200
+  })
+}
+
 // ## Through the page
 
 pub fn weigh_by_form(tab: BrowserTab, name: Str, whole: Str, broken: Str) {
@@ -187,5 +247,61 @@ test "a weigher corrects an earlier day, until it's over a week old" with scenar
 
     tab.type("Day", "{day(-8)}")
     expect tab.has_text(css(".alert"), "only a trainer") and not tab.is_visible("Weigh Asha")
+  })
+}
+
+test "a weighing is saved once, whatever the network does" with scenarios, test_tabs {
+  play(() => {
+    set_ladder(three_rungs)
+    ((wen, _), (_, asha)) = (added("Wen", :weigher), added("Asha"))
+    tab = wen.open_tab("/weigh")
+    tab.set_network(
+      each(:lost_request(1), :lost_reply(1), :repeat(5s)),
+      only: "/_calls/weighing/record",
+    )
+    weigh_by_form(tab, "Asha", "900", "100")
+    wait(45s)
+    expect revisions(asha, day(0)) == 1 and tab.count(css("dialog")) == 0
+  })
+}
+
+test "a weigher who is overtaken sees the other's weights before replacing them"
+    with scenarios, test_tabs {
+  play(() => {
+    set_ladder(three_rungs)
+    ((wen, _), (xi, _), (_, asha)) = (added("Wen", :weigher), added("Xi", :weigher), added("Asha"))
+    tab = wen.open_tab("/weigh")
+    tab.click("Weigh Asha")
+    tab.type("Whole grams", "900")
+    tab.type("Broken grams", "100")
+    put_down(xi, asha, day(0), weighed(500, 50))
+    wait(each(0s, 5s))
+    tab.click("Save")
+    expect line_of(wen, asha, day(0)).slot.mark == weighed(500, 50)
+    expect becomes_true(
+      5s,
+      () => tab.has_text(css("dialog"), "Xi put down: 500 g whole, 50 g broken."),
+    )
+
+    wait(1s)
+    tab.click("Save")
+    expect line_of(wen, asha, day(0)).slot.mark == weighed(900, 100)
+  })
+}
+
+test "weights that are typed just before midnight are saved on their own day"
+    with scenarios, test_tabs {
+  play(() => {
+    wait(14h + 58m)
+    set_ladder(three_rungs)
+    ((wen, _), (_, asha)) = (added("Wen", :weigher), added("Asha"))
+    tab = wen.open_tab("/weigh")
+    tab.click("Weigh Asha")
+    tab.type("Whole grams", "900")
+    tab.type("Broken grams", "100")
+    wait(3m)
+    tab.click("Save")
+    expect revisions(asha, day(0)) == 1 and revisions(asha, day(1)) == 0
+    expect tab.is_visible("Tuesday, March 2, 2027") and tab.is_visible("Weigh Asha")
   })
 }

@@ -1,17 +1,29 @@
 // The weigh sheet for one day, which is today unless the address has a date.
 import icons { Icon }
 import locale
-import router
 import time { Date }
 import ../../src/weighing { Line, Sheet }
 import ./layout { Shell }
 import ./sheet_table { SheetTable }
 import ./weigh_dialog { WeighDialog }
 
-view WeighScreen(date: Date? = none) at "/weigh" in Shell {
-  live sheet = await Server.weighing.sheet(date)
+view WeighScreen(edit date: Date? = none) at "/weigh" in Shell {
+  live sheet = await Server.weighing.sheet(@date)
   var picked_id: Text? = none
   live picked = @sheet.lines.first_where(line => line.slot.learner_id == @picked_id)
+  var date_before_pick: Date? = none
+
+  // The sheet is held on its day while someone is being weighed, in case midnight passes meanwhile.
+  fn open_dialog(learner_id: Str) {
+    (@picked_id, @date_before_pick, @date) = (Text(learner_id), @date, @sheet.date)
+  }
+
+  fn close_dialog() { (@picked_id, @date) = (none, @date_before_pick) }
+
+  // Today's sheet has no date in its address, so that a screen that's left open turns with the day.
+  fn show(day: Date?) {
+    @date = if day == @sheet.today { none } else { day }
+  }
 
   <title>"Weigh sheet"</title>
   <main class="flow">
@@ -20,7 +32,7 @@ view WeighScreen(date: Date? = none) at "/weigh" in Shell {
         <h1>"Weigh sheet"</h1>
         <p>{locale.date(@sheet.date, :full)}</p>
       </hgroup>
-      <DayPicker sheet={@sheet}/>
+      <DayPicker sheet={@sheet} on.pick={show(value)}/>
     </header>
     if @sheet.refusal is some(reason) {
       <p class="alert warning">{reason}</p>
@@ -35,14 +47,14 @@ view WeighScreen(date: Date? = none) at "/weigh" in Shell {
         lines={@sheet.lines}
         ladder={ladder}
         may_record={@sheet.refusal is none}
-        on.pick={@picked_id = value}
+        on.pick={open_dialog(value)}
       />
       if @picked is some(line) {
         <WeighDialog
           key={line.slot.learner_id}
           line={line}
           ladder={ladder}
-          on.close={@picked_id = none}
+          on.close={close_dialog()}
         />
       }
     } else {
@@ -51,27 +63,18 @@ view WeighScreen(date: Date? = none) at "/weigh" in Shell {
   </main>
 }
 
-view DayPicker(sheet: Sheet) {
-  // Today's sheet has no date in its address, so that a screen that's left open turns with the day.
-  fn show(day: Date?) {
-    if day is some(other) and other != sheet.today {
-      router.replace("/weigh?date={other}")
-    } else {
-      router.replace("/weigh")
-    }
-  }
-
+view DayPicker(sheet: Sheet, on.pick: Date?) {
   <div class="row">
-    if sheet.date != sheet.today { <button on.click={show(none)}>"Today"</button> }
-    <button class="icon" aria-label="The day before" on.click={show(sheet.date.plus_days(-1))}>
+    if sheet.date != sheet.today { <button on.click={on.pick(none)}>"Today"</button> }
+    <button class="icon" aria-label="The day before" on.click={on.pick(sheet.date.plus_days(-1))}>
       <Icon name={icons.chevron_left}/>
     </button>
-    <input class="day" type="date" aria-label="Day" value={sheet.date} on.change={show(value)}/>
+    <input class="day" type="date" aria-label="Day" value={sheet.date} on.change={on.pick(value)}/>
     <button
       class="icon"
       aria-label="The day after"
       disabled={sheet.date >= sheet.today}
-      on.click={show(sheet.date.plus_days(1))}
+      on.click={on.pick(sheet.date.plus_days(1))}
     >
       <Icon name={icons.chevron_right}/>
     </button>
