@@ -48,6 +48,7 @@ pub view WeighDialog(line: Line, ladder: Ladder, on.close) {
       <h2>{line.name}</h2>
       <p>"{locale.date(line.slot.date, :full)}"</p>
     </hgroup>
+    // allow(unchecked-edit): the call takes a Seen of the day, so it can't undo an unseen change.
     <form key={line.slot.learner_id} on.submit={await save_weights(form)}>
       <p>
         "Rung {@start.rung}: "
