@@ -16,6 +16,7 @@
 
 .columns.even { align-items: stretch }
 
+.alert { max-width: none }
 .list small { white-space: normal }
 
 .signed-out { visibility: hidden }

@@ -194,6 +194,8 @@ test "a weigher fills in the sheet, which shows how each day went" with scenario
     tab = added("Wen", :weigher).0.open_tab("/weigh")
     weigh_by_form(tab, "Asha", "800", "200")
     weigh_by_form(tab, "Bo", "1,599", "400")
+    tab.type("Find a learner", "cy")
+    expect becomes_true(2s, () => not tab.is_visible("Weigh Di"))
     weigh_by_form(tab, "Cy", "900", "0")
     tab.click("Weigh Di")
     tab.click("Mark absent")

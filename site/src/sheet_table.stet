@@ -60,6 +60,12 @@ pub view SheetTable(lines: List<Line>, ladder: Ladder, may_record: Bool, on.pick
     on.query: @query = value,
   )
 
+  // The search is cleared, ready for the next person at the scale.
+  fn pick(learner_id: Text) {
+    @query.search = ""
+    on.pick(learner_id)
+  }
+
   <div class="row">
     <data_table.Search table={@table} label="Find a learner"/>
     <data_table.Filter table={@table} field="outcome"/>
@@ -67,6 +73,7 @@ pub view SheetTable(lines: List<Line>, ladder: Ladder, may_record: Bool, on.pick
   <data_table.Table
     table={@table}
     label="Weigh sheet"
+    class="sheet"
     empty="There are no learners yet. A trainer adds them under People."
   >
     view cell(row, field) {
@@ -82,7 +89,7 @@ pub view SheetTable(lines: List<Line>, ladder: Ladder, may_record: Bool, on.pick
           line = lines.first_where(it => it.slot.learner_id == row.id) else return
           <OutcomeBadges outcome={row.outcome} day={judged(line, ladder)}/>
         }
-        else => if may_record { <RecordButton row={row} on.click={on.pick(row.id)}/> }
+        else => if may_record { <RecordButton row={row} on.click={pick(row.id)}/> }
       }
     }
   </data_table.Table>

@@ -1,5 +1,6 @@
 .target { display: grid; align-content: space-between; gap: 1.25rem; background: var(--cream) }
 .target :is(h2, p) { margin: 0 }
+.target > * { margin: 0 }
 .figure { font-size: clamp(3rem, 9vw, 4.5rem); font-weight: 700; letter-spacing: -0.03em; line-height: 1.15 }
 .care { font-size: 1.375rem }
 .result { display: grid; gap: 0.375rem }

@@ -1,3 +1,4 @@
+form > p { margin: 0 }
 .scales { display: grid; grid-template-columns: 1fr 1fr; gap: 1rem }
 .scales .input { height: auto }
 .scales input { min-width: 0; height: 3.5rem; font-size: 1.75rem; font-weight: 600 }

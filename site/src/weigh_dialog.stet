@@ -59,7 +59,7 @@ pub view WeighDialog(line: Line, ladder: Ladder, on.close) {
       </p>
       if line.recorded_by is some(name) {
         <p class="alert">
-          "{name} put down: {words.describe(line.slot.mark)}. A change is kept beside that."
+          "{name} put down: {words.describe(line.slot.mark)}. If you change it, both stay in the log."
         </p>
       }
       <div class="scales">

@@ -1,4 +1,5 @@
-.day { width: auto }
+.picker { flex-wrap: nowrap; gap: 0.375rem }
+.day { width: 9.5rem; min-width: 0 }
 .tally { display: grid; gap: 0.4rem }
 .tally > * { margin: 0 }
 .tally progress { width: 100% }

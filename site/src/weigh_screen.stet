@@ -64,8 +64,8 @@ view WeighScreen(edit date: Date? = none) at "/weigh" in Shell {
 }
 
 view DayPicker(sheet: Sheet, on.pick: Date?) {
-  <div class="row">
-    if sheet.date != sheet.today { <button on.click={on.pick(none)}>"Today"</button> }
+  <div class="row picker">
+    <button disabled={sheet.date == sheet.today} on.click={on.pick(none)}>"Today"</button>
     <button class="icon" aria-label="The day before" on.click={on.pick(sheet.date.plus_days(-1))}>
       <Icon name={icons.chevron_left}/>
     </button>
