@@ -32,7 +32,10 @@ pub view Shell(children: view()) in Layout {
 
   <div class="shell">
     <header>
-      <a class="brand" href="/"><Kernel/>"Whole Kernels First"</a>
+      <a class="brand" href="/" aria-label="Whole Kernels First">
+        <Kernel/>
+        <span class="app-name">"Whole Kernels First"</span>
+      </a>
       <nav>
         if @me.role is :learner {
           <a href="/today" aria-current={current("today")}><Icon name={icons.sun}/>"Today"</a>
@@ -55,7 +58,7 @@ pub view Shell(children: view()) in Layout {
       <div class="row">
         <a class="button ghost" href="/account" aria-label="Your account">
           <Avatar name={@me.name}/>
-          <span class="wide-only">{@me.name}</span>
+          <span class="user-name wide-only">{@me.name}</span>
         </a>
         <button
           class="ghost icon"

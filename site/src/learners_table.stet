@@ -35,7 +35,7 @@ pub view LearnersTable(learners: List<Summary>, ladder: Ladder) {
   live table = data_table.table(@rows, row => row.id, @columns, default_sort: "name")
 
   <data_table.Search table={@table} label="Find a learner"/>
-  <data_table.Table table={@table} label="Learners">
+  <data_table.Table table={@table} label="Learners" class="learners">
     view cell(row, field) {
       match field {
         "name" => <a class="person row-link" href="/learners/{row.id}">

@@ -2,3 +2,5 @@
 @media (max-width: 64rem) {
   .sheet :global(:is(th, td):is(:nth-child(3), :nth-child(4), :nth-child(5))) { display: none }
 }
+
+.finder { flex-wrap: nowrap }

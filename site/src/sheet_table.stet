@@ -66,7 +66,7 @@ pub view SheetTable(lines: List<Line>, ladder: Ladder, may_record: Bool, on.pick
     on.pick(learner_id)
   }
 
-  <div class="row">
+  <div class="row finder">
     <data_table.Search table={@table} label="Find a learner"/>
     <data_table.Filter table={@table} field="outcome"/>
   </div>
