@@ -9,7 +9,7 @@ import ./logbook
 import ./state { State }
 
 const week_days = 7
-const recent_days = 7
+const recent_days = 5
 const days_to_be_stuck = 5
 
 // Why a trainer might want a word with someone, with the most pressing first.
