@@ -25,6 +25,7 @@ test "the overview adds up the last seven days of those in training" with scenar
     for offset in [-7, -6, 0] { put_down(trainer, asha, day(offset), good_day()) }
     put_down_past(bo, [good_day(), good_day(), good_day(), weighed(300, 200)])
     put_down(trainer, cy, day(0), :absent)
+    for mark in [good_day(), :blank] { put_down(trainer, bo, day(0), mark) }
     put_down(trainer, di, day(0), good_day())
     trainer.send(Server.people.set_left(di, true))
 

@@ -5,6 +5,7 @@ import ./ladders { set_ladder, three_rungs }
 import ./main { play }
 import ./people { added }
 import ./weighing { day, put_down, put_down_past, weighed }
+import ./overview
 
 // These are good and broken on every rung of `three_rungs`.
 pub fn good_day() -> Mark { weighed(1_800, 200) }
@@ -61,11 +62,24 @@ test "a weighing shows at once, and the target moves at midnight" with scenarios
     expect target_shown(tab) == "1,000 g with at least 80% whole"
     expect tab.texts(css(".result p"))
       == ["Weighed today: 1,100 g, 91% whole", "Tomorrow's target: 1,500 g, 80% whole"]
+    expect tab.texts(css(".run p")) == ["3 good days in a row to move up to 2,000 g."]
+    expect tab.is_visible("Rung 1 of 3")
 
     // The page asks again every two seconds.
     wait(5m + 3s)
     expect target_shown(tab) == "1,500 g with at least 80% whole" and tab.is_visible("Rung 2 of 3")
     expect tab.count(css(".result")) == 0
+  })
+}
+
+test "a learner sees that today is marked absent, until that's cleared" with scenarios, test_tabs {
+  play(() => {
+    (tab, trainer) = (after_days([]), as_trainer())
+    asha = people.id_of(trainer, "Asha")
+    put_down(trainer, asha, day(0), :absent)
+    expect becomes_true(3s, () => tab.texts(css(".result .badge")) == ["Absent"])
+    put_down(trainer, asha, day(0), :blank)
+    expect becomes_true(3s, () => tab.count(css(".result")) == 0)
   })
 }
 
@@ -77,6 +91,8 @@ test "a learner whose rung is taken off the ladder is on its top from tomorrow" 
     set_ladder(Ladder { targets: [1_000, 1_200], whole_percent: 80 })
     mine = asha.send(Server.progress.mine())
     expect mine.today?.standing.rung == 3 and mine.tomorrow?.standing.rung == 2
+    wait(24h)
+    expect as_trainer().send(Server.overview.everyone()).learners[0].rung == 2
   })
 }
 

@@ -193,6 +193,9 @@ test "a weigher fills in the sheet, which shows how each day went" with scenario
 
     tab = added("Wen", :weigher).0.open_tab("/weigh")
     weigh_by_form(tab, "Asha", "800", "200")
+    tab.click("Weigh Bo")
+    expect tab.is_visible("Rung 2: 1,500 g, at least 80% whole")
+    tab.click("Cancel")
     weigh_by_form(tab, "Bo", "1,599", "400")
     tab.type("Find a learner", "cy")
     expect becomes_true(2s, () => not tab.is_visible("Weigh Di"))
