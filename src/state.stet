@@ -14,7 +14,7 @@ import ./roles { Role }
 pub type PersonName = Text
   where not it.is_blank() and it.char_count() <= 100, "Enter a name of up to 100 characters."
 
-// `is_learning` is true while their account is a learner's and they haven't left. It's kept_set_up
+// `is_learning` is true while their account is a learner's and they haven't left. It's kept
 // here because a query that reads the State can't also read the accounts.
 pub data Person { name: PersonName, is_learning: Bool }
 
