@@ -45,8 +45,10 @@ The brief leaves these open. Each says what the app does today.
 - A day of 0 g isn't a weighing. It's marked absent instead.
 - A weigher is asked to confirm a day that's three times the target or more.
 - Weights and targets are in whole grams, up to 100,000. A ladder has 1 to 30 rungs, each heavier than the one below.
-- When the ladder changes, learners keep their rung's number and their run. Anyone above the new top stands on the top.
+- When the ladder changes, learners keep their rung's number and their run. Anyone above the new top stands on the top, and gets their old rung back only if it returns before they're next weighed.
 - A run on the top rung is kept, so if a rung is added, the next good day can raise the learner to it.
+- The chart has a column for each weighed day, and leaves out the others. The overview's "7 days" are today and the six before, for those now in training.
+- A learner is "worth a word" if their last weighed day had too much breakage, their last five were all careful but slow, or they have three good days in a row on the top rung.
 - "Today" is the date in the workshop's time zone, which is UTC until a trainer sets it. Once weighing has begun, it can't be changed to a zone where it's still yesterday.
 - Someone who has left, or has become a weigher or a trainer, is off the weigh sheet, and their days can be read but not changed.
 - No two people have the same name, so that a weigher can tell them apart.
