@@ -237,6 +237,59 @@ test "a weigher is told of a mistake before it's saved" with scenarios, test_tab
   })
 }
 
+// Types a learner's weights, and returns what the dialog says they'll mean.
+fn preview(tab: BrowserTab, whole: Str, broken: Str) -> Text {
+  tab.type("Whole grams", whole)
+  tab.type("Broken grams", broken)
+  tab.texts(css(".preview")).join("")
+}
+
+test "the preview counts the learner's run, so it shows a move before it's saved"
+    with scenarios, test_tabs {
+  play(() => {
+    set_ladder(three_rungs)
+    (good, broken) = (weighed(1_500, 0), weighed(1, 1))
+    put_down_past(added("Asha").1, [good, good, good, good, good])
+    put_down_past(added("Bo").1, [good, good, good, broken])
+
+    // Both are on rung 2, so the same weights differ only by the days before them.
+    tab = added("Wen", :weigher).0.open_tab("/weigh")
+    tab.click("Weigh Asha")
+    expect preview(tab, "1200", "300") == "1,500 g, 80% whole Met both Up to rung 3"
+    expect preview(tab, "1200", "299") == "1,499 g, 80% whole Careful but slow"
+    expect preview(tab, "1199", "301") == "1,500 g, 79.9% whole Too many broken"
+    tab.click("Cancel")
+
+    tab.click("Weigh Bo")
+    expect preview(tab, "1200", "300") == "1,500 g, 80% whole Met both"
+    expect preview(tab, "1199", "301") == "1,500 g, 79.9% whole Too many broken Down to rung 1"
+    tab.click("Save")
+
+    // A correction takes the day's place, and isn't previewed as the day after it.
+    tab.click("Change Bo")
+    expect preview(tab, "1000", "500") == "1,500 g, 66.6% whole Too many broken Down to rung 1"
+  })
+}
+
+test "a weigher has to confirm three times the learner's own target, but not a gram less"
+    with scenarios, test_tabs {
+  play(() => {
+    set_ladder(three_rungs)
+    ((wen, _), (_, asha)) = (added("Wen", :weigher), added("Asha"))
+    put_down_past(asha, List.filled(3, weighed(1_000, 0)))
+    tab = wen.open_tab("/weigh")
+    weigh_by_form(tab, "Asha", "4000", "500")
+    expect tab.is_visible("Is 4,500 g right?")
+    expect tab.is_visible("That's far above Asha's target of 1,500 g.")
+    tab.press("escape")
+    expect revisions(asha, day(0)) == 0
+
+    tab.type("Broken grams", "499")
+    tab.click("Save")
+    expect line_of(wen, asha, day(0)).slot.mark == weighed(4_000, 499)
+  })
+}
+
 test "a weigher corrects an earlier day, until it's over a week old" with scenarios, test_tabs {
   play(() => {
     set_ladder(three_rungs)
