@@ -5,6 +5,7 @@ import ./main { play }
 import ./people { added }
 import ./roles { Role }
 import ./weighing { day, line_of, put_down, put_down_past, weighed }
+import ./spreadsheet
 
 pub const three_rungs = Ladder { targets: [1_000, 1_500, 2_000], whole_percent: 80 }
 
@@ -93,5 +94,34 @@ test "a later change starts tomorrow, and leaves earlier days alone" with scenar
     expect line_of(trainer, asha, day(1)).start.rung == 2
     expect line_of(trainer, asha, day(2)).start.broken_run == 1
     expect trainer.open_tab("/ladder").texts(css(".card > .row")) == ["Today At least 90% whole"]
+  })
+}
+
+test "an earlier day's sheet, log and spreadsheet keep that day's ladder"
+    with scenarios, test_tabs {
+  play(() => {
+    set_ladder(three_rungs)
+    (trainer, (asha, id), same_weights) = (as_trainer(), added("Asha"), weighed(850, 150))
+    put_down(trainer, id, day(0), same_weights)
+    set_ladder(Ladder { targets: [1_200, 1_600], whole_percent: 90 })
+    wait(24h)
+    put_down(trainer, id, day(1), same_weights)
+
+    tab = trainer.open_tab("/weigh")
+    expect tab.texts(css("tbody tr")) == ["A Asha 1,200 g 850 g 150 g 85% Too many broken Change"]
+    tab.click("The day before")
+    expect tab.texts(css("tbody tr")) == ["A Asha 1,000 g 850 g 150 g 85% Met both Change"]
+    tab.click("Change Asha")
+    expect tab.is_visible("Rung 1: 1,000 g, at least 80% whole")
+    expect tab.texts(css(".preview")) == ["1,000 g, 85% whole Met both"]
+
+    expect asha.open_tab("/").texts(css("tbody tr")) == [
+      "Tue, Mar 2, 2027 1,200 g 850 g 150 g 85% Too many broken Trainer",
+      "Mon, Mar 1, 2027 1,000 g 850 g 150 g 85% Met both Trainer",
+    ]
+    expect trainer.send(Server.spreadsheet.all_days()).lines()[1..] == [
+      "Asha,2027-03-01,Met both,850,150,1,1000,80,1,Trainer",
+      "Asha,2027-03-02,Too many broken,850,150,1,1200,90,1,Trainer",
+    ]
   })
 }

@@ -7,6 +7,7 @@ import ./account { as_trainer }
 import ./ladders { set_ladder, three_rungs }
 import ./main { play }
 import ./people { added }
+import ./roles { Role }
 
 // The day that's `offset` days after the one on which a scene starts.
 pub fn day(offset: Int) -> Date {
@@ -112,6 +113,23 @@ test "only those in training are weighed, and a new weigher can't mend their own
 
     trainer.send(Server.people.set_left(bo_id, false))
     asha.send(first_entry(bo_id, day(0), :absent))
+  })
+}
+
+test "only a learner goes back on the sheet when they're brought back" with scenarios {
+  play(() => {
+    set_ladder(three_rungs)
+    role = each(Role.learner, Role.weigher, Role.trainer)
+    (trainer, (_, id)) = (as_trainer(), added("Asha", role))
+    for has_left in [true, false] { trainer.send(Server.people.set_left(id, has_left)) }
+    names = trainer.send(Server.weighing.sheet(none)).lines.map(it => it.name)
+    if role is :learner {
+      expect names == ["Asha"]
+    } else {
+      expect names.is_empty()
+      expect trainer.send(first_entry(id, day(0), :absent)) fails e
+        and e.message == "That person isn't in training."
+    }
   })
 }
 
