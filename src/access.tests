@@ -1,3 +1,4 @@
+import calls { Seen }
 import server/access_test { Customer }
 import server/scenarios { anonymous }
 import server/two_worlds
@@ -6,7 +7,7 @@ import ./ladders { set_ladder, three_rungs }
 import ./main { play }
 import ./people { added }
 import ./time_zone { set_zone }
-import ./weighing { day, first_entry, weighed }
+import ./weighing { day, first_entry, line_of, put_down, put_down_past, weighed }
 
 // This fails if a learner can see or change what's another's, or if anyone can use what's above
 // their role. It finds each export by itself.
@@ -30,6 +31,24 @@ test "a learner can't tell whether another was weighed, or how it went" with sce
     })
 
     expect bo.send(first_entry(asha_id, day(0), :absent)) fails e and e.kind is :forbidden
+  })
+}
+
+// Bo's own day is never corrected, and he stays on rung 1. So all that happens to Asha happens to
+// nobody else in the class, and a count or a flag about the class would differ.
+test "a learner can't tell that another was corrected, absent, raised or lowered" with scenarios {
+  set_time_limit(5m)
+  two_worlds.run(play_in_workshop, worlds => {
+    (trainer, (_, asha_id), (bo, bo_id)) = (as_trainer(), added("Asha"), added("Bo"))
+    trainer.send(first_entry(bo_id, day(0), weighed(900, 0)))
+    (good, broken) = (weighed(2_000, 0), weighed(1, 1))
+    _ = worlds.secretly(owner: trainer, outsiders: [bo, anonymous()], () => {
+      put_down_past(asha_id, [good, good, good, good, good, good, broken, broken, :absent, good])
+      put_down(trainer, asha_id, day(-1), :blank)
+      put_down(trainer, asha_id, day(0), good)
+      seen = Seen.of(line_of(trainer, asha_id, day(0)).slot)
+      trainer.post_call(Server.weighing.record(seen, broken))
+    })
   })
 }
 
