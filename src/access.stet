@@ -79,7 +79,10 @@ pub fn permit_recording(db: State, tx: Tx, learner_id: Str, date: Date) {
   permit(tx.role, :weigh)
   if learner_id == tx.user_id { fail calls.forbidden("You can't record your own weights.") }
   if not db.is_learning(learner_id) { fail calls.not_found("That person isn't in training.") }
-  if db.ladders.size() == 0 { fail calls.invalid("A trainer has to set the ladder first.") }
+  if calendar.ladder_on(db, date) is none {
+    fail calls.invalid("A trainer has to set the ladder first.")
+  }
+
   if date_refusal(tx.role, date, calendar.today(db, tx.now)) is some(reason) {
     fail calls.forbidden(reason)
   }

@@ -41,8 +41,44 @@ pub type State {
 pub State is store.Tables
 
 pub fn State.name_of(self, id: Str) -> Text { @people.get(id)?.name else "" }
-pub fn State.has_begun_weighing(self) -> Bool { @entries.size() > 0 }
-pub fn State.is_learning(self, id: Str) -> Bool { @people.get(id)?.is_learning == true }
+
+// The rules and the mutations both call these three, so only their claims would notice a mistake.
+pub fn State.has_begun_weighing(self) -> Bool {
+  claim result == (@entries.contents().size() > 0)
+
+  @entries.size() > 0
+}
+
+pub fn State.is_learning(self, id: Str) -> Bool {
+  claim result == (@people.row(id) is some(person) and person.is_learning)
+
+  @people.get(id)?.is_learning == true
+}
+
+// The number that a learner's next entry for this day gets.
+pub fn State.next_revision(self, learner_id: Str, date: Date) -> Int {
+  claim every revision: Int {
+    if @entries.row((learner_id, date, revision)) is not none { revision < result }
+  }
+
+  claim @entries.row((learner_id, date, result - 1)) is not none
+    or (result == 0 and every revision: Int { @entries.row((learner_id, date, revision)) is none })
+
+  if @keys_of_day(learner_id, date).last() is some(latest) { latest.2 + 1 } else { 0 }
+}
+
+fn State.keys_of_day(self, learner_id: Str, date: Date) -> List<EntryKey> {
+  claim every key in result { key.0 == learner_id and key.1 == date }
+  claim every key in result { @entries.row(key) is not none }
+  claim every i in 0..result.size { result[i] <= result[result.size - 1] }
+  claim every revision: Int {
+    if @entries.row((learner_id, date, revision)) is not none {
+      result.has((learner_id, date, revision))
+    }
+  }
+
+  @entries.all().under((learner_id, date)).keys()
+}
 
 pub const database = saved_state.Database<State>.new()
 
@@ -74,6 +110,12 @@ pub State is saved_state.Stored {
     )
     proved require kept_set_up
 
+    // Every screen finds a learner's days, and the name of whoever recorded one, through this list.
+    is_nobody_removed = people.all_changes(before.people, (_, _, person) => person is not none)
+    kept_is_nobody_removed =
+      tx.keeps_rule("nobody is taken off the list of people", is_nobody_removed)
+    proved require kept_is_nobody_removed
+
     starts_later = not before.has_begun_weighing()
       or ladders.all_changes(before.ladders, (start, _, _) => start > today)
     kept_starts_later =
@@ -96,8 +138,18 @@ pub State is saved_state.Stored {
     kept_is_only_added_to = tx.keeps_rule("an entry is never changed or erased", is_only_added_to)
     proved require kept_is_only_added_to
 
+    // Otherwise a correction could be saved, and yet not be the entry that counts.
+    is_added_last = entries.all_changes(
+      before.entries,
+      (key, _, _) => key.2 == before.next_revision(key.0, key.1),
+    )
+    kept_is_added_last = tx.keeps_rule("an entry goes after those that it corrects", is_added_last)
+    proved require kept_is_added_last
+
     is_for_learner = entries.all_changes(before.entries, (key, _, stored) => {
-      before.is_learning(key.0) and stored?.owner == key.0 and before.ladders.size() > 0
+      before.is_learning(key.0)
+        and stored?.owner == key.0
+        and calendar.ladder_on(before, key.1) is not none
     })
 
     kept_is_for_learner =

@@ -36,9 +36,15 @@ fn may_record(role: Role, learner_id: Str, date: Date) -> Bool {
 
 test "only a trainer changes the people, the ladder or the time zone" {
   role = each(Role.learner, Role.weigher, Role.trainer)
-  expect is_allowed(role, db => db.people.remove("bo")) == (role is :trainer)
+  renamed = Person { name: "Bo Lin", is_learning: false }
+  expect is_allowed(role, db => db.people.put(each("bo", "cy"), renamed)) == (role is :trainer)
   expect is_allowed(role, db => db.ladders.put(day(1), one_rung)) == (role is :trainer)
   expect is_allowed(role, db => { db.time_zone = "Asia/Kolkata" }) == (role is :trainer)
+}
+
+test "nobody is taken off the list of people, whether or not they have entries" {
+  id = each("asha", "bo")
+  expect not is_allowed(each(Role.learner, Role.weigher, Role.trainer), db => db.people.remove(id))
 }
 
 test "once weighing has begun, a new ladder waits for tomorrow" {
@@ -68,12 +74,19 @@ test "an entry is never changed or erased" {
   expect not is_allowed(:trainer, db => db.entries.remove(key))
 }
 
+test "an entry goes after those that it corrects" {
+  revision = each(-1, 1, 2)
+  expect is_allowed(:trainer, db => db.entries.put(("asha", day(-1), revision), absence("asha")))
+    == (revision == 1)
+}
+
 test "an entry belongs to a learner who has a ladder to climb" {
   expect not may_record(:trainer, each("bo", "nobody"), today)
   expect not is_allowed(:trainer, db => db.entries.put(("asha", today, 0), absence("bo")))
 
   var no_ladder = workshop()
   no_ladder.ladders.clear()
+  if each(false, true) { no_ladder.ladders.put(day(1), one_rung) }
   expect not is_allowed(:trainer, before: no_ladder, db => {
     db.entries.put(("asha", today, 0), absence("asha"))
   })

@@ -46,9 +46,9 @@ fn line(db: State, user: User, learner_id: Str, date: Date) -> Line {
 }
 
 fn slot(db: State, user: User, learner_id: Str, date: Date) -> Slot {
-  entries = db.entries.all().under((learner_id, date)).values()
-  latest = entries.last() else return Slot { learner_id, date }
-  Slot { learner_id, date, mark: access.open(user, latest).mark, revision: entries.size }
+  revision = db.next_revision(learner_id, date)
+  latest = db.entries.get((learner_id, date, revision - 1)) else return Slot { learner_id, date }
+  Slot { learner_id, date, mark: access.open(user, latest).mark, revision }
 }
 
 // This makes a day's first entry, and each correction to it.
