@@ -34,6 +34,7 @@ The brief leaves these open. Each says what the app does today.
 ### The record
 - A learner's day counts once, however often it's saved.
 - Nothing that was recorded is ever erased. A correction is added beside it, with who made it and when.
+- Nobody is removed from the list of people, so their days, and their name on what they recorded, stay in the log.
 - Nobody overwrites a record that they haven't seen.
 - Nobody is weighed for a day that hasn't come, or before there's a ladder.
 - A day is judged by the ladder that stood on that day. Once weighing has begun, a change to the ladder starts tomorrow.
@@ -51,5 +52,5 @@ The brief leaves these open. Each says what the app does today.
 - A learner is "worth a word" if their last weighed day had too much breakage, their last five were all careful but slow, or they have three good days in a row on the top rung.
 - "Today" is the date in the workshop's time zone, which is UTC until a trainer sets it. Once weighing has begun, it can't be changed to a zone where it's still yesterday.
 - Someone who has left, or has become a weigher or a trainer, is off the weigh sheet, and their days can be read but not changed.
-- No two people have the same name, so that a weigher can tell them apart.
+- No two people have the same name, so that a weigher can tell them apart. A trainer who is added by ADMIN_EMAIL is called "Trainer", or "Trainer 2" and so on if that's taken.
 - A slip works once, within a week. A new slip ends the person's old password and signs them out. A trainer has to be made a weigher before they can be given one.

@@ -5,7 +5,6 @@
 // they use that to choose their own password.
 import calls { Edit }
 import fields
-import unicode
 import server/backend { ShownOnce, Staff, Tx }
 import server/members
 import server/password_reset
@@ -23,9 +22,20 @@ pub fn add_first_trainer() {
     Role.trainer.rank(),
     (draft, trainer) => {
       if draft.tx.role < Role.trainer.rank() { panic("this change is the new trainer's own") }
-      draft.state.people.insert(trainer.id, Person { name: "Trainer", is_learning: false })
+      name = free_trainer_name(draft.state)
+      draft.state.people.insert(trainer.id, Person { name, is_learning: false })
     },
   )
+}
+
+fn free_trainer_name(db: State) -> Text {
+  var name = "Trainer", number = 1
+  while not db.people_named(name).is_empty() {
+    number += 1
+    name = "Trainer {number}"
+  }
+
+  name
 }
 
 pub type PersonName = state.PersonName
@@ -86,11 +96,8 @@ export mutation rename(_: Staff, edit db: State, id: Text, change: Edit<PersonNa
 
 // A weigher picks each learner by name, so two who shared one would get each other's weights.
 fn check_name_is_free(db: State, name: Str, except_id: Str) {
-  wanted = unicode.name_key(name)
-  for row in db.people.all() {
-    if row.key() != except_id and unicode.name_key(row.value().name) == wanted {
-      fail calls.invalid("Someone already has that name. Add something that tells them apart.")
-    }
+  if db.people_named(name).any(id => id != except_id) {
+    fail calls.invalid("Someone already has that name. Add something that tells them apart.")
   }
 }
 

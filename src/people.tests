@@ -1,5 +1,5 @@
 import test_tabs { css }
-import server/scenarios { TestClient, anonymous }
+import server/scenarios { TestClient, anonymous, start }
 import ./account { as_trainer, signed_in }
 import ./main { play }
 
@@ -33,6 +33,14 @@ test "no two people have the same name" with scenarios {
     expect trainer.send(Server.people.rename(bo, Edit.of("Bo", "ASHA"))) fails e
       and e.message.starts_with("Someone already has that name.")
     expect trainer.send(Server.people.rename(bo, Edit.of("Bo", "BO"))) == "BO"
+  })
+}
+
+test "a trainer who is added by the settings doesn't take another's name" with scenarios {
+  play(() => {
+    for address in ["second@example.com", "third@example.com"] { start(["ADMIN_EMAIL={address}"]) }
+    names = signed_in("third@example.com").send(Server.people.list()).map(it => it.name)
+    expect names.sorted() == ["Trainer", "Trainer 2", "Trainer 3"]
   })
 }
 

@@ -1,6 +1,7 @@
 // What the server saves, and the rules that it follows. Rows are held in memory, and each change is
 // synced to a log on disk before the reply is sent.
 import time { Date }
+import unicode
 import server/members
 import server/private_rows { Private }
 import server/saved_state
@@ -41,6 +42,12 @@ pub type State {
 pub State is store.Tables
 
 pub fn State.name_of(self, id: Str) -> Text { @people.get(id)?.name else "" }
+
+// The ids of those whose name reads the same as this one.
+pub fn State.people_named(self, name: Str) -> List<Text> {
+  wanted = unicode.name_key(name)
+  @people.all().keys().filter(id => unicode.name_key(@name_of(id)) == wanted)
+}
 
 // The rules and the mutations both call these three, so only their claims would notice a mistake.
 pub fn State.has_begun_weighing(self) -> Bool {
@@ -115,6 +122,13 @@ pub State is saved_state.Stored {
     kept_is_nobody_removed =
       tx.keeps_rule("nobody is taken off the list of people", is_nobody_removed)
     proved require kept_is_nobody_removed
+
+    has_own_name = people.all_new_values(
+      before.people,
+      person => person.name,
+      name => after.people_named(name).size == 1,
+    )
+    tx.guard_rule("no two people have the same name", has_own_name)
 
     starts_later = not before.has_begun_weighing()
       or ladders.all_changes(before.ladders, (start, _, _) => start > today)

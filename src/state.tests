@@ -47,6 +47,12 @@ test "nobody is taken off the list of people, whether or not they have entries" 
   expect not is_allowed(each(Role.learner, Role.weigher, Role.trainer), db => db.people.remove(id))
 }
 
+test "no two people have the same name" {
+  namesake = Person { name: each("asha", " ASHA"), is_learning: true }
+  expect not is_allowed(:trainer, db => db.people.put(each("bo", "cy"), namesake))
+  expect is_allowed(:trainer, db => db.people.put("asha", namesake))
+}
+
 test "once weighing has begun, a new ladder waits for tomorrow" {
   harder = Ladder { targets: [2_000], whole_percent: 90 }
   start = each(calendar.beginning, day(-1), today)
