@@ -87,6 +87,12 @@ fn State.keys_of_day(self, learner_id: Str, date: Date) -> List<EntryKey> {
   @entries.all().under((learner_id, date)).keys()
 }
 
+// Whether this person's `is_learning` says what their account does.
+fn State.agrees_with(self, accounts: members.Members, id: Str) -> Bool {
+  account = accounts.get(id) else return true
+  @is_learning(id) == (account.role == Role.learner.rank() and not account.disabled)
+}
+
 pub const database = saved_state.Database<State>.new()
 
 pub const store_options: saved_state.Options = saved_state.Options {
@@ -129,6 +135,12 @@ pub State is saved_state.Stored {
       name => after.people_named(name).size == 1,
     )
     tx.guard_rule("no two people have the same name", has_own_name)
+
+    // The accounts are the library's, so this looks at each one that a change may have affected.
+    is_in_step = people.all_changes(before.people, (id, _, _) => after.agrees_with(tx.members, id))
+      and tx.members.new_roles().all(given => after.agrees_with(tx.members, given.id))
+      and entries.all_changes(before.entries, (key, _, _) => after.agrees_with(tx.members, key.0))
+    tx.guard_rule("just the learners who haven't left are in training", is_in_step)
 
     starts_later = not before.has_begun_weighing()
       or ladders.all_changes(before.ladders, (start, _, _) => start > today)

@@ -53,6 +53,32 @@ test "no two people have the same name" {
   expect is_allowed(:trainer, db => db.people.put("asha", namesake))
 }
 
+type Change = listing | role | weighing
+
+test "just the learners who haven't left are in training" {
+  (role, has_left, is_learning) =
+    (each(Role.learner, Role.weigher, Role.trainer), each(false, true), each(false, true))
+  change = each(Change.listing, Change.role, Change.weighing)
+  var tx = saved_state.fake_tx("me", today.start_of_day(), Role.trainer.rank())
+  id = copy members.add_account(edit tx, "cy", members.no_password(), database).id
+  if role is not :learner or change is :role {
+    members.set_role(edit tx, id, role.rank(), members.allowed_by_app(), database)
+  }
+
+  if has_left {
+    members.disable(edit tx, id, members.allowed_by_app(), database)
+  }
+
+  var after = workshop()
+  after.people.put(id, Person { name: "Cy", is_learning })
+  before = if change is :listing { workshop() } else { copy after }
+  if change is :weighing { after.entries.put((id, today, 0), absence(id)) }
+  saved_state.run_rules(before, after, edit tx)
+
+  is_right = is_learning == (role is :learner and not has_left)
+  expect (tx.broken_rule is none) == (is_right and (is_learning or change is not :weighing))
+}
+
 test "once weighing has begun, a new ladder waits for tomorrow" {
   harder = Ladder { targets: [2_000], whole_percent: 90 }
   start = each(calendar.beginning, day(-1), today)
