@@ -96,6 +96,11 @@ pub fn Climb.new() -> Climb {
 
 pub fn Climb.standing(self) -> Standing { @days.last()?.after else Standing {} }
 
+// Where the learner stood on the morning of `date`.
+pub fn Climb.standing_before(self, date: Date) -> Standing {
+  @days.last_where(day => day.date < date)?.after else Standing {}
+}
+
 // Adds the learner's next day. It has no weights if they were absent.
 pub fn Climb.add(edit self, date: Date, weights: Weights?, ladder: Ladder) {
   claim if weights is none { identical(self, old self) }

@@ -24,11 +24,10 @@ pub fn days_of(db: State, user: User, learner_id: Str) -> List<Day> {
   days
 }
 
-// Returns the learner's climb as it was on the morning of `date`.
-pub fn climb_before(db: State, days: [Day], date: Date) -> Climb {
+// This judges every day, even one that's in the future because the clock has been set back.
+pub fn climb_of(db: State, days: [Day]) -> Climb {
   var climb = Climb()
   for day in days {
-    if day.date >= date { break }
     ladder = calendar.ladder_on(db, day.date) else panic("weighing needs a ladder")
     climb.add(day.date, day.entry.mark.weights(), ladder)
   }

@@ -1,7 +1,7 @@
 // Every learner at a glance, for a trainer who is deciding whom to sit with.
 import time { Date }
 import server/backend { Now, User }
-import ../share/climb { days_to_rise, JudgedDay, Standing }
+import ../share/climb { days_to_rise, JudgedDay }
 import ../share/ladder { Ladder, Rung }
 import ./access
 import ./calendar
@@ -39,13 +39,13 @@ export query everyone(user: User, db: State, now: Now) -> Overview {
 
 fn summary(db: State, user: User, id: Str, today: Date) -> Summary {
   days = logbook.days_of(db, user, id)
-  weighed = logbook.climb_before(db, days, calendar.day_after(today)).days
-  morning = weighed.last_where(day => day.date < today)?.after else Standing {}
+  so_far = logbook.climb_of(db, days)
+  weighed = so_far.days[..so_far.days.partition_point(day => day.date <= today)]
   this_week = weighed.filter(day => time.days_between(day.date, today) < week_days)
   Summary {
     id,
     name: db.name_of(id),
-    rung: min(morning.rung, calendar.ladder_on(db, today)?.top() else 1),
+    rung: min(so_far.standing_before(today).rung, calendar.ladder_on(db, today)?.top() else 1),
     is_recorded_today: days.any(day => day.date == today and day.entry.mark is not :blank),
     week: Week {
       whole: this_week.sum(day => day.weights.whole),

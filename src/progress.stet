@@ -39,13 +39,13 @@ export query of(user: User, db: State, now: Now, id: Text) -> Progress {
   days = logbook.days_of(db, user, id)
   today = calendar.today(db, now)
   tomorrow = calendar.day_after(today)
-  so_far = logbook.climb_before(db, days, tomorrow)
+  so_far = logbook.climb_of(db, days)
   judged = Map.of(so_far.days, day => (day.date, copy day))
   Progress {
     name: person.name,
     is_learning: person.is_learning,
     date: today,
-    today: place(db, logbook.climb_before(db, days, today), today),
+    today: place(db, so_far, today),
     tomorrow: place(db, so_far, tomorrow),
     days: days.map(day => LoggedDay {
       date: day.date,
@@ -58,7 +58,7 @@ export query of(user: User, db: State, now: Now, id: Text) -> Progress {
 
 fn place(db: State, so_far: Climb, date: Date) -> Place? {
   ladder = try calendar.ladder_on(db, date)
-  Place { standing: so_far.standing().on(ladder), ladder }
+  Place { standing: so_far.standing_before(date).on(ladder), ladder }
 }
 
 fn signed(db: State, entry: Entry) -> SignedMark {

@@ -6,6 +6,7 @@ import ./main { play }
 import ./people { added }
 import ./progress { good_day }
 import ./weighing { day, put_down, put_down_past, weighed }
+import ./overview
 
 test "the spreadsheet has each day as it stands, even after a learner leaves"
     with scenarios, test_tabs {
@@ -25,6 +26,23 @@ test "the spreadsheet has each day as it stands, even after a learner leaves"
       "Asha,2027-02-26,Met both,1800,200,1,1000,80,1,Trainer",
       "Asha,2027-02-28,Met both,950,50,1,1000,80,2,Trainer",
     ]
+  })
+}
+
+test "a weighed day isn't listed as absent after the server's clock is set back" with scenarios {
+  play(() => {
+    set_ladder(three_rungs)
+    (trainer, (asha, id)) = (as_trainer(), added("Asha"))
+    put_down_past(id, [good_day(), good_day()])
+    put_down(trainer, id, day(0), good_day())
+    scenarios.move_clock(-24h)
+    expect trainer.send(Server.spreadsheet.all_days()).lines().last()
+      == "Asha,2027-03-01,Met both,1800,200,1,1000,80,2,Trainer"
+
+    // That day is tomorrow again, so it hasn't moved her yet.
+    mine = asha.send(Server.progress.mine())
+    expect mine.date == day(-1) and mine.tomorrow?.standing.rung == 1
+    expect trainer.send(Server.overview.everyone()).learners[0].week.whole == 3_600
   })
 }
 

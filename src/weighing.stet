@@ -40,7 +40,7 @@ fn line(db: State, user: User, learner_id: Str, date: Date) -> Line {
   Line {
     name: db.name_of(learner_id),
     slot: slot(db, user, learner_id, date),
-    start: logbook.climb_before(db, days, date).standing(),
+    start: logbook.climb_of(db, days).standing_before(date),
     recorded_by: day.map(it => db.name_of(it.entry.by)),
   }
 }
