@@ -84,6 +84,10 @@ pub fn Standing.work_day(self, date: Date, weights: Weights, ladder: Ladder) -> 
 
 // A learner's weighed days, oldest first.
 pub type Climb { pub readonly days: List<JudgedDay> = [] }
+  // No day counts twice, or out of its turn.
+  claim every j in 0..@days.size {
+    every i in 0..j { @days[i].date < @days[j].date }
+  }
   claim every i in 0..@days.size { moves_by_the_rules(@days, i) }
   claim every i in 0..@days.size { does_no_harm(@days, i) }
   claim every i in 0..@days.size { has_right_runs(@days, i) }
@@ -98,15 +102,24 @@ pub fn Climb.standing(self) -> Standing { @days.last()?.after else Standing {} }
 
 // Where the learner stood on the morning of `date`.
 pub fn Climb.standing_before(self, date: Date) -> Standing {
+  claim if @days.all(day => day.date >= date) { result == Standing { rung: 1 } }
+  claim every i in 0..@days.size {
+    if @days[i].date < date and (i + 1 == @days.size or @days[i + 1].date >= date) {
+      result == @days[i].after
+    }
+  }
+
   @days.last_where(day => day.date < date)?.after else Standing {}
 }
 
 // Adds the learner's next day. It has no weights if they were absent.
 pub fn Climb.add(edit self, date: Date, weights: Weights?, ladder: Ladder) {
+  proved require every day in @days { day.date < date }
   claim if weights is none { identical(self, old self) }
   claim if weights is some(weighed) {
     @days.size == (old @days).size + 1
       and @days[..@days.size - 1] == old @days
+      and @days[@days.size - 1].date == date
       and is_judged_by(@days[@days.size - 1], weighed, ladder)
   }
 
@@ -117,7 +130,7 @@ pub fn Climb.add(edit self, date: Date, weights: Weights?, ladder: Ladder) {
 // ## The rules, as the brief gives them
 // These look back over the days, where the code above keeps counts.
 
-spec fn is_judged_by(day: JudgedDay, weights: Weights, ladder: Ladder) -> Bool {
+pub spec fn is_judged_by(day: JudgedDay, weights: Weights, ladder: Ladder) -> Bool {
   day.weights == weights
     and day.top == ladder.targets.size
     and day.rung <= day.top

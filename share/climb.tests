@@ -1,5 +1,5 @@
 const three_rungs = Ladder { targets: [1_000, 1_500, 2_000], whole_percent: 80 }
-const some_day = time.date(Moment.epoch())
+const first_day = time.date(Moment.epoch())
 
 // Each letter is a day: Good, Slow, Broken or Absent.
 fn add_days(edit climb: Climb, letters: Str, ladder: Ladder) {
@@ -11,7 +11,7 @@ fn add_days(edit climb: Climb, letters: Str, ladder: Ladder) {
       else => none
     }
 
-    climb.add(some_day, weights, ladder)
+    climb.add(first_day.plus_days(climb.days.size) else panic("that's a date"), weights, ladder)
   }
 }
 

@@ -1,6 +1,7 @@
 // The workshop's days, and the ladder that stands on each.
 import time { Date }
 import tzdata
+import server/store
 import ../share/ladder { Ladder }
 import ./state { State }
 
@@ -16,5 +17,50 @@ pub fn day_after(date: Date) -> Date { date.plus_days(1) else panic("the calenda
 
 // This is none only until a trainer has set the first one.
 pub fn ladder_on(db: State, date: Date) -> Ladder? {
-  db.ladders.all().through(date).reversed().limit(1).values().first()
+  claim if result is some(ladder) { stands_on(db, ladder, date) } else { has_no_ladder(db, date) }
+
+  db.ladders.get(try latest_start(db, date))
+}
+
+fn latest_start(db: State, date: Date) -> Date? {
+  claim if result is some(start) {
+    is_latest_start(db, start, date)
+  } else {
+    has_no_ladder(db, date)
+  }
+
+  prove every start: Date { is_through(start, date) == (start <= date) } by {
+    keys_compare_as_dates(start, date)
+  }
+
+  db.ladders.all().through(date).reversed().limit(1).keys().first()
+}
+
+// ## A ladder stands from the day that it starts until the next one does
+
+pub spec fn stands_on(db: State, ladder: Ladder, date: Date) -> Bool {
+  any start: Date {
+    is_latest_start(db, start, date) and db.ladders.row(start) == ladder
+  }
+}
+
+pub spec fn has_no_ladder(db: State, date: Date) -> Bool {
+  every start: Date {
+    if start <= date { db.ladders.row(start) is none }
+  }
+}
+
+spec fn is_latest_start(db: State, start: Date, date: Date) -> Bool {
+  start <= date and db.ladders.row(start) is not none and every later: Date {
+    if start < later <= date { db.ladders.row(later) is none }
+  }
+}
+
+// Whether the store's `through` keeps this key. It compares keys as they're saved.
+spec fn is_through(key: Date, limit: store.Prefix<Date>) -> Bool {
+  limit.follows(key) or limit.covers(key)
+}
+
+proof fn keys_compare_as_dates(key: Date, date: Date) {
+  claim is_through(key, date) == (key <= date)
 }

@@ -1,19 +1,70 @@
-// A learner's entries, gathered into days.
+// A learner's entries, gathered into days and judged. Every screen gets them from `of`.
 import time { Date }
 import server/backend { User }
-import ../share/climb { Climb }
+import server/private_rows { Private }
+import ../share/climb { Climb, is_judged_by, JudgedDay }
+import ../share/ladder { Ladder }
+import ../share/marks { Mark }
 import ./access
 import ./calendar
-import ./state { Entry, State }
+import ./state { Entry, EntryKey, State }
 
 // `entry` is the one that counts, and `replaced` has any that it corrects, oldest first.
 pub data Day { date: Date, entry: Entry, replaced: List<Entry> = [] }
 
-// Returns the days that have an entry, oldest first.
-pub fn days_of(db: State, user: User, learner_id: Str) -> List<Day> {
+// `days` has each day that has an entry, oldest first, and `climb` has those that were weighed.
+pub data Logbook { days: List<Day>, climb: Climb }
+
+pub fn of(db: State, user: User, learner_id: Str) -> Logbook {
+  claim if succeeds { is_log_of(result.days, db, learner_id) }
+  claim if succeeds { is_climb_of(result.climb, db, learner_id) }
+
+  days = days_of(db, user, learner_id)
+  Logbook { climb: climb_of(db, days), days }
+}
+
+fn rows_of(db: State, learner_id: Str) -> List<(EntryKey, Private<Entry>)> {
+  claim every (key, stored) in result {
+    key.0 == learner_id and identical(db.entries.row(key), some(stored))
+  }
+
+  claim every key: EntryKey {
+    if key.0 == learner_id and db.entries.row(key) is not none {
+      any row in result { row.0 == key }
+    }
+  }
+
+  claim every j in 0..result.size {
+    every i in 0..j { result[i].0 < result[j].0 }
+  }
+
+  claim every i in 0..result.size {
+    if i + 1 == result.size or result[i + 1].0.1 != result[i].0.1 { is_latest(db, result[i].0) }
+  }
+
+  db.entries.all().under(learner_id).to_list()
+}
+
+fn days_of(db: State, user: User, learner_id: Str) -> List<Day> {
+  claim if succeeds { is_log_of(result, db, learner_id) }
+
+  rows = rows_of(db, learner_id)
   var days = List<Day>()
-  for row in db.entries.all().under(learner_id) {
-    (date, entry) = (row.key().1, access.open(user, row.value()))
+  for at, (key, stored) in rows {
+    invariant is_in_order(days) and (at == 0) == days.is_empty()
+    invariant if days.last() is some(last) {
+      last.date == rows[at - 1].0.1 and mark_in(rows[at - 1].1) == last.entry.mark
+    }
+
+    invariant every i in 0..days.size - 1 {
+      counts(db, learner_id, days[i].date, days[i].entry.mark)
+    }
+
+    invariant every i in 0..at {
+      any day in days { day.date == rows[i].0.1 }
+    }
+
+    (date, entry) = (key.1, access.open(user, stored))
     if edit days.last() is some(day) and day.date == date {
       day.replaced.push(replace(edit day.entry, entry))
     } else {
@@ -25,12 +76,92 @@ pub fn days_of(db: State, user: User, learner_id: Str) -> List<Day> {
 }
 
 // This judges every day, even one that's in the future because the clock has been set back.
-pub fn climb_of(db: State, days: [Day]) -> Climb {
+fn climb_of(db: State, days: [Day]) -> Climb {
+  proved require is_in_order(days)
+  claim judges_each(result, days, db)
+
   var climb = Climb()
-  for day in days {
+  for at, day in days {
+    invariant judges_each(climb, days[..at], db)
+
     ladder = calendar.ladder_on(db, day.date) else panic("weighing needs a ladder")
     climb.add(day.date, day.entry.mark.weights(), ladder)
   }
 
   climb
+}
+
+spec fn is_in_order(days: [Day]) -> Bool {
+  every j in 0..days.size {
+    every i in 0..j { days[i].date < days[j].date }
+  }
+}
+
+spec fn judges_each(climb: Climb, days: [Day], db: State) -> Bool {
+  every judged in climb.days {
+    has_its_days_ladder(db, judged) and any day in days {
+      day.date == judged.date and day.entry.mark == :weighed(judged.weights)
+    }
+  }
+    and every day in days {
+      if day.entry.mark is :weighed(_) {
+        any judged in climb.days { judged.date == day.date }
+      }
+    }
+}
+
+// ## What the saved rows mean
+// These look rows up by their keys, where the code above walks through them.
+
+spec fn mark_in(stored: Private<Entry>?) -> Mark? {
+  row = try stored
+  row.read(private_rows.read_as(row.owner))?.mark
+}
+
+spec fn is_latest(db: State, key: EntryKey) -> Bool {
+  db.entries.row(key) is not none and every later: Int {
+    if later > key.2 { db.entries.row((key.0, key.1, later)) is none }
+  }
+}
+
+// Whether `mark` is the last that was put down for this learner's day.
+pub spec fn counts(db: State, learner_id: Str, date: Date, mark: Mark) -> Bool {
+  any key: EntryKey {
+    key.0 == learner_id
+      and key.1 == date
+      and is_latest(db, key)
+      and mark_in(db.entries.row(key)) == mark
+  }
+}
+
+// Each day that has an entry is there once, in order, with its latest mark, and no other day is.
+pub spec fn is_log_of(days: [Day], db: State, learner_id: Str) -> Bool {
+  is_in_order(days)
+    and every day in days { counts(db, learner_id, day.date, day.entry.mark) }
+    and every key: EntryKey {
+      if key.0 == learner_id and db.entries.row(key) is not none {
+        any day in days { day.date == key.1 }
+      }
+    }
+}
+
+// Each day whose latest mark is a weighing is there, with those weights and that day's ladder, and
+// no other day is. A Climb's own claims put its days in order, and say how they move the learner.
+pub spec fn is_climb_of(climb: Climb, db: State, learner_id: Str) -> Bool {
+  every day in climb.days {
+    counts(db, learner_id, day.date, :weighed(day.weights)) and has_its_days_ladder(db, day)
+  }
+    and every key: EntryKey {
+      if key.0 == learner_id
+          and is_latest(db, key)
+          and mark_in(db.entries.row(key)) is some(:weighed(_)) {
+        any day in climb.days { day.date == key.1 }
+      }
+    }
+}
+
+spec fn has_its_days_ladder(db: State, day: JudgedDay) -> Bool {
+  any ladder: Ladder {
+    calendar.stands_on(db, ladder, day.date) and is_judged_by(day, day.weights, ladder)
+  }
 }

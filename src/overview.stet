@@ -5,7 +5,7 @@ import ../share/climb { days_to_rise, JudgedDay }
 import ../share/ladder { Ladder, Rung }
 import ./access
 import ./calendar
-import ./logbook
+import ./logbook { Logbook }
 import ./state { State }
 
 const week_days = 7
@@ -38,8 +38,7 @@ export query everyone(user: User, db: State, now: Now) -> Overview {
 }
 
 fn summary(db: State, user: User, id: Str, today: Date) -> Summary {
-  days = logbook.days_of(db, user, id)
-  so_far = logbook.climb_of(db, days)
+  Logbook { days, climb: so_far } = logbook.of(db, user, id)
   weighed = so_far.days[..so_far.days.partition_point(day => day.date <= today)]
   this_week = weighed.filter(day => time.days_between(day.date, today) < week_days)
   Summary {

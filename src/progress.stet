@@ -36,18 +36,17 @@ export query mine(user: User, db: State, now: Now) -> Progress { of(user, db, no
 
 export query of(user: User, db: State, now: Now, id: Text) -> Progress {
   person = access.person(db, user, id)
-  days = logbook.days_of(db, user, id)
+  log = logbook.of(db, user, id)
   today = calendar.today(db, now)
   tomorrow = calendar.day_after(today)
-  so_far = logbook.climb_of(db, days)
-  judged = Map.of(so_far.days, day => (day.date, copy day))
+  judged = Map.of(log.climb.days, day => (day.date, copy day))
   Progress {
     name: person.name,
     is_learning: person.is_learning,
     date: today,
-    today: place(db, so_far, today),
-    tomorrow: place(db, so_far, tomorrow),
-    days: days.map(day => LoggedDay {
+    today: place(db, log.climb, today),
+    tomorrow: place(db, log.climb, tomorrow),
+    days: log.days.map(day => LoggedDay {
       date: day.date,
       judged: judged.get(day.date),
       entry: signed(db, day.entry),

@@ -35,12 +35,12 @@ export query sheet(user: User, db: State, now: Now, date: Date?) -> Sheet {
 }
 
 fn line(db: State, user: User, learner_id: Str, date: Date) -> Line {
-  days = logbook.days_of(db, user, learner_id)
-  day = days.first_where(it => it.date == date)
+  log = logbook.of(db, user, learner_id)
+  day = log.days.first_where(it => it.date == date)
   Line {
     name: db.name_of(learner_id),
     slot: slot(db, user, learner_id, date),
-    start: logbook.climb_of(db, days).standing_before(date),
+    start: log.climb.standing_before(date),
     recorded_by: day.map(it => db.name_of(it.entry.by)),
   }
 }
