@@ -60,6 +60,10 @@ pub fn everyone(db: State, user: User) -> List<Text> {
 
 // The ids of those who are in training.
 pub fn learners(db: State, user: User) -> List<Text> {
+  claim if succeeds {
+    every id: Text { result.has(id) == db.is_learning(id) }
+  }
+
   everyone(db, user).filter(id => db.is_learning(id))
 }
 

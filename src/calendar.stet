@@ -17,7 +17,7 @@ pub fn day_after(date: Date) -> Date { date.plus_days(1) else panic("the calenda
 
 // This is none only until a trainer has set the first one.
 pub fn ladder_on(db: State, date: Date) -> Ladder? {
-  claim if result is some(ladder) { stands_on(db, ladder, date) } else { has_no_ladder(db, date) }
+  claim is_ladder_on(result, db, date)
 
   db.ladders.get(try latest_start(db, date))
 }
@@ -37,6 +37,10 @@ fn latest_start(db: State, date: Date) -> Date? {
 }
 
 // ## A ladder stands from the day that it starts until the next one does
+
+pub spec fn is_ladder_on(found: Ladder?, db: State, date: Date) -> Bool {
+  if found is some(ladder) { stands_on(db, ladder, date) } else { has_no_ladder(db, date) }
+}
 
 pub spec fn stands_on(db: State, ladder: Ladder, date: Date) -> Bool {
   any start: Date {

@@ -2,7 +2,7 @@
 import time { Date }
 import server/backend { User }
 import server/private_rows { Private }
-import ../share/climb { Climb, is_judged_by, JudgedDay }
+import ../share/climb { Climb, is_judged_by, JudgedDay, Standing }
 import ../share/ladder { Ladder }
 import ../share/marks { Mark }
 import ./access
@@ -113,7 +113,7 @@ spec fn judges_each(climb: Climb, days: [Day], db: State) -> Bool {
 // ## What the saved rows mean
 // These look rows up by their keys, where the code above walks through them.
 
-spec fn mark_in(stored: Private<Entry>?) -> Mark? {
+pub spec fn mark_in(stored: Private<Entry>?) -> Mark? {
   row = try stored
   row.read(private_rows.read_as(row.owner))?.mark
 }
@@ -158,6 +158,13 @@ pub spec fn is_climb_of(climb: Climb, db: State, learner_id: Str) -> Bool {
         any day in climb.days { day.date == key.1 }
       }
     }
+}
+
+// Whether the learner's earlier days had left them at `standing` on the morning of `date`.
+pub spec fn stood_at(db: State, learner_id: Str, date: Date, standing: Standing) -> Bool {
+  any climb: Climb {
+    is_climb_of(climb, db, learner_id) and climb.standing_before(date) == standing
+  }
 }
 
 spec fn has_its_days_ladder(db: State, day: JudgedDay) -> Bool {

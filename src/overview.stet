@@ -1,7 +1,7 @@
 // Every learner at a glance, for a trainer who is deciding whom to sit with.
 import time { Date }
 import server/backend { Now, User }
-import ../share/climb { days_to_rise, JudgedDay }
+import ../share/climb { days_to_rise, JudgedDay, Standing }
 import ../share/ladder { Ladder, Rung }
 import ./access
 import ./calendar
@@ -32,12 +32,28 @@ pub data Summary {
 pub data Overview { date: Date, ladder: Ladder?, learners: List<Summary> }
 
 export query everyone(user: User, db: State, now: Now) -> Overview {
+  claim if succeeds {
+    result.date == calendar.today(db, now) and calendar.is_ladder_on(result.ladder, db, result.date)
+  }
+
+  claim if succeeds {
+    every it in result.learners { is_rung_on(it.rung, db, it.id, result.date) }
+  }
+
+  claim if succeeds {
+    every id: Text {
+      db.is_learning(id) == any it in result.learners { it.id == id }
+    }
+  }
+
   today = calendar.today(db, now)
   learners = access.learners(db, user).map(id => summary(db, user, id, today))
   Overview { date: today, ladder: calendar.ladder_on(db, today), learners }
 }
 
 fn summary(db: State, user: User, id: Str, today: Date) -> Summary {
+  claim if succeeds { result.id == id and is_rung_on(result.rung, db, id, today) }
+
   Logbook { days, climb: so_far } = logbook.of(db, user, id)
   weighed = so_far.days[..so_far.days.partition_point(day => day.date <= today)]
   this_week = weighed.filter(day => time.days_between(day.date, today) < week_days)
@@ -65,4 +81,12 @@ fn note(weighed: [JudgedDay]) -> Note? {
 
   slow_days = latest(weighed, days_to_be_stuck).count(day => day.verdict is :slow)
   if slow_days == days_to_be_stuck { :stuck } else { none }
+}
+
+spec fn is_rung_on(rung: Rung, db: State, id: Str, date: Date) -> Bool {
+  any morning: Standing {
+    logbook.stood_at(db, id, date, morning) and every ladder: Ladder {
+      if calendar.stands_on(db, ladder, date) { rung == min(morning.rung, ladder.targets.size) }
+    }
+  }
 }

@@ -6,7 +6,7 @@ import ../share/ladder { Ladder }
 import ../share/marks { Mark }
 import ./access
 import ./calendar
-import ./logbook
+import ./logbook { Logbook }
 import ./state { Entry, State }
 
 // Where a learner stands on a day's ladder, before that day is weighed.
@@ -35,24 +35,44 @@ pub data Progress {
 export query mine(user: User, db: State, now: Now) -> Progress { of(user, db, now, user.id) }
 
 export query of(user: User, db: State, now: Now, id: Text) -> Progress {
+  claim if succeeds { result.date == calendar.today(db, now) }
+  claim if succeeds { is_place_on(result.today, db, id, result.date) }
+  claim if succeeds {
+    is_place_on(result.tomorrow, db, id, calendar.day_after(result.date))
+  }
+
+  claim if succeeds {
+    any log: Logbook {
+      logbook.is_log_of(log.days, db, id)
+        and logbook.is_climb_of(log.climb, db, id)
+        and lists(result.days, log)
+    }
+  }
+
   person = access.person(db, user, id)
   log = logbook.of(db, user, id)
   today = calendar.today(db, now)
   tomorrow = calendar.day_after(today)
-  judged = Map.of(log.climb.days, day => (day.date, copy day))
   Progress {
     name: person.name,
     is_learning: person.is_learning,
     date: today,
     today: place(db, log.climb, today),
     tomorrow: place(db, log.climb, tomorrow),
-    days: log.days.map(day => LoggedDay {
-      date: day.date,
-      judged: judged.get(day.date),
-      entry: signed(db, day.entry),
-      replaced: day.replaced.map(entry => signed(db, entry)),
-    }),
+    days: logged_days(db, log),
   }
+}
+
+fn logged_days(db: State, log: Logbook) -> List<LoggedDay> {
+  claim lists(result, log)
+
+  judged = Map.of(log.climb.days, day => (day.date, copy day))
+  log.days.map(day => LoggedDay {
+    date: day.date,
+    judged: judged.get(day.date),
+    entry: signed(db, day.entry),
+    replaced: day.replaced.map(entry => signed(db, entry)),
+  })
 }
 
 fn place(db: State, so_far: Climb, date: Date) -> Place? {
@@ -62,4 +82,21 @@ fn place(db: State, so_far: Climb, date: Date) -> Place? {
 
 fn signed(db: State, entry: Entry) -> SignedMark {
   SignedMark { mark: entry.mark, by: db.name_of(entry.by), at: entry.at }
+}
+
+spec fn is_place_on(shown: Place?, db: State, id: Str, date: Date) -> Bool {
+  Place { ladder, standing } = shown else return calendar.has_no_ladder(db, date)
+  calendar.stands_on(db, ladder, date) and any morning: Standing {
+    logbook.stood_at(db, id, date, morning)
+      and standing == Standing { ..morning, rung: min(morning.rung, ladder.targets.size) }
+  }
+}
+
+// Each of the log's days is listed with its mark, and with the climb's verdict if it has one.
+spec fn lists(shown: [LoggedDay], log: Logbook) -> Bool {
+  shown.size == log.days.size and every i, day in shown {
+    day.date == log.days[i].date
+      and day.entry.mark == log.days[i].entry.mark
+      and day.judged == log.climb.days.first_where(it => it.date == day.date)
+  }
 }

@@ -23,6 +23,18 @@ pub data Sheet { date: Date, today: Date, ladder: Ladder?, refusal: Text?, lines
 
 // With no date, this is today's.
 export query sheet(user: User, db: State, now: Now, date: Date?) -> Sheet {
+  claim if succeeds { result.date == (date else calendar.today(db, now)) }
+  claim if succeeds { calendar.is_ladder_on(result.ladder, db, result.date) }
+  claim if succeeds {
+    every it in result.lines { is_line_on(it, db, result.date) }
+  }
+
+  claim if succeeds {
+    every id: Text {
+      db.is_learning(id) == any it in result.lines { it.slot.learner_id == id }
+    }
+  }
+
   today = calendar.today(db, now)
   day = date else today
   Sheet {
@@ -35,6 +47,10 @@ export query sheet(user: User, db: State, now: Now, date: Date?) -> Sheet {
 }
 
 fn line(db: State, user: User, learner_id: Str, date: Date) -> Line {
+  claim if succeeds {
+    result.slot.learner_id == learner_id and is_line_on(result, db, date)
+  }
+
   log = logbook.of(db, user, learner_id)
   day = log.days.first_where(it => it.date == date)
   Line {
@@ -46,6 +62,10 @@ fn line(db: State, user: User, learner_id: Str, date: Date) -> Line {
 }
 
 fn slot(db: State, user: User, learner_id: Str, date: Date) -> Slot {
+  claim if succeeds {
+    result.learner_id == learner_id and result.date == date and is_current(result, db)
+  }
+
   revision = db.next_revision(learner_id, date)
   latest = db.entries.get((learner_id, date, revision - 1)) else return Slot { learner_id, date }
   Slot { learner_id, date, mark: access.open(user, latest).mark, revision }
@@ -61,4 +81,26 @@ export mutation record(user: User, edit db: State, edit tx: Tx, seen: Seen<Slot>
 
   entry = Entry { mark, by: tx.user_id, at: tx.now }
   db.entries.insert((learner_id, date, saved.revision), Private(learner_id, entry))
+}
+
+spec fn is_line_on(shown: Line, db: State, date: Date) -> Bool {
+  shown.slot.date == date
+    and is_current(shown.slot, db)
+    and logbook.stood_at(db, shown.slot.learner_id, date, shown.start)
+}
+
+// Whether this is the day as it's saved: its latest entry, or blank if it has none.
+spec fn is_current(shown: Slot, db: State) -> Bool {
+  Slot { learner_id, date, mark, revision } = shown
+  latest = db.entries.row((learner_id, date, revision - 1))
+  every number: Int {
+    if db.entries.row((learner_id, date, number)) is not none {
+      number < revision and latest is not none
+    }
+  }
+    and if latest is none {
+      revision == 0 and mark is :blank
+    } else {
+      logbook.mark_in(latest) == mark
+    }
 }
