@@ -80,6 +80,8 @@ pub fn date_refusal(rank: Int, date: Date, today: Date) -> Str? {
 }
 
 pub fn permit_recording(db: State, tx: Tx, learner_id: Str, date: Date) {
+  claim succeeds == may_record(db, tx, learner_id, date)
+
   permit(tx.role, :weigh)
   if learner_id == tx.user_id { fail calls.forbidden("You can't record your own weights.") }
   if not db.is_learning(learner_id) { fail calls.not_found("That person isn't in training.") }
@@ -90,4 +92,15 @@ pub fn permit_recording(db: State, tx: Tx, learner_id: Str, date: Date) {
   if date_refusal(tx.role, date, calendar.today(db, tx.now)) is some(reason) {
     fail calls.forbidden(reason)
   }
+}
+
+// The row "Record or correct a day" in NOTES.md, with its own numbers.
+pub spec fn may_record(db: State, tx: Tx, learner_id: Str, date: Date) -> Bool {
+  days_ago = calendar.today(db, tx.now).day_number() - date.day_number()
+  is_in_reach = tx.role >= Role.trainer.rank() or (tx.role >= Role.weigher.rank() and days_ago <= 7)
+  days_ago >= 0
+    and is_in_reach
+    and learner_id != tx.user_id
+    and db.is_learning(learner_id)
+    and not calendar.has_no_ladder(db, date)
 }

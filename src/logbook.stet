@@ -118,7 +118,7 @@ pub spec fn mark_in(stored: Private<Entry>?) -> Mark? {
   row.read(private_rows.read_as(row.owner))?.mark
 }
 
-spec fn is_latest(db: State, key: EntryKey) -> Bool {
+pub spec fn is_latest(db: State, key: EntryKey) -> Bool {
   db.entries.row(key) is not none and every later: Int {
     if later > key.2 { db.entries.row((key.0, key.1, later)) is none }
   }

@@ -9,6 +9,7 @@ import ../share/marks { Mark }
 import ./access
 import ./calendar
 import ./logbook
+import ./roles { Role }
 import ./state { Entry, State }
 
 // A learner's day as a weigher saw it. `revision` counts its entries, so that a late save is
@@ -66,6 +67,8 @@ fn slot(db: State, user: User, learner_id: Str, date: Date) -> Slot {
     result.learner_id == learner_id and result.date == date and is_current(result, db)
   }
 
+  claim if user.role >= Role.weigher.rank() { succeeds }
+
   revision = db.next_revision(learner_id, date)
   latest = db.entries.get((learner_id, date, revision - 1)) else return Slot { learner_id, date }
   Slot { learner_id, date, mark: access.open(user, latest).mark, revision }
@@ -73,6 +76,27 @@ fn slot(db: State, user: User, learner_id: Str, date: Date) -> Slot {
 
 // This makes a day's first entry, and each correction to it.
 export mutation record(user: User, edit db: State, edit tx: Tx, seen: Seen<Slot>, mark: Mark) {
+  spec shown = seen.value
+
+  // Nobody overwrites a record that they haven't seen, and a valid save is never refused.
+  claim if succeeds { is_current(shown, old db) }
+  claim if is_current(shown, old db)
+      and user.role == (old tx).role
+      and access.may_record(old db, old tx, shown.learner_id, shown.date) {
+    succeeds
+  }
+
+  // What the weigher put down is now what counts for that day, and no other row has changed.
+  claim if succeeds and mark != shown.mark {
+    logbook.counts(db, shown.learner_id, shown.date, mark)
+  }
+
+  claim if succeeds and mark != shown.mark {
+    db.entries.differs_only_at((old db).entries, (shown.learner_id, shown.date, shown.revision))
+  } else {
+    identical(db, old db)
+  }
+
   Slot { learner_id, date, .. } = seen.value
   access.permit_recording(db, tx, learner_id, date)
   saved = slot(db, user, learner_id, date)
@@ -92,15 +116,12 @@ spec fn is_line_on(shown: Line, db: State, date: Date) -> Bool {
 // Whether this is the day as it's saved: its latest entry, or blank if it has none.
 spec fn is_current(shown: Slot, db: State) -> Bool {
   Slot { learner_id, date, mark, revision } = shown
-  latest = db.entries.row((learner_id, date, revision - 1))
-  every number: Int {
-    if db.entries.row((learner_id, date, number)) is not none {
-      number < revision and latest is not none
-    }
+  is_unrecorded = every number: Int { db.entries.row((learner_id, date, number)) is none }
+  if is_unrecorded { return revision == 0 and mark is :blank }
+  any number: Int {
+    key = (learner_id, date, number)
+    revision == number + 1
+      and logbook.is_latest(db, key)
+      and logbook.mark_in(db.entries.row(key)) == mark
   }
-    and if latest is none {
-      revision == 0 and mark is :blank
-    } else {
-      logbook.mark_in(latest) == mark
-    }
 }
