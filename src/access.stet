@@ -85,7 +85,7 @@ pub fn permit_recording(db: State, tx: Tx, learner_id: Str, date: Date) {
   permit(tx.role, :weigh)
   if learner_id == tx.user_id { fail calls.forbidden("You can't record your own weights.") }
   if not db.is_learning(learner_id) { fail calls.not_found("That person isn't in training.") }
-  if calendar.ladder_on(db, date) is none {
+  if calendar.ladder_on(db.ladders, date) is none {
     fail calls.invalid("A trainer has to set the ladder first.")
   }
 
@@ -102,5 +102,5 @@ pub spec fn may_record(db: State, tx: Tx, learner_id: Str, date: Date) -> Bool {
     and is_in_reach
     and learner_id != tx.user_id
     and db.is_learning(learner_id)
-    and not calendar.has_no_ladder(db, date)
+    and not calendar.has_no_ladder(db.ladders, date)
 }

@@ -8,6 +8,9 @@ import ./state { State }
 // The first ladder is saved under this day, so that it also covers days that are recorded late.
 pub const beginning = Date { year: 0, month: 1, day: 1 }
 
+// Each version of the ladder, by the day that it starts.
+pub type Ladders = store.Table<Date, Ladder>
+
 pub fn today(db: State, now: Moment) -> Date {
   zone = tzdata.load(db.time_zone) else panic("only a known time zone is saved")
   zone.to_local(now).date
@@ -16,47 +19,51 @@ pub fn today(db: State, now: Moment) -> Date {
 pub fn day_after(date: Date) -> Date { date.plus_days(1) else panic("the calendar has run out") }
 
 // This is none only until a trainer has set the first one.
-pub fn ladder_on(db: State, date: Date) -> Ladder? {
-  claim is_ladder_on(result, db, date)
+pub fn ladder_on(ladders: Ladders, date: Date) -> Ladder? {
+  claim is_ladder_on(result, ladders, date)
 
-  db.ladders.get(try latest_start(db, date))
+  ladders.get(try latest_start(ladders, date))
 }
 
-fn latest_start(db: State, date: Date) -> Date? {
+fn latest_start(ladders: Ladders, date: Date) -> Date? {
   claim if result is some(start) {
-    is_latest_start(db, start, date)
+    is_latest_start(ladders, start, date)
   } else {
-    has_no_ladder(db, date)
+    has_no_ladder(ladders, date)
   }
 
   prove every start: Date { is_through(start, date) == (start <= date) } by {
     keys_compare_as_dates(start, date)
   }
 
-  db.ladders.all().through(date).reversed().limit(1).keys().first()
+  ladders.all().through(date).reversed().limit(1).keys().first()
 }
 
 // ## A ladder stands from the day that it starts until the next one does
 
-pub spec fn is_ladder_on(found: Ladder?, db: State, date: Date) -> Bool {
-  if found is some(ladder) { stands_on(db, ladder, date) } else { has_no_ladder(db, date) }
+pub spec fn is_ladder_on(found: Ladder?, ladders: Ladders, date: Date) -> Bool {
+  if found is some(ladder) {
+    stands_on(ladders, ladder, date)
+  } else {
+    has_no_ladder(ladders, date)
+  }
 }
 
-pub spec fn stands_on(db: State, ladder: Ladder, date: Date) -> Bool {
+pub spec fn stands_on(ladders: Ladders, ladder: Ladder, date: Date) -> Bool {
   any start: Date {
-    is_latest_start(db, start, date) and db.ladders.row(start) == ladder
+    is_latest_start(ladders, start, date) and ladders.row(start) == ladder
   }
 }
 
-pub spec fn has_no_ladder(db: State, date: Date) -> Bool {
+pub spec fn has_no_ladder(ladders: Ladders, date: Date) -> Bool {
   every start: Date {
-    if start <= date { db.ladders.row(start) is none }
+    if start <= date { ladders.row(start) is none }
   }
 }
 
-spec fn is_latest_start(db: State, start: Date, date: Date) -> Bool {
-  start <= date and db.ladders.row(start) is not none and every later: Date {
-    if start < later <= date { db.ladders.row(later) is none }
+spec fn is_latest_start(ladders: Ladders, start: Date, date: Date) -> Bool {
+  start <= date and ladders.row(start) is not none and every later: Date {
+    if start < later <= date { ladders.row(later) is none }
   }
 }
 

@@ -11,8 +11,8 @@ pub data Ladders { today: Ladder?, tomorrow: Ladder? }
 export query current(_user: User, db: State, now: Now) -> Ladders {
   today = calendar.today(db, now)
   Ladders {
-    today: calendar.ladder_on(db, today),
-    tomorrow: calendar.ladder_on(db, calendar.day_after(today)),
+    today: calendar.ladder_on(db.ladders, today),
+    tomorrow: calendar.ladder_on(db.ladders, calendar.day_after(today)),
   }
 }
 
@@ -21,7 +21,7 @@ export query current(_user: User, db: State, now: Now) -> Ladders {
 // allow(mass-assignment): a trainer is meant to set every part of a ladder.
 export mutation set(_: Staff, edit db: State, edit tx: Tx, change: Edit<Ladder?>) -> Ladder? {
   tomorrow = calendar.day_after(calendar.today(db, tx.now))
-  ladder = change.over(calendar.ladder_on(db, tomorrow))
+  ladder = change.over(calendar.ladder_on(db.ladders, tomorrow))
     else fail calls.invalid("The ladder needs at least one rung.")
   db.ladders.put(if db.has_begun_weighing() { tomorrow } else { calendar.beginning }, ladder)
   ladder

@@ -6,7 +6,7 @@ import ../share/climb { Climb, is_judged_by, JudgedDay, Standing }
 import ../share/ladder { Ladder }
 import ../share/marks { Mark }
 import ./access
-import ./calendar
+import ./calendar { Ladders }
 import ./state { Entry, EntryKey, State }
 
 // `entry` is the one that counts, and `replaced` has any that it corrects, oldest first.
@@ -19,47 +19,44 @@ pub fn of(db: State, user: User, learner_id: Str) -> Logbook {
   claim if succeeds { is_log_of(result.days, db, learner_id) }
   claim if succeeds { is_climb_of(result.climb, db, learner_id) }
 
-  days = days_of(db, user, learner_id)
-  Logbook { climb: climb_of(db, days), days }
+  days = days_in(rows_of(db, learner_id), user)
+  Logbook { climb: climb_of(days, db.ladders), days }
 }
 
-fn rows_of(db: State, learner_id: Str) -> List<(EntryKey, Private<Entry>)> {
-  claim every (key, stored) in result {
-    key.0 == learner_id and identical(db.entries.row(key), some(stored))
+type Row = (EntryKey, Private<Entry>)
+
+// The functions after this one aren't given the State, so can't look at anyone else's entries.
+fn rows_of(db: State, learner_id: Str) -> List<Row> {
+  claim identical(result, own_rows(db, learner_id))
+  claim are_rows_of(result, db, learner_id)
+  claim every i in 0..result.size {
+    if ends_its_day(result, i) { is_latest(db, result[i].0) }
   }
 
-  claim every key: EntryKey {
-    if key.0 == learner_id and db.entries.row(key) is not none {
-      any row in result { row.0 == key }
+  rows = db.entries.all().under(learner_id).to_list()
+  prove are_rows_of(rows, db, learner_id)
+  proof same_members_sorted(rows, own_rows(db, learner_id), (a, b) => a.0 < b.0)
+  rows
+}
+
+fn days_in(rows: [Row], user: User) -> List<Day> {
+  proved require every i in 1..rows.size { rows[i - 1].0.1 <= rows[i].0.1 }
+  claim if succeeds { is_in_order(result) }
+  claim if succeeds {
+    every day in result { is_from_last_row(day, rows) }
+  }
+
+  claim if succeeds {
+    every row in rows {
+      any day in result { day.date == row.0.1 }
     }
   }
 
-  claim every j in 0..result.size {
-    every i in 0..j { result[i].0 < result[j].0 }
-  }
-
-  claim every i in 0..result.size {
-    if i + 1 == result.size or result[i + 1].0.1 != result[i].0.1 { is_latest(db, result[i].0) }
-  }
-
-  db.entries.all().under(learner_id).to_list()
-}
-
-fn days_of(db: State, user: User, learner_id: Str) -> List<Day> {
-  claim if succeeds { is_log_of(result, db, learner_id) }
-
-  rows = rows_of(db, learner_id)
   var days = List<Day>()
   for at, (key, stored) in rows {
     invariant is_in_order(days) and (at == 0) == days.is_empty()
-    invariant if days.last() is some(last) {
-      last.date == rows[at - 1].0.1 and mark_in(rows[at - 1].1) == last.entry.mark
-    }
-
-    invariant every i in 0..days.size - 1 {
-      counts(db, learner_id, days[i].date, days[i].entry.mark)
-    }
-
+    invariant if days.last() is some(last) { is_from(last, rows[at - 1]) }
+    invariant every i in 0..days.size - 1 { is_from_last_row(days[i], rows) }
     invariant every i in 0..at {
       any day in days { day.date == rows[i].0.1 }
     }
@@ -76,38 +73,19 @@ fn days_of(db: State, user: User, learner_id: Str) -> List<Day> {
 }
 
 // This judges every day, even one that's in the future because the clock has been set back.
-fn climb_of(db: State, days: [Day]) -> Climb {
+fn climb_of(days: [Day], ladders: Ladders) -> Climb {
   proved require is_in_order(days)
-  claim judges_each(result, days, db)
+  claim judges_each(result, days, ladders)
 
   var climb = Climb()
   for at, day in days {
-    invariant judges_each(climb, days[..at], db)
+    invariant judges_each(climb, days[..at], ladders)
 
-    ladder = calendar.ladder_on(db, day.date) else panic("weighing needs a ladder")
+    ladder = calendar.ladder_on(ladders, day.date) else panic("weighing needs a ladder")
     climb.add(day.date, day.entry.mark.weights(), ladder)
   }
 
   climb
-}
-
-spec fn is_in_order(days: [Day]) -> Bool {
-  every j in 0..days.size {
-    every i in 0..j { days[i].date < days[j].date }
-  }
-}
-
-spec fn judges_each(climb: Climb, days: [Day], db: State) -> Bool {
-  every judged in climb.days {
-    has_its_days_ladder(db, judged) and any day in days {
-      day.date == judged.date and day.entry.mark == :weighed(judged.weights)
-    }
-  }
-    and every day in days {
-      if day.entry.mark is :weighed(_) {
-        any judged in climb.days { judged.date == day.date }
-      }
-    }
 }
 
 // ## What the saved rows mean
@@ -149,7 +127,7 @@ pub spec fn is_log_of(days: [Day], db: State, learner_id: Str) -> Bool {
 // no other day is. A Climb's own claims put its days in order, and say how they move the learner.
 pub spec fn is_climb_of(climb: Climb, db: State, learner_id: Str) -> Bool {
   every day in climb.days {
-    counts(db, learner_id, day.date, :weighed(day.weights)) and has_its_days_ladder(db, day)
+    counts(db, learner_id, day.date, :weighed(day.weights)) and has_its_days_ladder(day, db.ladders)
   }
     and every key: EntryKey {
       if key.0 == learner_id
@@ -167,8 +145,62 @@ pub spec fn stood_at(db: State, learner_id: Str, date: Date, standing: Standing)
   }
 }
 
-spec fn has_its_days_ladder(db: State, day: JudgedDay) -> Bool {
+spec fn has_its_days_ladder(day: JudgedDay, ladders: Ladders) -> Bool {
   any ladder: Ladder {
-    calendar.stands_on(db, ladder, day.date) and is_judged_by(day, day.weights, ladder)
+    calendar.stands_on(ladders, ladder, day.date) and is_judged_by(day, day.weights, ladder)
   }
+}
+
+// All of one learner's entries, in the order of their keys.
+pub spec fn own_rows(db: State, learner_id: Str) -> List<Row> {
+  claim are_rows_of(result, db, learner_id)
+
+  db.entries.entries().filter(row => row.0.0 == learner_id)
+}
+
+// ## Steps on the way from rows to a climb
+
+spec fn are_rows_of(rows: [Row], db: State, learner_id: Str) -> Bool {
+  every (key, stored) in rows {
+    key.0 == learner_id and identical(db.entries.row(key), some(stored))
+  }
+    and every key: EntryKey {
+      if key.0 == learner_id and db.entries.row(key) is not none {
+        any row in rows { row.0 == key }
+      }
+    }
+    and every j in 0..rows.size {
+      every i in 0..j { rows[i].0 < rows[j].0 }
+    }
+}
+
+spec fn ends_its_day(rows: [Row], i: Int) -> Bool {
+  i + 1 == rows.size or rows[i + 1].0.1 != rows[i].0.1
+}
+
+spec fn is_from(day: Day, row: Row) -> Bool {
+  day.date == row.0.1 and mark_in(row.1) == day.entry.mark
+}
+
+spec fn is_from_last_row(day: Day, rows: [Row]) -> Bool {
+  any i in 0..rows.size { ends_its_day(rows, i) and is_from(day, rows[i]) }
+}
+
+spec fn is_in_order(days: [Day]) -> Bool {
+  every j in 0..days.size {
+    every i in 0..j { days[i].date < days[j].date }
+  }
+}
+
+spec fn judges_each(climb: Climb, days: [Day], ladders: Ladders) -> Bool {
+  every judged in climb.days {
+    has_its_days_ladder(judged, ladders) and any day in days {
+      day.date == judged.date and day.entry.mark == :weighed(judged.weights)
+    }
+  }
+    and every day in days {
+      if day.entry.mark is :weighed(_) {
+        any judged in climb.days { judged.date == day.date }
+      }
+    }
 }

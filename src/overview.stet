@@ -33,7 +33,8 @@ pub data Overview { date: Date, ladder: Ladder?, learners: List<Summary> }
 
 export query everyone(user: User, db: State, now: Now) -> Overview {
   claim if succeeds {
-    result.date == calendar.today(db, now) and calendar.is_ladder_on(result.ladder, db, result.date)
+    result.date == calendar.today(db, now)
+      and calendar.is_ladder_on(result.ladder, db.ladders, result.date)
   }
 
   claim if succeeds {
@@ -48,7 +49,7 @@ export query everyone(user: User, db: State, now: Now) -> Overview {
 
   today = calendar.today(db, now)
   learners = access.learners(db, user).map(id => summary(db, user, id, today))
-  Overview { date: today, ladder: calendar.ladder_on(db, today), learners }
+  Overview { date: today, ladder: calendar.ladder_on(db.ladders, today), learners }
 }
 
 fn summary(db: State, user: User, id: Str, today: Date) -> Summary {
@@ -60,7 +61,10 @@ fn summary(db: State, user: User, id: Str, today: Date) -> Summary {
   Summary {
     id,
     name: db.name_of(id),
-    rung: min(so_far.standing_before(today).rung, calendar.ladder_on(db, today)?.top() else 1),
+    rung: min(
+      so_far.standing_before(today).rung,
+      calendar.ladder_on(db.ladders, today)?.top() else 1,
+    ),
     is_recorded_today: days.any(day => day.date == today and day.entry.mark is not :blank),
     week: Week {
       whole: this_week.sum(day => day.weights.whole),
@@ -86,7 +90,9 @@ fn note(weighed: [JudgedDay]) -> Note? {
 spec fn is_rung_on(rung: Rung, db: State, id: Str, date: Date) -> Bool {
   any morning: Standing {
     logbook.stood_at(db, id, date, morning) and every ladder: Ladder {
-      if calendar.stands_on(db, ladder, date) { rung == min(morning.rung, ladder.targets.size) }
+      if calendar.stands_on(db.ladders, ladder, date) {
+        rung == min(morning.rung, ladder.targets.size)
+      }
     }
   }
 }

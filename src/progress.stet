@@ -76,7 +76,7 @@ fn logged_days(db: State, log: Logbook) -> List<LoggedDay> {
 }
 
 fn place(db: State, so_far: Climb, date: Date) -> Place? {
-  ladder = try calendar.ladder_on(db, date)
+  ladder = try calendar.ladder_on(db.ladders, date)
   Place { standing: so_far.standing_before(date).on(ladder), ladder }
 }
 
@@ -85,8 +85,8 @@ fn signed(db: State, entry: Entry) -> SignedMark {
 }
 
 spec fn is_place_on(shown: Place?, db: State, id: Str, date: Date) -> Bool {
-  Place { ladder, standing } = shown else return calendar.has_no_ladder(db, date)
-  calendar.stands_on(db, ladder, date) and any morning: Standing {
+  Place { ladder, standing } = shown else return calendar.has_no_ladder(db.ladders, date)
+  calendar.stands_on(db.ladders, ladder, date) and any morning: Standing {
     logbook.stood_at(db, id, date, morning)
       and standing == Standing { ..morning, rung: min(morning.rung, ladder.targets.size) }
   }

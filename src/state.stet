@@ -175,7 +175,7 @@ pub State is saved_state.Stored {
     is_for_learner = entries.all_changes(before.entries, (key, _, stored) => {
       before.is_learning(key.0)
         and stored?.owner == key.0
-        and calendar.ladder_on(before, key.1) is not none
+        and calendar.ladder_on(before.ladders, key.1) is not none
     })
 
     kept_is_for_learner =

@@ -25,7 +25,10 @@ pub data Sheet { date: Date, today: Date, ladder: Ladder?, refusal: Text?, lines
 // With no date, this is today's.
 export query sheet(user: User, db: State, now: Now, date: Date?) -> Sheet {
   claim if succeeds { result.date == (date else calendar.today(db, now)) }
-  claim if succeeds { calendar.is_ladder_on(result.ladder, db, result.date) }
+  claim if succeeds {
+    calendar.is_ladder_on(result.ladder, db.ladders, result.date)
+  }
+
   claim if succeeds {
     every it in result.lines { is_line_on(it, db, result.date) }
   }
@@ -41,7 +44,7 @@ export query sheet(user: User, db: State, now: Now, date: Date?) -> Sheet {
   Sheet {
     date: day,
     today,
-    ladder: calendar.ladder_on(db, day),
+    ladder: calendar.ladder_on(db.ladders, day),
     refusal: access.date_refusal(user.role, day, today).map(reason => Text(reason)),
     lines: access.learners(db, user).map(id => line(db, user, id, day)),
   }
