@@ -1,0 +1,286 @@
+// Takes generated steps on the real server and on a slow, plain model of SPEC.md and NOTES.md, and
+// compares what they report. The model calls none of the app's code, so keep it that way.
+import calls { Seen }
+import time { Date }
+import server/scenarios { TestClient, kill, move_clock, start }
+import ../share/ladder { Ladder }
+import ../share/marks { Mark }
+import ./account { as_trainer, signed_in }
+import ./ladders { set_ladder }
+import ./main { play }
+import ./overview
+import ./people { added }
+import ./progress
+import ./roles { Role }
+import ./spreadsheet
+import ./time_zone { set_zone }
+import ./weighing { day, Slot, weighed }
+
+table Sheller | label: Str {
+  asha        | "Asha"
+  bo          | "Bo"
+}
+
+table Recorder | label: Str {
+  trainer      | "Trainer"
+  weigher      | "Wen"
+}
+
+table When   | days_ago: Int {
+  today      | 0
+  yesterday  | 1
+  earlier    | 2
+  a_week_ago | 7
+  too_late   | 8
+  tomorrow   | -1
+}
+
+// How `modest` and `hasty` go depends on the day's ladder, and on the learner's rung.
+type Work = strong | modest | hasty | broken | absent | blank
+
+table mark_for(work: Work) -> Mark {
+  :strong => weighed(2_000, 0)
+  :modest => weighed(1_000, 0)
+  :hasty  => weighed(1_700, 300)
+  :broken => weighed(1_000, 1_000)
+  :absent => :absent
+  :blank  => :blank
+}
+
+type Plan = usual | strict | one_rung
+
+table ladder_for(plan: Plan) -> Ladder {
+  :usual    => Ladder { targets: [1_000, 1_500, 2_000], whole_percent: 80 }
+  :strict   => Ladder { targets: [1_100, 1_600], whole_percent: 90 }
+  :one_rung => Ladder { targets: [900], whole_percent: 85 }
+}
+
+// A `spell` is three days of the same work, so that a short list of steps still moves people.
+type Step =
+  | record(Recorder, Sheller, When, Work)
+  | spell(Sheller, Work)
+  | next_day
+  | change_ladder(Plan)
+  | set_role(Sheller, Role)
+  | set_left(Sheller, Bool)
+  | crash
+
+type Steps = List<Step> where it.size <= 12
+
+// ## The model
+// Days are offsets, as `day` takes them.
+
+data Record { who: Sheller, offset: Int, mark: Mark, by: Text }
+data Account { role: Role = :learner, has_left: Bool = false }
+
+// The records and the ladders are in the order that they were saved.
+data Model {
+  today: Int,
+  records: List<Record> = [],
+  ladders: List<(Int, Ladder)> = [(-100, ladder_for(:usual))],
+  accounts: List<Account> = [Account {}, Account {}],
+}
+
+fn Model.is_in_training(self, who: Sheller) -> Bool { @accounts[Int(who)] == Account {} }
+
+fn Model.ladder(self, offset: Int) -> Ladder {
+  copy (@ladders.last_where(it => it.0 <= offset) else panic("the first covers every day")).1
+}
+
+fn Model.history(self, who: Sheller, offset: Int) -> List<Record> {
+  @records.filter(it => it.who == who and it.offset == offset)
+}
+
+// Returns the learner's rung on the morning of `until`, and their spreadsheet rows before it.
+fn Model.replay(self, who: Sheller, until: Int) -> (Int, List<Text>) {
+  var rung = 1, since_move = "", rows = List<Text>()
+  for offset in -10..until {
+    history = @history(who, offset)
+    Record { mark, by, .. } = history.last() else continue
+    if mark is :absent { rows.push("{who.label},{day(offset)},Absent,,,,,,,{by}") }
+    :weighed(weights) = mark else continue
+
+    Ladder { targets, whole_percent } = @ladder(offset)
+    (from, total) = (min(rung, targets.size), weights.whole + weights.broken)
+    (letter, words) = if 100 * weights.whole / total < whole_percent {
+      ("B", "Too many broken")
+    } else if total < targets[from - 1] {
+      ("S", "Careful but slow")
+    } else {
+      ("G", "Met both")
+    }
+
+    since_move.add(letter)
+    rung = from
+    if since_move.ends_with("GGG") and from < targets.size { rung += 1 }
+    if since_move.ends_with("BB") and from > 1 { rung -= 1 }
+    if rung != from { since_move.clear() }
+
+    numbers = "{weights.whole},{weights.broken},{from},{targets[from - 1]},{whole_percent},{rung}"
+    rows.push("{who.label},{day(offset)},{words},{numbers},{by}")
+  }
+
+  (rung, rows)
+}
+
+fn Model.rung(self, who: Sheller, offset: Int) -> Int {
+  min(@replay(who, offset).0, @ladder(offset).targets.size)
+}
+
+// ## Taking steps
+
+data Workshop { trainer: TestClient, weigher: TestClient, ids: List<Text> }
+
+fn Workshop.record(self, edit model: Model, by: Recorder, who: Sheller, days_ago: Int, work: Work) {
+  (offset, mark) = (model.today - days_ago, mark_for(work))
+  history = model.history(who, offset)
+  seen = Slot {
+    learner_id: @ids[Int(who)],
+    date: day(offset),
+    mark: history.last()?.mark else :blank,
+    revision: history.size,
+  }
+
+  client = if by is :trainer { copy @trainer } else { copy @weigher }
+  status = client.post_call(Server.weighing.record(Seen.of(seen), mark)).status()
+
+  is_in_reach = days_ago >= 0 and (by is :trainer or days_ago <= 7)
+  expect status == if not model.is_in_training(who) { 404 } else if is_in_reach { 200 } else { 403 }
+  if status == 200 and mark != seen.mark {
+    model.records.push(Record { who, offset, mark, by: by.label })
+  }
+}
+
+fn Workshop.take_step(self, edit model: Model, step: Step) {
+  match step {
+    :record(by, who, when, work) => @record(edit model, by, who, when.days_ago, work)
+    :spell(who, work) => for _ in 0..3 {
+      @record(edit model, :weigher, who, 0, work)
+      go_to_tomorrow(edit model)
+    }
+    :next_day => go_to_tomorrow(edit model)
+    :change_ladder(plan) => {
+      set_ladder(ladder_for(plan))
+      model.ladders.push(
+        (if model.records.is_empty() { -100 } else { model.today + 1 }, ladder_for(plan))
+      )
+    }
+    :set_role(who, role) => {
+      @trainer.send(Server.people.set_role(@ids[Int(who)], role))
+      model.accounts[Int(who)].role = role
+    }
+    :set_left(who, has_left) => {
+      @trainer.send(Server.people.set_left(@ids[Int(who)], has_left))
+      model.accounts[Int(who)].has_left = has_left
+    }
+    :crash => {
+      kill()
+      start([])
+    }
+  }
+}
+
+fn go_to_tomorrow(edit model: Model) {
+  move_clock(24h)
+  model.today += 1
+}
+
+// ## Comparing
+
+fn Workshop.compare(self, model: Model) {
+  (today, in_training) = (model.today, Sheller.all.filter(who => model.is_in_training(who)))
+  current = @weigher.send(Server.ladders.current())
+  expect current.today == model.ladder(today) and current.tomorrow == model.ladder(today + 1)
+
+  rows = @weigher.send(Server.spreadsheet.all_days()).lines()[1..].map(row => Text(row))
+  expect rows == Sheller.all.flat_map(who => model.replay(who, today + 1).1)
+
+  summaries = @weigher.send(Server.overview.everyone()).learners
+  expect summaries.map(it => (copy it.name, Int(it.rung)))
+    == in_training.map(who => (Text(who.label), model.rung(who, today)))
+
+  for offset in today - 2..=today {
+    sheet = @weigher.send(Server.weighing.sheet(day(offset)))
+    expect sheet.ladder == model.ladder(offset)
+    expect sheet.lines.map(it => it.name) == in_training.map(who => Text(who.label))
+    for i, who in in_training {
+      (line, history) = (sheet.lines[i], model.history(who, offset))
+      expect line.start.rung == model.replay(who, offset).0
+      expect line.slot.mark == (history.last()?.mark else :blank)
+        and line.recorded_by == history.last()?.by
+    }
+  }
+
+  for who in Sheller.all {
+    page = @weigher.send(Server.progress.of(@ids[Int(who)]))
+    expect page.date == day(today) and page.is_learning == model.is_in_training(who)
+    expect page.today?.standing.rung == model.rung(who, today)
+    expect page.tomorrow?.standing.rung == model.rung(who, today + 1)
+
+    // Every entry is still there, in order, under the name of whoever made it.
+    logged = page.days.flat_map(
+      it => (it.replaced + [copy it.entry]).map(entry => (it.date, entry.mark, copy entry.by))
+    )
+    own = model.records.filter(it => it.who == who).sorted_by(it => it.offset)
+    expect logged == own.map(it => (day(it.offset), it.mark, copy it.by))
+  }
+}
+
+// It's still the day before in Honolulu, so any use of the date in UTC would show.
+fn compare_after_each(steps: [Step]) {
+  play(() => {
+    set_zone("Pacific/Honolulu")
+    set_ladder(ladder_for(:usual))
+    ids = Sheller.all.map(who => added(who.label).1)
+    _ = added("Wen", :weigher)
+    var model = Model { today: -1 }
+    for step in steps {
+      // They sign in each time, since the steps can outlast a session's 30 days.
+      workshop = Workshop { trainer: as_trainer(), weigher: signed_in("wen"), ids }
+      workshop.take_step(edit model, step)
+      workshop.compare(model)
+    }
+  })
+}
+
+test "the server agrees with a plain model" (steps: Steps) with scenarios {
+  set_time_limit(2m)
+  compare_after_each(steps)
+}
+
+test "the server agrees with the model for over a month" with scenarios {
+  compare_after_each(List.filled(11, Step.spell(:bo, :strong)))
+}
+
+// Generated steps seldom climb this far, or correct one day this often.
+test "the server agrees with the model through a long training" with scenarios {
+  compare_after_each([
+    :change_ladder(:strict),
+    :change_ladder(:usual),
+    :spell(:asha, :modest),
+    :spell(:asha, :hasty),
+    :spell(:asha, :strong),
+    :change_ladder(:strict),
+    :change_ladder(:one_rung),
+    :record(:weigher, :asha, :today, :absent),
+    :next_day,
+    :change_ladder(:usual),
+    :next_day,
+    :change_ladder(:strict),
+    :spell(:asha, :hasty),
+    :record(:trainer, :asha, :yesterday, :strong),
+    :record(:weigher, :asha, :yesterday, :blank),
+    :record(:trainer, :asha, :yesterday, :modest),
+    :record(:weigher, :asha, :a_week_ago, :broken),
+    :record(:weigher, :asha, :too_late, :broken),
+    :record(:trainer, :asha, :too_late, :broken),
+    :record(:trainer, :bo, :tomorrow, :strong),
+    :set_role(:asha, :weigher),
+    :set_left(:asha, true),
+    :crash,
+    :set_left(:asha, false),
+    :record(:trainer, :asha, :today, :strong),
+    :set_role(:asha, :learner),
+    :spell(:asha, :strong),
+  ])
+}
