@@ -125,3 +125,25 @@ test "an earlier day's sheet, log and spreadsheet keep that day's ladder"
     ]
   })
 }
+
+test "a second change on one day starts from the first, and replaces it" with scenarios, test_tabs {
+  play(() => {
+    set_ladder(three_rungs)
+    (trainer, (_, asha)) = (as_trainer(), added("Asha"))
+    put_down_past(asha, List.filled(6, weighed(2_000, 0)))
+    set_ladder(Ladder { targets: [1_100, 1_600], whole_percent: 90 })
+
+    tab = trainer.open_tab("/ladder")
+    tab.click("Change the ladder")
+    expect tab.value("Whole share") == "90"
+    tab.type("Whole share", "85")
+    tab.click("Save the ladder")
+    tab.close()
+
+    // Asha had reached rung 3, which has gone.
+    wait(24h)
+    sheet = trainer.open_tab("/weigh")
+    sheet.click("Weigh Asha")
+    expect sheet.is_visible("Rung 2: 1,600 g, at least 85% whole")
+  })
+}

@@ -1,7 +1,6 @@
 // Takes generated steps on the real server and on a slow, plain model of SPEC.md and NOTES.md, and
 // compares what they report. The model calls none of the app's code, so keep it that way.
 import calls { Seen }
-import time { Date }
 import server/scenarios { TestClient, kill, move_clock, start }
 import ../share/ladder { Ladder }
 import ../share/marks { Mark }

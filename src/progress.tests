@@ -36,6 +36,12 @@ test "a learner sees today's target, and how near the next one is" with scenario
         "Go gently. One more day with too many broken eases the target to 1,000 g.",
       ),
       (
+        List.filled(6, good) + [broken],
+        "2,000 g",
+        0,
+        "Go gently. One more day with too many broken eases the target to 1,500 g.",
+      ),
+      (
         List.filled(6, good),
         "2,000 g",
         0,
@@ -43,7 +49,7 @@ test "a learner sees today's target, and how near the next one is" with scenario
       ),
     ]
 
-    (marks, target, good_run, advice) = cases[each(0..6)]
+    (marks, target, good_run, advice) = cases[each(0..7)]
     tab = after_days(marks)
     expect target_shown(tab) == "{target} with at least 80% whole"
     expect tab.texts(css(".rungs [aria-current] b")) == [target]
@@ -96,6 +102,34 @@ test "a learner whose rung is taken off the ladder is on its top from tomorrow" 
   })
 }
 
+test "on the day that the ladder is changed, a learner is shown each day's own targets"
+    with scenarios, test_tabs {
+  play(() => {
+    (tab, trainer) = (after_days([good_day()]), as_trainer())
+    set_ladder(Ladder { targets: [1_200, 1_700], whole_percent: 90 })
+    tab.reload()
+    expect target_shown(tab) == "1,000 g with at least 80% whole"
+    expect tab.texts(css(".run p")) == ["2 more good days to move up to 1,500 g."]
+
+    put_down(trainer, people.id_of(trainer, "Asha"), day(0), weighed(850, 150))
+    expect becomes_true(3s, () => tab.is_visible("Tomorrow's target: 1,200 g, 90% whole"))
+    expect target_shown(tab) == "1,000 g with at least 80% whole"
+    expect tab.texts(css(".run p")) == ["1 more good day to move up to 1,700 g."]
+  })
+}
+
+test "after a run on the top rung, one more good day reaches a rung that's added"
+    with scenarios, test_tabs {
+  play(() => {
+    set_ladder(Ladder { targets: [1_000], whole_percent: 80 })
+    (asha, id) = added("Asha")
+    put_down_past(id, List.filled(4, good_day()))
+    set_ladder(three_rungs)
+    wait(24h)
+    expect asha.open_tab("/").texts(css(".run p")) == ["1 more good day to move up to 1,500 g."]
+  })
+}
+
 test "a learner can't open another's page, though a weigher can" with scenarios, test_tabs {
   play(() => {
     ((_, asha_id), (bo, _), (wen, _)) = (added("Asha"), added("Bo"), added("Wen", :weigher))
@@ -137,13 +171,34 @@ test "the chart draws each weighed day against that day's targets" with scenario
   })
 }
 
+test "the chart marks each move, and follows a change to the whole share"
+    with scenarios, test_tabs {
+  play(() => {
+    set_ladder(three_rungs)
+    (asha, id) = added("Asha")
+    put_down_past(id, [good_day(), good_day(), good_day(), broken_day()])
+    set_ladder(Ladder { ..three_rungs, whole_percent: 90 })
+    wait(24h)
+    put_down(as_trainer(), id, day(1), weighed(1_700, 300))
+
+    tab = asha.open_tab("/")
+    expect styles(tab, "breakage", "limit") == heights("bottom", ["50", "50", "50", "50", "25"])
+    expect tab.attribute(css(".day:has(.success)"), "data-tip")
+      == "Feb 27: 2,000 g, 90% whole. The target was 1,000 g."
+    expect tab.attribute(css(".day:has(.danger)"), "data-tip")
+      == "Mar 2: 2,000 g, 85% whole. The target was 1,500 g."
+  })
+}
+
 test "the chart starts with the latest 14 days, and can show them all" with scenarios, test_tabs {
   play(() => {
-    tab = after_days(List.filled(15, good_day()))
+    tab = after_days(List.filled(31, good_day()))
     expect tab.count(css(".speed .day")) == 14
     expect tab.texts(css(".dates span")) == ["Feb 16", "Feb 20", "Feb 24", "Feb 28"]
+    tab.click("30 days")
+    expect tab.count(css(".speed .day")) == 30
     tab.click("All")
-    expect tab.count(css(".speed .day")) == 15
+    expect tab.count(css(".speed .day")) == 31
   })
 }
 
@@ -169,5 +224,37 @@ test "a learner reads each day, and what a correction replaced" with scenarios, 
     [first, second] = tab.texts(css("ol.list li")) else panic("there are two entries")
     expect first.starts_with("90 g whole, 100 g broken Trainer, Mar 1")
     expect second.starts_with("900 g whole, 100 g broken Wen, Mar 1")
+  })
+}
+
+test "each of a day's entries keeps the time that it was made" with scenarios {
+  play(() => {
+    set_ladder(three_rungs)
+    (trainer, (asha, id)) = (as_trainer(), added("Asha"))
+    for mark in [good_day(), :blank, :absent] {
+      put_down(trainer, id, day(0), mark)
+      scenarios.move_clock(2h)
+    }
+
+    logged = asha.send(Server.progress.mine()).days[0]
+    minutes = (logged.replaced + [copy logged.entry]).map(it => Text("{it.at}".first_bytes(16)))
+    expect minutes == ["2027-03-01T09:00", "2027-03-01T11:00", "2027-03-01T13:00"]
+  })
+}
+
+test "a trainer goes from a day in the log to that day's sheet, however old it is"
+    with scenarios, test_tabs {
+  play(() => {
+    set_ladder(three_rungs)
+    (trainer, (_, id)) = (as_trainer(), added("Asha"))
+    put_down(trainer, id, day(-9), good_day())
+    tab = trainer.open_tab("/learners/{id}")
+    tab.click("Sat, Feb 20, 2027")
+    tab.click("Change Asha")
+    tab.click("Mark absent")
+    expect weighing.line_of(trainer, id, day(-9)).slot.mark is :absent
+
+    tab.type("Day", "{day(1)}")
+    expect tab.is_visible("That day hasn't come yet.") and not tab.is_visible("Weigh Asha")
   })
 }
