@@ -50,10 +50,13 @@ test "a learner copies the code from their slip, which works once" with scenario
   })
 }
 
-test "a slip stops working after a week" with scenarios {
+test "a slip works for a week, and then stops" with scenarios {
   play(() => {
     code = as_trainer().send(Server.people.add("Asha", "asha", :learner))
-    wait(169h)
+    in_time = as_trainer().send(Server.people.add("Bo", "bo", :learner))
+    wait(167h)
+    anonymous().send(Server.account.use_slip(in_time, "a-password"))
+    wait(2h)
     expect anonymous().send(Server.account.use_slip(code, "a-password")) fails e
       and e.code == "bad-link"
   })

@@ -60,6 +60,20 @@ test "the overview says who is worth a word, and why" with scenarios, test_tabs 
   })
 }
 
+test "a note goes by the latest weighed days, including today" with scenarios {
+  play(() => {
+    set_ladder(three_rungs)
+    (trainer, (_, asha), slow) = (as_trainer(), added("Asha"), weighed(500, 0))
+    put_down_past(asha, [slow, good_day(), slow, slow, slow, slow])
+    before = trainer.send(Server.overview.everyone()).learners[0]
+    expect before.note is none
+    expect before.recent.map(it => it.date) == [day(-5), day(-4), day(-3), day(-2), day(-1)]
+
+    put_down(trainer, asha, day(0), slow)
+    expect trainer.send(Server.overview.everyone()).learners[0].note == :stuck
+  })
+}
+
 test "a learner isn't offered the overview, and is refused it" with scenarios, test_tabs {
   play(() => {
     (asha, _) = added("Asha")

@@ -1,7 +1,9 @@
+import tasks
 import test_tabs { css }
 import server/scenarios { TestClient, anonymous, start }
 import ./account { as_trainer, signed_in }
 import ./main { play }
+import ./progress
 
 // Returns someone whom the trainer has added and who has used their slip, and their account's id.
 pub fn added(name: Str, role: Role = :learner) -> (TestClient, Text) {
@@ -55,6 +57,56 @@ test "a new slip ends the old password, and keeps the role" with scenarios {
     expect anonymous().send(Server.account.use_slip(lost_code, "a-password")) fails _
     anonymous().send(Server.account.use_slip(code, "a-password"))
     expect signed_in("asha").send(Server.account.me()).role == role
+  })
+}
+
+test "someone who has left is kept out, and has their old password when they're back"
+    with scenarios {
+  play(() => {
+    (trainer, (asha, id)) = (as_trainer(), added("Asha"))
+    trainer.send(Server.people.set_left(id, true))
+    expect asha.send(Server.progress.mine()) fails e and e.kind is :signed_out
+    expect anonymous().send(Server.account.sign_in("asha", "a-password")) fails _
+    expect trainer.send(Server.people.renew_slip(id)) fails e
+      and e.message == "They've left. Bring them back first."
+
+    trainer.send(Server.people.set_left(id, false))
+    expect signed_in("asha").send(Server.progress.mine()).is_learning
+  })
+}
+
+test "a slip doesn't let in someone who has left" with scenarios {
+  play(() => {
+    trainer = as_trainer()
+    code = trainer.send(Server.people.add("Wen", "wen", :weigher))
+    trainer.send(Server.people.set_left(id_of(trainer, "Wen"), true))
+    expect anonymous().send(Server.account.use_slip(code, "a-password")) fails _
+    expect anonymous().send(Server.account.sign_in("wen", "a-password")) fails _
+  })
+}
+
+test "two trainers who demote or remove each other at once leave one trainer" with scenarios {
+  play(() => {
+    (tara, tara_id) = added("Tara", :trainer)
+    (trainers, targets) = ([as_trainer(), copy tara], [tara_id, id_of(tara, "Trainer")])
+    is_removal = each(false, true)
+    simulate(only: [], () => {
+      replies = tasks.map_index(
+        2,
+        i => trainers[i].post_call(
+          if is_removal {
+            Server.people.set_left(targets[i], true)
+          } else {
+            Server.people.set_role(targets[i], :learner)
+          }
+        ),
+      )
+      expect replies.count(reply => reply.status() == 200) == 1
+      winner = replies.find_where(reply => reply.status() == 200) else never
+      expect trainers[winner].send(Server.people.list())
+          .count(it => it.role is :trainer and it.status is :active)
+        == 1
+    })
   })
 }
 

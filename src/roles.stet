@@ -14,3 +14,7 @@ pub fn with_rank(rank: Int) -> Role {
   if rank >= Role.trainer.rank() { return :trainer }
   if rank >= Role.weigher.rank() { :weigher } else { :learner }
 }
+
+// The claims about who may do what go by these ranks, and so do the accounts that are already
+// saved.
+expect Role.all.map(role => role.rank()) == [0, 1, 5]

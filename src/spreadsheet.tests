@@ -20,7 +20,9 @@ test "the spreadsheet has each day as it stands, even after a learner leaves"
 
     tab = trainer.open_tab("/learners")
     tab.click("Download the log")
-    expect tab.downloads()[0].text().lines()[1..] == [
+    expect tab.downloads()[0].body.starts_with("\u{feff}Learner")
+    expect tab.downloads()[0].text().lines() == [
+      "Learner,Day,Result,Whole g,Broken g,Rung,Target g,Target % whole,Next rung,Recorded by",
       "Asha,2027-02-24,Met both,1800,200,1,1000,80,1,Trainer",
       "Asha,2027-02-25,Absent,,,,,,,Trainer",
       "Asha,2027-02-26,Met both,1800,200,1,1000,80,1,Trainer",
@@ -43,6 +45,17 @@ test "a weighed day isn't listed as absent after the server's clock is set back"
     mine = asha.send(Server.progress.mine())
     expect mine.date == day(-1) and mine.tomorrow?.standing.rung == 1
     expect trainer.send(Server.overview.everyone()).learners[0].week.whole == 3_600
+  })
+}
+
+test "a name can't run as a formula in the spreadsheet" with scenarios {
+  play(() => {
+    set_ladder(three_rungs)
+    trainer = as_trainer()
+    _ = trainer.send(Server.people.add("=1+1", "asha", :learner))
+    put_down(trainer, people.id_of(trainer, "=1+1"), day(0), :absent)
+    expect trainer.send(Server.spreadsheet.all_days()).lines()[1].replace(`"`, "")
+      == "'=1+1,2027-03-01,Absent,,,,,,,Trainer"
   })
 }
 

@@ -38,3 +38,11 @@ test "a zone is refused if it's unknown, or would bring back a weighed day" with
     set_zone("America/Fortaleza")
   })
 }
+
+test "a trainer can't overwrite a time zone that they haven't seen" with scenarios {
+  play(() => {
+    set_zone("Asia/Kolkata")
+    change = Edit.of(some(Text("UTC")), some(Text("Asia/Ho_Chi_Minh")))
+    expect as_trainer().send(Server.time_zone.set(change)) fails e and e.code == "changed_elsewhere"
+  })
+}
