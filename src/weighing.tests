@@ -156,6 +156,28 @@ test "of three weighers who record the same day at once, one succeeds" with scen
   })
 }
 
+test "of two corrections that are sent at once, one is saved" with scenarios {
+  play(() => {
+    set_ladder(three_rungs)
+    trainer = as_trainer()
+    _ = trainer.send(Server.people.add("Asha", "asha", :learner))
+    asha = people.id_of(trainer, "Asha")
+    trainer.send(first_entry(asha, day(0), :absent))
+    seen = Seen.of(line_of(trainer, asha, day(0)).slot)
+    simulate(only: [], () => {
+      replies = tasks.map_index(
+        2,
+        i => trainer.post_call(Server.weighing.record(seen, weighed(900 + i, 0))),
+      )
+      winner = if replies[0].status() == 200 { 0 } else { 1 }
+      expect replies[winner].status() == 200
+        and replies[1 - winner].text_at("code") == "changed_elsewhere"
+      saved = line_of(trainer, asha, day(0)).slot
+      expect saved.mark == weighed(900 + winner, 0) and saved.revision == 2
+    })
+  })
+}
+
 test "a late save is refused, even if the day has been cleared since" with scenarios {
   play(() => {
     set_ladder(three_rungs)
