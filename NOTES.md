@@ -8,6 +8,7 @@ The brief leaves these open. Each says what the app does today.
 3. **What about someone who is careful but stays too slow?** They hold their rung for as long as that lasts, since only breakage lowers anyone.
 4. **Can an experienced sheller start higher?** No. Everyone starts on rung 1, and nobody sets a rung by hand.
 5. **Do shellers have email?** The app assumes not. A trainer hands each person a slip with a code, so a trainer could use the code first and sign in as that person, even another trainer.
+6. **May a learner tell that weighing has begun?** They can. A changed ladder starts at once until the first day is recorded, and tomorrow after that. So it shows that someone's day has been recorded, though not whose or how it went.
 
 ## Rules that must always hold
 
@@ -21,7 +22,7 @@ The brief leaves these open. Each says what the app does today.
 | Add people, give roles, hand out slips | no | no | yes |
 
 - A visitor sees nothing, and nobody joins by themselves.
-- A learner can't find out anything about another learner's weights.
+- A learner can't find out anything about another learner's weights, short of question 6.
 - Nobody records or corrects their own weights, whatever their role.
 
 ### Moving on the ladder
@@ -51,6 +52,7 @@ The brief leaves these open. Each says what the app does today.
 - The chart has a column for each weighed day, and leaves out the others. The overview's "7 days" are today and the six before, for those now in training.
 - A learner is "worth a word" if their last weighed day had too much breakage, their last five were all careful but slow, or they have three good days in a row on the top rung.
 - "Today" is the date in the workshop's time zone, which is UTC until a trainer sets it. Once weighing has begun, it can't be changed to a zone where it's still yesterday.
+- If the server's clock is set back, a day that's in the future again keeps its result in the log and the spreadsheet. It moves nobody's target until it has passed.
 - Someone who has left, or has become a weigher or a trainer, is off the weigh sheet, and their days can be read but not changed.
 - No two people have the same name, so that a weigher can tell them apart. A trainer who is added by ADMIN_EMAIL is called "Trainer", or "Trainer 2" and so on if that's taken.
 - A slip works once, within a week. A new slip ends the person's old password and signs them out. A trainer has to be made a weigher before they can be given one.

@@ -21,28 +21,53 @@ The app sends no mail. Each person gets a slip with a code, and uses it to choos
     stet test --thorough --scripts    # runs the tests, and the built server
     stet accept                       # records the saved types, after they change
 
-Start reading at share/climb.stet, which moves learners, then src/state.stet for the data and its rules, and src/access.stet for who may do what. The page is in site/src/.
+Start reading at share/climb.stet, which moves learners, then src/state.stet for the data and its rules, src/logbook.stet for how entries become days, and src/access.stet for who may do what. The page is in site/src/.
 
 ## What's proved
+The proofs take Stet's libraries on trust, including the store and who it says is signed in. They say nothing of a call that panics. Working out today's date from the clock and the time zone is only tested.
+
 **Moving on the ladder,** for any series of days (share/climb.stet):
 - A learner goes up a rung exactly when three weighed days in a row meet both targets, and down exactly when two in a row have too much breakage, as far as the ladder goes. No day counts toward two moves. Anyone above the top of a shortened ladder is weighed on its top.
 - A day with no weights changes nothing.
 - Nobody is raised unless their last three weighed days all had enough whole kernels, and a careful day never lowers anyone.
 
-Finding a learner's days, the latest entry of each, and the ladder that stood on it, is only tested.
+**Which days those are,** whatever is saved (src/logbook.stet, src/calendar.stet):
+- A learner is moved by just their own days whose latest entry is a weighing. Each counts once, in order of date, with that entry's weights and the ladder that stood on that day.
+
+**What the screens are sent** (src/weighing.stet, src/progress.stet, src/overview.stet):
+- The weigh sheet has the ladder of its own day. It lists just those in training, each with that day's latest mark and where they stood that morning.
+- A learner's page has their ladder, rung and run for today and tomorrow, and each recorded day with its latest mark and its verdict.
+- The overview lists just those in training, each on today's rung.
+
+That stops at the server's reply. That these queries answer at all, the names, correction histories and totals in them, and how the page draws them, are only tested.
+
+**Recording a day** (src/weighing.stet, src/access.stet):
+- A save is refused unless the weigher saw the day's latest entry, or saw it blank if it has none.
+- If they did, and they may record that day, `record` accepts it. Their mark is then the one that counts, and no other entry changes.
 
 **What's saved,** for every mutation (src/state.stet):
-- Only a weigher or a trainer records a day, never their own, and only for someone listed as in training.
-- An entry is never changed or erased.
+- Only a weigher or a trainer records a day, never their own, and only for someone listed as in training, on a day that has a ladder.
+- An entry is never changed or erased, and a correction goes after the entries that it corrects.
 - No day is recorded early, and only a trainer records one that's over a week old.
-- Only a trainer changes the list of people, the ladder or the time zone. Once weighing has begun, a new ladder can't start before tomorrow.
+- Only a trainer changes the list of people, the ladder or the time zone, and nobody is ever taken off that list.
+- Once weighing has begun, a new ladder can't start before tomorrow, and a new time zone can't bring back yesterday.
 
-Working out today's date, and keeping that list in step with the accounts, are only tested. That an entry names its true author and time is checked on every save.
+**Who sees weights** (src/access.stet, src/privacy.stet):
+- Queries can open an entry only through one function, and it lets in just that entry's learner, weighers and trainers.
+- Other people's entries make no difference to any reply or refusal that a learner gets from the queries listed in src/privacy.stet, which today are all of the app's that they can call. A learner who tries to record a day gets the same refusal whatever is saved.
 
-**Who sees weights.** Queries can open an entry only through one function, and it lets in just that entry's learner, weighers and trainers. That nothing else gives a learner away, such as a count or a refusal, is only tested.
+That doesn't cover how long a reply takes, or a mutation that lets an entry affect something else. One does: the day on which a changed ladder starts shows whether anyone has been recorded yet (NOTES.md, question 6). src/access.tests looks for leaks through every route, including any that isn't listed.
+
+## What's checked on every save
+A change that breaks one of these is refused, but nothing proves that no mutation tries:
+- An entry names its true author and time.
+- A new name isn't one that someone else has.
+- Someone is listed as in training exactly while their account is a learner's and they haven't left. That's checked when their row or their role changes, and when they're weighed.
 
 ## What's only tested
-Signing in, slips and roles; that nobody overwrites an entry they haven't seen; races, lost replies, crashes and midnight; the spreadsheet; and the figures, lists and charts on each screen. test/large_workshop.mjs runs 100 learners with 120 days each through the built server.
+Signing in, slips and roles; that a changed ladder is saved as it was typed; races, lost replies, crashes and midnight; the spreadsheet; the overview's totals and notes; and the figures, previews, lists and charts on each screen.
+
+src/model.tests compares the server with a plain model of the rules, over generated weighings, corrections, ladders, roles and crashes. test/large_workshop.mjs runs 100 learners with 120 days each through the built server. The two races in src/weighing.tests run in only about a dozen orders under `--thorough`, so after changing how a day is saved, run `stet test src/weighing.tests --only "at once" --for 1m`.
 
 ## Parts that were left out
 - extra/data_table's `grid`: a weigher takes one learner at a time, often on a phone, and has to save two weights together. So the sheet is a plain data table with a dialog.
