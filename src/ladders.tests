@@ -1,5 +1,5 @@
 import test_tabs { css }
-import server/scenarios { anonymous, wait }
+import server/scenarios { anonymous, move_clock, wait }
 import ./account { as_trainer }
 import ./main { play }
 import ./people { added }
@@ -145,5 +145,24 @@ test "a second change on one day starts from the first, and replaces it" with sc
     sheet = trainer.open_tab("/weigh")
     sheet.click("Weigh Asha")
     expect sheet.is_visible("Rung 2: 1,600 g, at least 85% whole")
+  })
+}
+
+test "a recorded day keeps its ladder, even if the server's clock is set back" with scenarios {
+  play(() => {
+    set_ladder(three_rungs)
+    (trainer, (_, asha)) = (as_trainer(), added("Asha"))
+    for offset in -2..=0 { put_down(trainer, asha, day(offset), weighed(900, 100)) }
+    move_clock(-24h)
+    stricter = Ladder { ..three_rungs, whole_percent: 95 }
+    reply = trainer.post_call(Server.ladders.set(Edit.of(some(three_rungs), some(stricter))))
+    expect trainer.send(Server.spreadsheet.all_days()).lines().last()
+      == "Asha,2027-03-01,Met both,900,100,1,1000,80,2,Trainer"
+    expect reply.text_at("message")
+      == "2027-03-01 has already been recorded, so the ladder can't be changed until that day. Check the server's clock."
+
+    move_clock(24h)
+    set_ladder(stricter)
+    expect line_of(trainer, asha, day(1)).start.rung == 2
   })
 }
