@@ -49,11 +49,23 @@ pub fn State.people_named(self, name: Str) -> List<Text> {
   @people.all().keys().filter(id => unicode.name_key(@name_of(id)) == wanted)
 }
 
-// The rules and the mutations both call these three, so only their claims would notice a mistake.
+// The rules and the mutations both call these four, so only their claims would notice a mistake.
 pub fn State.has_begun_weighing(self) -> Bool {
   claim result == (@entries.contents().size() > 0)
 
   @entries.size() > 0
+}
+
+pub fn State.last_recorded_day(self) -> Date? {
+  claim every key: EntryKey {
+    if @entries.row(key) is not none { result is some(last) and key.1 <= last }
+  }
+
+  claim if result is some(last) {
+    any key: EntryKey { key.1 == last and @entries.row(key) is not none }
+  }
+
+  @entries.all().keys().map(key => key.1).max()
 }
 
 pub fn State.is_learning(self, id: Str) -> Bool {
@@ -147,6 +159,16 @@ pub State is saved_state.Stored {
     kept_starts_later =
       tx.keeps_rule("once weighing has begun, a new ladder waits for tomorrow", starts_later)
     proved require kept_starts_later
+
+    // The rule above goes by the clock, which may be wrong. This one goes by what's saved.
+    spares_recorded_days = ladders.all_changes(before.ladders, (start, _, _) => {
+      last = before.last_recorded_day() else return true
+      start > last
+    })
+
+    kept_spares_recorded_days =
+      tx.keeps_rule("a day that has been recorded keeps its ladder", spares_recorded_days)
+    proved require kept_spares_recorded_days
 
     goes_forward = not before.has_begun_weighing() or calendar.today(after, tx.now) >= today
     kept_goes_forward = tx.keeps_rule("a new time zone doesn't bring back yesterday", goes_forward)

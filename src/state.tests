@@ -87,6 +87,18 @@ test "once weighing has begun, a new ladder waits for tomorrow" {
   expect is_allowed(:trainer, before: State {}, db => db.ladders.put(start, harder))
 }
 
+test "a day that has been recorded keeps its ladder, even if it's after today" {
+  var ahead = workshop()
+  ahead.ladders.put(day(2), one_rung)
+  ahead.entries.put(("asha", day(3), 0), absence("asha"))
+  ahead.entries.put(("bo", day(-2), 0), absence("bo"))
+
+  (offset, harder) = (each(1..=4), Ladder { targets: [2_000], whole_percent: 90 })
+  expect is_allowed(:trainer, before: ahead, db => db.ladders.put(day(offset), harder))
+    == (offset == 4)
+  expect not is_allowed(:trainer, before: ahead, db => db.ladders.remove(day(2)))
+}
+
 test "a new time zone doesn't bring back yesterday" {
   expect not is_allowed(:trainer, db => { db.time_zone = "America/Fortaleza" })
   expect is_allowed(:trainer, before: State {}, db => { db.time_zone = "America/Fortaleza" })
