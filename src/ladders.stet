@@ -23,6 +23,12 @@ export mutation set(_: Staff, edit db: State, edit tx: Tx, change: Edit<Ladder?>
   tomorrow = calendar.day_after(calendar.today(db, tx.now))
   ladder = change.over(calendar.ladder_on(db.ladders, tomorrow))
     else fail calls.invalid("The ladder needs at least one rung.")
+  if db.last_recorded_day() is some(last) and last >= tomorrow {
+    fail calls.invalid(
+      "{last} has already been recorded, so the ladder can't be changed until that day. Check the server's clock."
+    )
+  }
+
   db.ladders.put(if db.has_begun_weighing() { tomorrow } else { calendar.beginning }, ladder)
   ladder
 }
