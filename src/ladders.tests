@@ -166,3 +166,17 @@ test "a recorded day keeps its ladder, even if the server's clock is set back" w
     expect line_of(trainer, asha, day(1)).start.rung == 2
   })
 }
+
+test "the latest change stands, even if an earlier one was made by a fast clock" with scenarios {
+  play(() => {
+    set_ladder(three_rungs)
+    put_down(as_trainer(), added("Asha").1, day(0), :absent)
+    move_clock(240h)
+    set_ladder(Ladder { targets: [5_000], whole_percent: 95 })
+    move_clock(-240h)
+    latest = Ladder { targets: [700], whole_percent: 70 }
+    set_ladder(latest)
+    move_clock(each(24h, 264h))
+    expect as_trainer().send(Server.ladders.current()).today == latest
+  })
+}
