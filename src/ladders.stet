@@ -1,5 +1,6 @@
 // The ladder, which everyone may read and trainers set.
 import calls { Edit }
+import time { Date }
 import server/backend { Now, Staff, Tx, User }
 import ../share/ladder { Ladder }
 import ./calendar
@@ -20,6 +21,15 @@ export query current(_user: User, db: State, now: Now) -> Ladders {
 // the targets that they saw this morning. Until then, a trainer can mend a mistake at once.
 // allow(mass-assignment): a trainer is meant to set every part of a ladder.
 export mutation set(_: Staff, edit db: State, edit tx: Tx, change: Edit<Ladder?>) -> Ladder? {
+  // No earlier change can take over from this one.
+  claim if succeeds {
+    every date: Date {
+      if date >= calendar.day_after(calendar.today(old db, (old tx).now)) {
+        result is some(saved) and calendar.stands_on(db.ladders, saved, date)
+      }
+    }
+  }
+
   tomorrow = calendar.day_after(calendar.today(db, tx.now))
   ladder = change.over(calendar.ladder_on(db.ladders, tomorrow))
     else fail calls.invalid("The ladder needs at least one rung.")
