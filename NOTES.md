@@ -39,7 +39,7 @@ The brief leaves these open. Each says what the app does today.
 - Nobody is removed from the list of people, so their days, and their name on what they recorded, stay in the log.
 - Nobody overwrites a record that they haven't seen.
 - Nobody is weighed for a day that hasn't come, or before there's a ladder.
-- A day is judged by the ladder that stood on that day. Once weighing has begun, a change to the ladder starts tomorrow.
+- A day is judged by the ladder that stood on that day. Once weighing has begun, a change to the ladder starts tomorrow, and replaces any that hasn't started.
 
 ## Other rules that a user would notice
 - Reaching a target exactly meets it. Shares are compared without rounding, and the whole share is shown rounded down, so a miss never looks like a pass.

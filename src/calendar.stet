@@ -39,6 +39,24 @@ fn latest_start(ladders: Ladders, date: Date) -> Date? {
   ladders.all().through(date).reversed().limit(1).keys().first()
 }
 
+// A version can only be waiting beyond `start` if it was saved while the clock was fast.
+pub fn replace_from(edit ladders: Ladders, start: Date, ladder: Ladder) {
+  claim ladders.row(start) == ladder
+  claim every date: Date {
+    if date < start { identical(ladders.row(date), (old ladders).row(date)) }
+  }
+
+  claim every date: Date {
+    if date > start { ladders.row(date) is none }
+  }
+
+  for other in ladders.all().keys() {
+    if other > start { ladders.remove(other) }
+  }
+
+  ladders.put(start, ladder)
+}
+
 // ## A ladder stands from the day that it starts until the next one does
 
 pub spec fn is_ladder_on(found: Ladder?, ladders: Ladders, date: Date) -> Bool {

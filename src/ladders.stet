@@ -39,6 +39,7 @@ export mutation set(_: Staff, edit db: State, edit tx: Tx, change: Edit<Ladder?>
     )
   }
 
-  db.ladders.put(if db.has_begun_weighing() { tomorrow } else { calendar.beginning }, ladder)
+  start = if db.has_begun_weighing() { tomorrow } else { calendar.beginning }
+  calendar.replace_from(edit db.ladders, start, ladder)
   ladder
 }
