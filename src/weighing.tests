@@ -1,7 +1,7 @@
 import calls { ExportCall }
 import tasks
 import test_tabs { BrowserTab, css }
-import server/scenarios { TestClient, anonymous, becomes_true, kill, start, wait }
+import server/scenarios { TestClient, anonymous, becomes_true, kill, move_clock, start, wait }
 import ../share/climb { Weights }
 import ./account { as_trainer }
 import ./ladders { set_ladder, three_rungs }
@@ -402,4 +402,56 @@ test "weights that are typed just before midnight are saved on their own day"
     expect revisions(asha, day(0)) == 1 and revisions(asha, day(1)) == 0
     expect tab.is_visible("Tuesday, March 2, 2027") and tab.is_visible("Weigh Asha")
   })
+}
+
+test "Back doesn't move the weights that are being typed to another day" with scenarios, test_tabs {
+  play(() => {
+    set_ladder(three_rungs)
+    ((wen, _), (_, asha)) = (added("Wen", :weigher), added("Asha"))
+    tab = wen.open_tab("/weigh?date={day(-1)}")
+    tab.click("Weigh")
+    tab.click("Weigh Asha")
+    tab.type("Whole grams", "900")
+    tab.type("Broken grams", "100")
+    tab.back()
+    wait(1s)
+    tab.click("Save")
+    expect (revisions(asha, day(-1)), revisions(asha, day(0))) == (0, 1)
+  })
+}
+
+test "a sheet that was reloaded during a weighing still turns with the day"
+    with scenarios, test_tabs {
+  play(() => {
+    set_ladder(three_rungs)
+    ((wen, _), (_, asha)) = (added("Wen", :weigher), added("Asha"))
+    tab = wen.open_tab("/weigh")
+    tab.click("Weigh Asha")
+    tab.reload()
+    move_clock(24h)
+    wait(5s)
+    weigh_by_form(tab, "Asha", "900", "100")
+    expect (revisions(asha, day(0)), revisions(asha, day(1))) == (0, 1)
+  })
+}
+
+test "a slow save doesn't close the next learner's dialog" with scenarios, test_tabs {
+  play(() => {
+    set_ladder(three_rungs)
+    ((wen, _), (_, asha), _) = (added("Wen", :weigher), added("Asha"), added("Bo"))
+    tab = wen.open_tab("/weigh")
+    mark_absent_without_waiting(tab, "Asha")
+    tab.click("Weigh Bo")
+    tab.type("Whole grams", "777")
+    wait(10s)
+    expect revisions(asha, day(0)) == 1
+    expect tab.texts(css("dialog h2")) == ["Bo"] and tab.value("Whole grams") == "777"
+  })
+}
+
+fn mark_absent_without_waiting(tab: BrowserTab, name: Str) {
+  tab.set_network(:late_request(5s), only: "/_calls/weighing/record")
+  tab.click("Weigh {name}")
+  tab.click("Mark absent")
+  tab.click("Cancel")
 }
