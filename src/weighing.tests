@@ -7,6 +7,7 @@ import ./account { as_trainer }
 import ./ladders { set_ladder, three_rungs }
 import ./main { play }
 import ./people { added }
+import ./progress
 import ./roles { Role }
 
 // The day that's `offset` days after the one on which a scene starts.
@@ -454,4 +455,88 @@ fn mark_absent_without_waiting(tab: BrowserTab, name: Str) {
   tab.click("Weigh {name}")
   tab.click("Mark absent")
   tab.click("Cancel")
+}
+
+type Interruption = back | next_day | learner_leaves_and_returns | another_is_weighed | outage
+type Interruptions = List<Interruption> where it.size <= 3
+
+fn leave_and_return(learner_id: Str) {
+  for has_left in [true, false] {
+    as_trainer().send(Server.people.set_left(learner_id, has_left))
+    wait(3s)
+  }
+}
+
+fn interrupt(tab: BrowserTab, learner_id: Str, other_id: Str, interruption: Interruption) {
+  match interruption {
+    :back => if tab.address() == "/weigh" { tab.back() }
+    :next_day => move_clock(24h)
+    :learner_leaves_and_returns => leave_and_return(learner_id)
+    :another_is_weighed => put_down(as_trainer(), other_id, day(0), weighed(500, 50))
+    :outage => {
+      tab.set_network(:offline)
+      wait(10s)
+      tab.set_network(:ok)
+    }
+  }
+
+  wait(3s)
+}
+
+test "whatever happens behind a dialog, its weights are saved for its own learner and day" (
+  interruptions: Interruptions,
+  follows_slow_save: Bool,
+) with scenarios, test_tabs {
+  set_time_limit(2m)
+  play(() => {
+    set_ladder(three_rungs)
+    ((wen, _), (_, asha), (_, bo)) = (added("Wen", :weigher), added("Asha"), added("Bo"))
+    tab = wen.open_tab("/weigh?date={day(-1)}")
+    tab.click("Weigh")
+    if follows_slow_save { mark_absent_without_waiting(tab, "Bo") }
+    tab.click("Weigh Asha")
+    tab.type("Whole grams", "900")
+    wait(6s)
+    for interruption in interruptions { interrupt(tab, asha, bo, interruption) }
+    tab.type("Broken grams", "100")
+    tab.click("Save")
+    expect wen.send(Server.progress.of(asha)).days.map(it => (it.date, it.entry.mark))
+      == [(day(0), weighed(900, 100))]
+    expect tab.count(css("dialog")) == 0
+  })
+}
+
+// Each of these ends on today's sheet.
+type Detour = cancel | reload_in_dialog | learner_leaves_in_dialog | yesterday_and_back | dated_link
+type Detours = List<Detour> where it.size <= 3
+
+test "however today's sheet was reached, it turns with the day" (detours: Detours)
+    with scenarios, test_tabs {
+  set_time_limit(2m)
+  play(() => {
+    set_ladder(three_rungs)
+    ((wen, _), (_, asha)) = (added("Wen", :weigher), added("Asha"))
+    tab = wen.open_tab("/weigh")
+    for detour in detours {
+      match detour {
+        :cancel => for button in ["Weigh Asha", "Cancel"] { tab.click(button) }
+        :reload_in_dialog => {
+          tab.click("Weigh Asha")
+          tab.reload()
+        }
+        :learner_leaves_in_dialog => {
+          tab.click("Weigh Asha")
+          leave_and_return(asha)
+          tab.press("escape")
+        }
+        :yesterday_and_back => for button in ["The day before", "The day after"] {
+          tab.click(button)
+        }
+        :dated_link => tab.visit("/weigh?date={day(0)}")
+      }
+    }
+
+    move_clock(24h)
+    expect becomes_true(5s, () => tab.is_visible("Tuesday, March 2, 2027"))
+  })
 }
