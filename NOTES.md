@@ -47,6 +47,7 @@ The brief leaves these open. Each says what the app does today.
 - A late record or a correction works out that learner's later days again, which can change their rung.
 - A day of 0 g isn't a weighing. It's marked absent instead.
 - A weigher is asked to confirm a day that's three times the target or more.
+- Weights are saved for the day that their dialog was opened for, even if midnight or Back has turned the sheet behind it. Today's sheet turns to the next day at midnight.
 - Weights and targets are in whole grams, up to 100,000. A ladder has 1 to 30 rungs, each heavier than the one below.
 - When the ladder changes, learners keep their rung's number and their run. Anyone above the new top stands on the top, and gets their old rung back only if it returns before they're next weighed.
 - A run on the top rung is kept, so if a rung is added, the next good day can raise the learner to it.

@@ -13,7 +13,22 @@ import ./words { grams }
 // A weight of this many times the target is more likely to be a typing mistake than a good day.
 const suspicious_times_target = 3
 
-pub view WeighDialog(line: Line, ladder: Ladder, on.close) {
+// A line of a sheet, and that sheet's ladder, as they were when the weigher picked it.
+pub data Pick { line: Line, ladder: Ladder }
+
+// This follows its own day, since midnight or Back can turn the sheet behind it to another.
+pub view WeighDialog(picked: Pick, on.close) {
+  live sheet = Server.weighing.sheet(picked.line.slot.date)
+  live line = @sheet?.lines.first_where(it => it.slot.learner_id == picked.line.slot.learner_id)
+
+  <LineDialog
+    line={@line else picked.line}
+    ladder={@sheet?.ladder else picked.ladder}
+    on.close={on.close()}
+  />
+}
+
+view LineDialog(line: Line, ladder: Ladder, on.close) {
   live decision = calls.deciding_on(line.slot)
   live start = line.start.on(ladder)
   live target = ladder.target(@start.rung)
@@ -23,7 +38,9 @@ pub view WeighDialog(line: Line, ladder: Ladder, on.close) {
   fn save(mark: Mark) {
     await Server.weighing.record(@decision.seen, mark)
     toasts.show("{line.name}: {words.describe(mark)}.", kind: :success)
-    await on.close()
+
+    // With `await`, this would close the next learner's dialog if this one has already gone.
+    on.close()
   }
 
   fn save_weights(whole_grams: Grams, broken_grams: Grams) {
@@ -49,7 +66,7 @@ pub view WeighDialog(line: Line, ladder: Ladder, on.close) {
       <p>"{locale.date(line.slot.date, :full)}"</p>
     </hgroup>
     // allow(unchecked-edit): the call takes a Seen of the day, so it can't undo an unseen change.
-    <form key={line.slot.learner_id} on.submit={await save_weights(form)}>
+    <form key={(line.slot.learner_id, line.slot.date)} on.submit={await save_weights(form)}>
       <p>
         "Rung {@start.rung}: "
         <b>{grams(@target)}</b>

@@ -2,27 +2,26 @@
 import icons { Icon }
 import locale
 import time { Date }
+import ../../share/ladder { Ladder }
 import ../../src/weighing { Line, Sheet }
 import ./layout { Shell }
 import ./sheet_table { SheetTable }
-import ./weigh_dialog { WeighDialog }
+import ./weigh_dialog { Pick, WeighDialog }
 
 view WeighScreen(edit date: Date? = none) at "/weigh" in Shell {
   live sheet = await Server.weighing.sheet(@date)
-  var picked_id: Text? = none
-  live picked = @sheet.lines.first_where(line => line.slot.learner_id == @picked_id)
-  var date_before_pick: Date? = none
-
-  // The sheet is held on its day while someone is being weighed, in case midnight passes meanwhile.
-  fn open_dialog(learner_id: Str) {
-    (@picked_id, @date_before_pick, @date) = (Text(learner_id), @date, @sheet.date)
-  }
-
-  fn close_dialog() { (@picked_id, @date) = (none, @date_before_pick) }
+  var picked: Pick? = none
 
   // Today's sheet has no date in its address, so that a screen that's left open turns with the day.
-  fn show(day: Date?) {
-    @date = if day == @sheet.today { none } else { day }
+  task follow_today {
+    run while @date == @sheet.today
+
+    @date = none
+  }
+
+  fn open_dialog(learner_id: Str, ladder: Ladder) {
+    line = @sheet.lines.first_where(it => it.slot.learner_id == learner_id) else return
+    @picked = Pick { line, ladder }
   }
 
   <title>"Weigh sheet"</title>
@@ -32,7 +31,7 @@ view WeighScreen(edit date: Date? = none) at "/weigh" in Shell {
         <h1>"Weigh sheet"</h1>
         <p>{locale.date(@sheet.date, :full)}</p>
       </hgroup>
-      <DayPicker sheet={@sheet} on.pick={show(value)}/>
+      <DayPicker sheet={@sheet} on.pick={@date = value}/>
     </header>
     if @sheet.refusal is some(reason) {
       <p class="alert warning">{reason}</p>
@@ -47,16 +46,9 @@ view WeighScreen(edit date: Date? = none) at "/weigh" in Shell {
         lines={@sheet.lines}
         ladder={ladder}
         may_record={@sheet.refusal is none}
-        on.pick={open_dialog(value)}
+        on.pick={open_dialog(value, ladder)}
       />
-      if @picked is some(line) {
-        <WeighDialog
-          key={line.slot.learner_id}
-          line={line}
-          ladder={ladder}
-          on.close={close_dialog()}
-        />
-      }
+      if @picked is some(picked) { <WeighDialog picked={picked} on.close={@picked = none}/> }
     } else {
       <p class="empty">"Weighing can begin once a trainer has set the ladder."</p>
     }
