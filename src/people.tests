@@ -1,6 +1,6 @@
 import tasks
 import test_tabs { css }
-import server/scenarios { TestClient, anonymous, start }
+import server/scenarios { TestClient, anonymous, start, wait }
 import ./account { as_trainer, signed_in }
 import ./main { play }
 import ./progress
@@ -194,5 +194,28 @@ test "the first trainer gives themselves a name, but can't demote themselves"
     tab.type("New name", "Tara Menon")
     tab.click("Save")
     expect tab.has_text("Your account", "Tara Menon")
+  })
+}
+
+test "slips that are made on a slow network are each shown in turn" with scenarios, test_tabs {
+  play(() => {
+    names: List<Text> = ["Asha", "Bo"]
+    for name in names { _ = added(name) }
+    tab = as_trainer().open_tab("/people")
+    tab.set_network(:late_request(8s), only: "/_calls/people/renew_slip")
+    for name in names {
+      tab.click("Change {name}")
+      tab.click("New slip")
+      tab.click("Make a slip")
+    }
+
+    wait(30s)
+    for name in names {
+      expect tab.texts(css("dialog h2")) == ["For {name}"]
+      anonymous().send(Server.account.use_slip(tab.texts(css(".slip dd"))[0], "another-password"))
+      tab.click("Done")
+    }
+
+    expect tab.count(css("dialog")) == 0
   })
 }
