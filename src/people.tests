@@ -1,5 +1,5 @@
 import tasks
-import test_tabs { css }
+import test_tabs { BrowserTab, css }
 import server/scenarios { TestClient, anonymous, start, wait }
 import ./account { as_trainer, signed_in }
 import ./main { play }
@@ -199,16 +199,17 @@ test "the first trainer gives themselves a name, but can't demote themselves"
 
 test "slips that are made on a slow network are each shown in turn" with scenarios, test_tabs {
   play(() => {
-    names: List<Text> = ["Asha", "Bo"]
-    for name in names { _ = added(name) }
-    tab = as_trainer().open_tab("/people")
-    tab.set_network(:late_request(8s), only: "/_calls/people/renew_slip")
-    for name in names {
-      tab.click("Change {name}")
-      tab.click("New slip")
-      tab.click("Make a slip")
+    names: List<Text> = ["Asha", "Bo", "Cy"]
+
+    // The form for a new person can't be left while it waits, so only the last can be one.
+    is_new = [false, false, each(false, true)]
+    for i, name in names {
+      if not is_new[i] { _ = added(name) }
     }
 
+    tab = as_trainer().open_tab("/people")
+    tab.set_network(:late_request(each(8s, 20s)), only: "/_calls/people/renew_slip")
+    for i, name in names { ask_for_slip(tab, name, is_new[i]) }
     wait(30s)
     for name in names {
       expect tab.texts(css("dialog h2")) == ["For {name}"]
@@ -218,4 +219,18 @@ test "slips that are made on a slow network are each shown in turn" with scenari
 
     expect tab.count(css("dialog")) == 0
   })
+}
+
+// This doesn't wait for the reply.
+fn ask_for_slip(tab: BrowserTab, name: Str, is_new: Bool) {
+  if is_new {
+    tab.click("Add a person")
+    tab.type(css("[name=name]"), name)
+    tab.type("Username or phone number", name)
+    tab.click("Add and make a slip")
+  } else {
+    tab.click("Change {name}")
+    tab.click("New slip")
+    tab.click("Make a slip")
+  }
 }
