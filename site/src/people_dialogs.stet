@@ -23,6 +23,7 @@ pub view AddDialog(on.add: Slip, on.close) {
   fn add(name: PersonName, username: Username) {
     code = await Server.people.add(name, username, @role)
     await on.add(Slip { name, username, code })
+    on.close()
   }
 
   <dialog.Dialog aria-label="Add a person" on.close={on.close()}>

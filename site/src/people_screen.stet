@@ -20,8 +20,10 @@ view PeopleScreen() at "/people" in Shell {
   ]
   live table = data_table.table(@everyone, person => person.id, @columns, default_sort: "name")
   var is_adding = false
-  var slip: Slip? = none
   var renaming_id: Text? = none
+
+  // On a slow network, another slip can come before the first has been read.
+  var slips: List<Slip> = []
 
   <title>"People"</title>
   <main class="flow">
@@ -42,7 +44,7 @@ view PeopleScreen() at "/people" in Shell {
           "status" => <span class="status {tone(person.status)}">{describe(person.status)}</span>
           "actions" => <Actions
             person={person}
-            on.slip={@slip = value}
+            on.slip={@slips.push(value)}
             on.rename={@renaming_id = person.id}
           />
           else => "{@table.cell_text(person, field)}"
@@ -51,12 +53,12 @@ view PeopleScreen() at "/people" in Shell {
     </DataTable>
   </main>
   if @is_adding {
-    <AddDialog on.close={@is_adding = false} on.add={(@is_adding, @slip) = (false, value)}/>
+    <AddDialog on.close={@is_adding = false} on.add={@slips.push(value)}/>
   }
   if @everyone.first_where(person => person.id == @renaming_id) is some(person) {
     <RenameDialog person={person} on.close={@renaming_id = none}/>
   }
-  if @slip is some(slip) { <SlipDialog slip={slip} on.close={@slip = none}/> }
+  if @slips.first() is some(slip) { <SlipDialog key={slip.code} slip={slip} on.close={@slips.retain(it => it != slip)}/> }
 }
 
 table describe(status: Status) -> Str {
