@@ -85,6 +85,17 @@ test "a slip doesn't let in someone who has left" with scenarios {
   })
 }
 
+test "a trainer who has been removed can't get back in with a slip that they made" with scenarios {
+  play(() => {
+    (tara, tara_id) = added("Tara", :trainer)
+    code = tara.send(Server.people.add("Uma", "uma", :trainer))
+    as_trainer().send(Server.people.set_left(tara_id, true))
+    expect anonymous().send(Server.account.use_slip(code, "a-password")) fails e
+      and e.message == "Whoever made this slip is no longer a trainer. Ask for a new one."
+    expect anonymous().send(Server.account.sign_in("uma", "a-password")) fails _
+  })
+}
+
 test "two trainers who demote or remove each other at once leave one trainer" with scenarios {
   play(() => {
     (tara, tara_id) = added("Tara", :trainer)
