@@ -96,6 +96,34 @@ test "a trainer who has been removed can't get back in with a slip that they mad
   })
 }
 
+test "a slip works just while whoever made it is a trainer who hasn't left" (
+  role: Role,
+  is_renewed: Bool,
+  makers_role: Role,
+  has_maker_left: Bool,
+) with scenarios {
+  play(() => {
+    (trainer, (maker, maker_id)) = (as_trainer(), added("Tara", :trainer))
+    code = if is_renewed {
+      maker.send(Server.people.renew_slip(added("Uma").1))
+    } else {
+      maker.send(Server.people.add("Uma", "uma", :learner))
+    }
+
+    uma = id_of(trainer, "Uma")
+    trainer.send(Server.people.set_role(uma, role))
+    trainer.send(Server.people.set_role(maker_id, makers_role))
+    trainer.send(Server.people.set_left(maker_id, has_maker_left))
+    status = anonymous().post_call(Server.account.use_slip(code, "a-password")).status()
+    expect status == if makers_role is :trainer and not has_maker_left { 200 } else { 403 }
+
+    // Another trainer's slip works, whatever has become of the first's.
+    trainer.send(Server.people.set_role(uma, :learner))
+    new_code = trainer.send(Server.people.renew_slip(uma))
+    anonymous().send(Server.account.use_slip(new_code, "a-password"))
+  })
+}
+
 test "two trainers who demote or remove each other at once leave one trainer" with scenarios {
   play(() => {
     (tara, tara_id) = added("Tara", :trainer)
