@@ -7,7 +7,7 @@ The brief leaves these open. Each says what the app does today.
 2. **Does the daily weight count broken kernels?** Yes: it's whole and broken grams together. The whole share is by weight too.
 3. **What about someone who is careful but stays too slow?** They hold their rung for as long as that lasts, since only breakage lowers anyone.
 4. **Can an experienced sheller start higher?** No. Everyone starts on rung 1, and nobody sets a rung by hand.
-5. **Do shellers have email?** The app assumes not. A trainer hands each person a slip with a code, so a trainer could use the code first and sign in as that person, even another trainer.
+5. **Do shellers have email?** The app assumes not. A trainer hands each person a slip with a code, so a trainer could use the code first and sign in as that person, even another trainer. Removing that trainer stops their unused slips, but not an account that they've already taken. The alternative is to send each code to its owner's phone or email.
 6. **May a learner tell that weighing has begun?** They can. A changed ladder starts at once until the first day is recorded, and tomorrow after that. So it shows that someone's day has been recorded, though not whose or how it went.
 7. **What should become of a day that was recorded while the server's clock ran ahead?** It stays, and nobody can correct it or change the ladder until that date comes, since a change would judge it anew. That's a long wait if the clock was months out. The alternative is to let a trainer strike such a day out.
 
@@ -57,4 +57,4 @@ The brief leaves these open. Each says what the app does today.
 - If the server's clock is set back, a day that's in the future again keeps its result in the log and the spreadsheet. It moves nobody's target until it has passed, and the ladder can't be changed until it has come (question 7).
 - Someone who has left, or has become a weigher or a trainer, is off the weigh sheet, and their days can be read but not changed.
 - No two people have the same name, so that a weigher can tell them apart. A trainer who is added by ADMIN_EMAIL is called "Trainer", or "Trainer 2" and so on if that's taken.
-- A slip works once, within a week. A new slip ends the person's old password and signs them out. A trainer has to be made a weigher before they can be given one.
+- A slip works once, within a week, and only while whoever made it is a trainer who hasn't left. A new slip ends the person's old password and signs them out. A trainer has to be made a weigher before they can be given one.

@@ -1,6 +1,7 @@
 // Who may see and do what. Queries and mutations ask these functions, and don't test the user
 // themselves. The page is sent `allowed`, so it offers only what the server would accept.
 import calls
+import error
 import time { Date }
 import server/backend { Tx, User }
 import server/private_rows { Private }
@@ -30,6 +31,17 @@ pub fn allowed(user: User) -> List<Action> {
 // In a mutation, `rank` is `tx.role`, which is the one that `State.rules` goes by.
 pub fn permit(rank: Int, action: Action) {
   if not may(roles.with_rank(rank), action) { fail calls.forbidden(refusal(action)) }
+}
+
+// A slip's maker has seen its code, so could otherwise use it to get back in after losing their
+// role.
+pub fn permit_slip(db: State, tx: Tx, person_id: Str) {
+  // A slip from before the makers were saved has none, and lasts out its week.
+  maker_id = db.slip_makers.get(person_id) else return
+  maker = tx.members.get(maker_id) else panic("no account is ever removed")
+  if maker.disabled or not may(roles.with_rank(maker.role), :run_workshop) {
+    fail error.forbidden("Whoever made this slip is no longer a trainer. Ask for a new one.")
+  }
 }
 
 // ## Seeing

@@ -23,7 +23,9 @@ export mutation sign_in(edit session: Session, username: Text, password: Passwor
 
 // The code on a slip works once. This signs the person out everywhere, and doesn't sign them in.
 export mutation use_slip(edit session: Session, code: Text, password: Password) by anyone {
-  backend_password_reset.finish(session, code.trim(), password, database, (_, _) => {})
+  backend_password_reset.finish(session, code.trim(), password, database, (draft, member) => {
+    access.permit_slip(draft.state, draft.tx, member.id)
+  })
 }
 
 export mutation change_password(

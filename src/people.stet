@@ -79,11 +79,18 @@ export mutation add(
     fail calls.invalid("Someone already has that username.", field: "username")
   }
 
+  (id, code) = make_slip(trainer, edit db, edit tx, username)
+  members.set_role(edit tx, id, role.rank(), members.as_staff(trainer), database)
+  db.people.insert(id, Person { name, is_learning: role is :learner })
+  code
+}
+
+// Returns the account's id, and the slip's code.
+fn make_slip(trainer: Staff, edit db: State, edit tx: Tx, username: Str) -> (Text, ShownOnce) {
   permission = members.as_staff(trainer)
   (member, code) = password_reset.invite_by_hand(edit tx, username, permission, database)
-  members.set_role(edit tx, member.id, role.rank(), permission, database)
-  db.people.insert(member.id, Person { name, is_learning: role is :learner })
-  backend.show_once(code)
+  db.slip_makers.put(member.id, trainer.id)
+  (member.id, backend.show_once(code))
 }
 
 export mutation rename(_: Staff, edit db: State, id: Text, change: Edit<PersonName>) -> PersonName {
@@ -102,7 +109,7 @@ fn check_name_is_free(db: State, name: Str, except_id: Str) {
 }
 
 // For a lost slip or a forgotten password, neither of which works after this.
-export mutation renew_slip(trainer: Staff, edit _db: State, edit tx: Tx, id: Text) -> ShownOnce {
+export mutation renew_slip(trainer: Staff, edit db: State, edit tx: Tx, id: Text) -> ShownOnce {
   member = someone_else(trainer, tx, id)
   if member.disabled { fail calls.invalid("They've left. Bring them back first.") }
 
@@ -111,10 +118,9 @@ export mutation renew_slip(trainer: Staff, edit _db: State, edit tx: Tx, id: Tex
     fail calls.invalid("Make them a weigher first, and a trainer again once they've used the slip.")
   }
 
-  permission = members.as_staff(trainer)
-  members.set_password(edit tx, id, members.no_password(), permission, database)
-  (_, code) = password_reset.invite_by_hand(edit tx, member.name, permission, database)
-  backend.show_once(code)
+  members.set_password(edit tx, id, members.no_password(), members.as_staff(trainer), database)
+  (_, code) = make_slip(trainer, edit db, edit tx, member.name)
+  code
 }
 
 export mutation set_role(trainer: Staff, edit db: State, edit tx: Tx, id: Text, role: Role) {

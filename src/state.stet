@@ -30,6 +30,9 @@ pub const weigher_days_back = 7
 pub type State {
   pub people: store.Table<Text, Person> = store.Table(),  // by account id
 
+  // The id of the trainer who made each person's latest slip, by that person's id.
+  pub slip_makers: store.Table<Text, Text> = store.Table(),
+
   // Each version of the ladder, by the day that it starts.
   pub ladders: store.Table<Date, Ladder> = store.Table(),
 
@@ -123,10 +126,11 @@ pub State is saved_state.Stored {
   // This runs after every change, whichever mutation made it. If a rule is broken, nothing is
   // saved.
   fn rules(before: State, after: State, edit tx: saved_state.Tx) {
-    State { people, ladders, entries, time_zone } = after
+    State { people, slip_makers, ladders, entries, time_zone } = after
     (is_trainer, today) = (tx.role >= Role.trainer.rank(), calendar.today(before, tx.now))
 
     is_set_up_alike = people.all_changes(before.people, (_, _, _) => false)
+      and slip_makers.all_changes(before.slip_makers, (_, _, _) => false)
       and ladders.all_changes(before.ladders, (_, _, _) => false)
       and time_zone == before.time_zone
     kept_set_up = tx.keeps_rule(

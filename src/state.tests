@@ -38,6 +38,7 @@ test "only a trainer changes the people, the ladder or the time zone" {
   role = each(Role.learner, Role.weigher, Role.trainer)
   renamed = Person { name: "Bo Lin", is_learning: false }
   expect is_allowed(role, db => db.people.put(each("bo", "cy"), renamed)) == (role is :trainer)
+  expect is_allowed(role, db => db.slip_makers.put("bo", "me")) == (role is :trainer)
   expect is_allowed(role, db => db.ladders.put(day(1), one_rung)) == (role is :trainer)
   expect is_allowed(role, db => { db.time_zone = "Asia/Kolkata" }) == (role is :trainer)
 }

@@ -58,7 +58,9 @@ view PeopleScreen() at "/people" in Shell {
   if @everyone.first_where(person => person.id == @renaming_id) is some(person) {
     <RenameDialog person={person} on.close={@renaming_id = none}/>
   }
-  if @slips.first() is some(slip) { <SlipDialog key={slip.code} slip={slip} on.close={@slips.retain(it => it != slip)}/> }
+  if @slips.first() is some(slip) {
+    <SlipDialog key={slip.code} slip={slip} on.close={@slips.retain(it => it != slip)}/>
+  }
 }
 
 table describe(status: Status) -> Str {
