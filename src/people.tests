@@ -38,6 +38,14 @@ test "no two people have the same name" with scenarios {
   })
 }
 
+test "a second space doesn't make a name a new one" with scenarios {
+  play(() => {
+    _ = as_trainer().send(Server.people.add("Asha Nair", "asha", :learner))
+    expect as_trainer().send(Server.people.add("Asha  Nair", "asha2", :learner)) fails e
+      and e.message.starts_with("Someone already has that name.")
+  })
+}
+
 test "a trainer who is added by the settings doesn't take another's name" with scenarios {
   play(() => {
     for address in ["second@example.com", "third@example.com"] { start(["ADMIN_EMAIL={address}"]) }
