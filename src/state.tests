@@ -54,6 +54,27 @@ test "no two people have the same name" {
   expect is_allowed(:trainer, db => db.people.put("asha", namesake))
 }
 
+test "names are the same unless they differ in something that can be seen" {
+  var before = workshop()
+  before.people.put("asha", Person { name: "Asha Nair", is_learning: true })
+
+  // A name that's pasted from a phone's contacts or from a spreadsheet often has some of these.
+  gap = each(" ", "  ", "\t", "\n", "\u{a0}", "\u{3000}", " \u{200b} ")
+  hidden = each("", "\u{ad}", "\u{200b}", "\u{200e}", "\u{202a}", "\u{feff}")
+  ending = each("ir", "IR", "yr", "\u{ef}r", "ir 2")
+  other = Person { name: "{hidden}Asha{gap}Na{hidden}{ending}{gap}{hidden}", is_learning: true }
+  expect is_allowed(:trainer, before: before, db => db.people.put("cy", other))
+    == (ending is not "ir" | "IR")
+}
+
+test "namesakes who are already saved can still leave, or be renamed" {
+  var before = workshop()
+  before.people.put("asha", Person { name: "Asha Nair", is_learning: true })
+  before.people.put("cy", Person { name: "Asha  Nair", is_learning: true })
+  changed = Person { name: each("Asha  Nair", "Asha Das"), is_learning: false }
+  expect is_allowed(:trainer, before: before, db => db.people.put("cy", changed))
+}
+
 type Change = listing | role | weighing
 
 test "just the learners who haven't left are in training" {
