@@ -56,5 +56,5 @@ The brief leaves these open. Each says what the app does today.
 - "Today" is the date in the workshop's time zone, which is UTC until a trainer sets it. Once weighing has begun, it can't be changed to a zone where it's still yesterday.
 - If the server's clock is set back, a day that's in the future again keeps its result in the log and the spreadsheet. It moves nobody's target until it has passed, and the ladder can't be changed until it has come (question 7).
 - Someone who has left, or has become a weigher or a trainer, is off the weigh sheet, and their days can be read but not changed.
-- No two people have the same name, so that a weigher can tell them apart. A trainer who is added by ADMIN_EMAIL is called "Trainer", or "Trainer 2" and so on if that's taken.
+- No two people have the same name, so that a weigher can tell them apart. Case, extra spaces and invisible characters don't make a name different. A trainer who is added by ADMIN_EMAIL is called "Trainer", or "Trainer 2" and so on if that's taken.
 - A slip works once, within a week, and only while whoever made it is a trainer who hasn't left. A new slip ends the person's old password and signs them out. A trainer has to be made a weigher before they can be given one.

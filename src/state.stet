@@ -48,8 +48,14 @@ pub fn State.name_of(self, id: Str) -> Text { @people.get(id)?.name else "" }
 
 // The ids of those whose name reads the same as this one.
 pub fn State.people_named(self, name: Str) -> List<Text> {
-  wanted = unicode.name_key(name)
-  @people.all().keys().filter(id => unicode.name_key(@name_of(id)) == wanted)
+  wanted = as_read(name)
+  @people.all().keys().filter(id => as_read(@name_of(id)) == wanted)
+}
+
+// A browser draws any run of spaces as one, and some characters not at all.
+fn as_read(name: Str) -> Text {
+  visible = unicode.split_where(name, unicode.is_default_ignorable).join("")
+  unicode.name_key(unicode.words(visible).join(" "))
 }
 
 // The rules and the mutations both call these four, so only their claims would notice a mistake.
