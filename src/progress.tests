@@ -109,7 +109,7 @@ test "on the day that the ladder is changed, a learner is shown each day's own t
     set_ladder(Ladder { targets: [1_200, 1_700], whole_percent: 90 })
     tab.reload()
     expect target_shown(tab) == "1,000 g with at least 80% whole"
-    expect tab.texts(css(".run p")) == ["2 more good days to move up to 1,500 g."]
+    expect tab.texts(css(".run p")) == ["2 more good days to move up to 1,700 g."]
 
     put_down(trainer, people.id_of(trainer, "Asha"), day(0), weighed(850, 150))
     expect becomes_true(3s, () => tab.is_visible("Tomorrow's target: 1,200 g, 90% whole"))
