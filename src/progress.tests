@@ -1,5 +1,6 @@
 import test_tabs { BrowserTab, css }
 import server/scenarios { becomes_true, wait }
+import ../share/ladder { Target }
 import ./account { as_trainer }
 import ./ladders { set_ladder, three_rungs }
 import ./main { play }
@@ -115,6 +116,50 @@ test "on the day that the ladder is changed, a learner is shown each day's own t
     expect becomes_true(3s, () => tab.is_visible("Tomorrow's target: 1,200 g, 90% whole"))
     expect target_shown(tab) == "1,000 g with at least 80% whole"
     expect tab.texts(css(".run p")) == ["1 more good day to move up to 1,700 g."]
+  })
+}
+
+// Records this mark each day from today, for up to three days. If that moves the learner, this
+// returns how many days it took, and their target the morning after.
+fn work_until_moved(id: Str, mark: Mark) -> (Int, Text)? {
+  trainer = as_trainer()
+  for offset in 0..3 {
+    put_down(trainer, id, day(offset), mark)
+    scenarios.move_clock(24h)
+    page = trainer.send(Server.progress.of(id))
+    worked = page.days.last()?.judged else panic("it was weighed")
+    morning = page.today else panic("there's a ladder")
+
+    // A rise to a rung that has gone by the morning isn't one.
+    if worked.move() is :down or morning.standing.rung > worked.rung {
+      return (offset + 1, "{morning.ladder.target(morning.standing.rung).with_commas()} g")
+    }
+  }
+
+  none
+}
+
+test "what a learner is promised comes true, however the ladder is about to change"
+    with scenarios, test_tabs {
+  play(() => {
+    set_ladder(three_rungs)
+    ((asha, id), is_at_risk) = (added("Asha"), each(false, true))
+    var marks = List.filled(each(3, 5, 6), good_day())
+    if is_at_risk { marks.push(broken_day()) }
+    put_down_past(id, marks)
+    targets: List<Target> = [900, 1_200, 1_900]
+    set_ladder(Ladder { targets: targets[..each(1..=3)], whole_percent: 80 })
+
+    tab = asha.open_tab("/")
+    advice = tab.texts(css(".run p")).join("")
+    tab.close()
+    match work_until_moved(id, if is_at_risk { broken_day() } else { good_day() }) {
+      some((days, target)) => {
+        expect advice.ends_with(" to {target}.")
+        expect if is_at_risk { days == 1 } else { advice.starts_with("{days} ") }
+      }
+      none => expect advice.ends_with("Keep those kernels whole!")
+    }
   })
 }
 
