@@ -1,5 +1,6 @@
 // Today's target, and what it would take to move from it.
 import ../../share/climb { days_to_rise }
+import ../../share/ladder { Ladder }
 import ../../src/progress { LoggedDay, Place }
 import ./cells { OutcomeBadges }
 import ./kernel { Kernel }
@@ -15,9 +16,9 @@ pub view TargetCard(today: Place, tomorrow: Place, recorded: LoggedDay?) {
     </div>
     if recorded is some(day) {
       <Result day={day} tomorrow={tomorrow}/>
-      <Run place={tomorrow}/>
+      <Run place={tomorrow} next_ladder={tomorrow.ladder}/>
     } else {
-      <Run place={today}/>
+      <Run place={today} next_ladder={tomorrow.ladder}/>
     }
   </section>
 }
@@ -38,27 +39,32 @@ view Result(day: LoggedDay, tomorrow: Place) {
 }
 
 // A kernel is filled in for each good day, so that the run can be read without the words.
-view Run(place: Place) {
+view Run(place: Place, next_ladder: Ladder) {
   <div class="run" class.at-risk={place.standing.broken_run > 0}>
     <span role="img" aria-label="{place.standing.good_run} of {days_to_rise} good days">
       for day in 1..=days_to_rise { <Kernel class.hollow={day > place.standing.good_run}/> }
     </span>
-    <p>{advice(place)}</p>
+    <p>{advice(place, next_ladder)}</p>
   </div>
 }
 
-fn advice(place: Place) -> Text {
-  (rung, ladder) = (place.standing.rung, place.ladder)
+// A move applies tomorrow at the earliest, so it leads to a target on tomorrow's ladder.
+fn advice(place: Place, next_ladder: Ladder) -> Text {
+  rung = place.standing.rung
   if place.standing.broken_run > 0 {
     if rung == 1 {
       return "Go gently. Whole kernels matter more than the weight."
     }
 
-    return "Go gently. One more day with too many broken eases the target to {grams(ladder.target(rung - 1))}."
+    return "Go gently. One more day with too many broken eases the target to {grams(next_ladder.target(rung - 1))}."
   }
 
-  if rung == ladder.top() {
+  if rung == place.ladder.top() {
     return "This is the top of the ladder. Keep those kernels whole!"
+  }
+
+  if rung >= next_ladder.top() {
+    return "Tomorrow's ladder goes no higher. Keep those kernels whole!"
   }
 
   days_left = max(days_to_rise - place.standing.good_run, 1)
@@ -68,5 +74,5 @@ fn advice(place: Place) -> Text {
     days_left.with_noun("more good day", "more good days")
   }
 
-  "{days} to move up to {grams(ladder.target(rung + 1))}."
+  "{days} to move up to {grams(next_ladder.target(rung + 1))}."
 }
