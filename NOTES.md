@@ -8,8 +8,9 @@ The brief leaves these open. Each says what the app does today.
 3. **What about someone who is careful but stays too slow?** They hold their rung for as long as that lasts, since only breakage lowers anyone.
 4. **Can an experienced sheller start higher?** No. Everyone starts on rung 1, and nobody sets a rung by hand.
 5. **Do shellers have email?** The app assumes not. A trainer hands each person a slip with a code, so a trainer could use the code first and sign in as that person, even another trainer. Removing that trainer stops their unused slips, but not an account that they've already taken. The alternative is to send each code to its owner's phone or email.
-6. **May a learner tell that weighing has begun?** They can. A changed ladder starts at once until the first day is recorded, and tomorrow after that. So it shows that someone's day has been recorded, though not whose or how it went.
+6. **May a learner tell that weighing has begun?** They can. A changed ladder starts at once until the first day is recorded, and tomorrow after that. So it shows that someone's day has been recorded, though not whose or how it went. The alternative is for every change after the first ladder to wait a day, even a typing mistake's.
 7. **What should become of a day that was recorded while the server's clock ran ahead?** It stays, and nobody can correct it or change the ladder until that date comes, since a change would judge it anew. That's a long wait if the clock was months out. The alternative is to let a trainer strike such a day out.
+8. **Should a rung that's removed by mistake be given back?** Not to anyone who was weighed while it was gone. They climb again, while those who were absent keep their rung. The alternative is to remember each learner's rung until the ladder has it again.
 
 ## Rules that must always hold
 

@@ -15,7 +15,7 @@ It's written in Stet. Its tests and `stet run --watch` need Node 22.15 or later.
 
 Open http://127.0.0.1:8081, and sign in with that address as your username. You're the first trainer. Set the ladder and the time zone, and add people.
 
-The app sends no mail. Each person gets a slip with a code, and uses it to choose a password. **A trainer hands out those codes, so could sign in as someone else, even another trainer.** Trainers can also demote or remove each other.
+The app sends no mail. Each person gets a slip with a code, and uses it to choose a password. **A trainer hands out those codes, so could sign in as someone else, even another trainer.** Trainers can also demote or remove each other. That stops the unused slips that they made. If you don't trust them, also give a new slip to anyone whose account they may have taken.
 
     stet prove --thorough             # proves the claims
     stet test --thorough --scripts    # runs the tests, and the built server
@@ -43,7 +43,7 @@ That stops at the server's reply. That these queries answer at all, the names, c
 
 **Recording a day** (src/weighing.stet, src/access.stet):
 - A save is refused unless the weigher saw the day's latest entry, or saw it blank if it has none.
-- If they did, and they may record that day, `record` accepts it. Their mark is then the one that counts, and no other entry changes.
+- If they did, and they may record that day, `record` accepts it, unless their role changes during the call. Their mark is then the one that counts, and no other entry changes.
 
 **What's saved,** for every mutation (src/state.stet):
 - Only a weigher or a trainer records a day, never their own, and only for someone listed as in training, on a day that has a ladder.
@@ -51,6 +51,10 @@ That stops at the server's reply. That these queries answer at all, the names, c
 - No day is recorded early, and only a trainer records one that's over a week old.
 - Only a trainer changes the list of people, the ladder or the time zone, and nobody is ever taken off that list.
 - Once weighing has begun, a new ladder can't start before tomorrow, and a new time zone can't bring back yesterday.
+- A day that has been recorded keeps its ladder, whatever the clock says.
+
+**Changing the ladder** (src/ladders.stet):
+- The ladder that a change saves stands on every day from tomorrow, so no earlier change can take over from it. That a change is accepted, and saved as it was typed, is only tested.
 
 **Who sees weights** (src/access.stet, src/privacy.stet):
 - Queries can open an entry only through one function, and it lets in just that entry's learner, weighers and trainers.
@@ -65,7 +69,7 @@ A change that breaks one of these is refused, but nothing proves that no mutatio
 - Someone is listed as in training exactly while their account is a learner's and they haven't left. That's checked when their row or their role changes, and when they're weighed.
 
 ## What's only tested
-Signing in, slips and roles; that a changed ladder is saved as it was typed; races, lost replies, crashes and midnight; the spreadsheet; the overview's totals and notes; and the figures, previews, lists and charts on each screen.
+Signing in, slips and roles; which names read the same; races, lost replies, crashes and midnight; that the weigh dialog keeps to its learner and its day; the spreadsheet; the overview's totals and notes; and the figures, previews, lists and charts on each screen.
 
 src/model.tests compares the server with a plain model of the rules, over generated weighings, corrections, ladders, roles and crashes. test/large_workshop.mjs runs 100 learners with 120 days each through the built server. The two races in src/weighing.tests run in only about a dozen orders under `--thorough`, so after changing how a day is saved, run `stet test src/weighing.tests --only "at once" --for 1m`.
 
