@@ -104,13 +104,10 @@ test "a trainer who has been removed can't get back in with a slip that they mad
   })
 }
 
-test "a slip works just while whoever made it is a trainer who hasn't left" (
-  role: Role,
-  is_renewed: Bool,
-  makers_role: Role,
-  has_maker_left: Bool,
-) with scenarios {
+test "a slip works just while whoever made it is a trainer who hasn't left" with scenarios {
   play(() => {
+    (role, is_renewed) = (Role.all[each(0..3)], each(false, true))
+    (makers_role, has_maker_left) = (Role.all[each(0..3)], each(false, true))
     (trainer, (maker, maker_id)) = (as_trainer(), added("Tara", :trainer))
     code = if is_renewed {
       maker.send(Server.people.renew_slip(added("Uma").1))
