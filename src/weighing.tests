@@ -388,6 +388,25 @@ test "a weigher who is overtaken sees the other's weights before replacing them"
   })
 }
 
+test "a dialog that's opened from a stale sheet doesn't replace an unseen entry" with scenarios, test_tabs {
+  play(() => {
+    set_ladder(three_rungs)
+    ((wen, _), (_, asha)) = (added("Wen", :weigher), added("Asha"))
+    tab = wen.open_tab("/weigh")
+    tab.set_network(:offline)
+    put_down(as_trainer(), asha, day(0), weighed(500, 50))
+    tab.click("Weigh Asha")
+    tab.type("Whole grams", "900")
+    tab.type("Broken grams", "100")
+    wait(each(1s, 40s))
+    tab.set_network(:ok)
+    wait(each(0s, 20s))
+    tab.click("Save")
+    expect line_of(wen, asha, day(0)).slot.mark == weighed(500, 50)
+    expect becomes_true(5s, () => tab.has_text(css("dialog"), "Trainer put down: 500 g whole"))
+  })
+}
+
 test "weights that are typed just before midnight are saved on their own day"
     with scenarios, test_tabs {
   play(() => {
