@@ -388,7 +388,8 @@ test "a weigher who is overtaken sees the other's weights before replacing them"
   })
 }
 
-test "a dialog that's opened from a stale sheet doesn't replace an unseen entry" with scenarios, test_tabs {
+test "a dialog that's opened from a stale sheet doesn't replace an unseen entry"
+    with scenarios, test_tabs {
   play(() => {
     set_ladder(three_rungs)
     ((wen, _), (_, asha)) = (added("Wen", :weigher), added("Asha"))
@@ -398,12 +399,19 @@ test "a dialog that's opened from a stale sheet doesn't replace an unseen entry"
     tab.click("Weigh Asha")
     tab.type("Whole grams", "900")
     tab.type("Broken grams", "100")
+    if each(false, true) { move_clock(24h) }
     wait(each(1s, 40s))
     tab.set_network(:ok)
     wait(each(0s, 20s))
-    tab.click("Save")
+    button = each("Save", "Mark absent")
+    tab.click(button)
     expect line_of(wen, asha, day(0)).slot.mark == weighed(500, 50)
     expect becomes_true(5s, () => tab.has_text(css("dialog"), "Trainer put down: 500 g whole"))
+
+    wait(1s)
+    tab.click(button)
+    expect line_of(wen, asha, day(0)).slot.mark
+      == if button == "Save" { weighed(900, 100) } else { :absent }
   })
 }
 
