@@ -42,7 +42,7 @@ The proofs take Stet's libraries on trust, including the store and who it says i
 That stops at the server's reply. That these queries answer at all, the names, correction histories and totals in them, and how the page draws them, are only tested.
 
 **Recording a day** (src/weighing.stet, src/access.stet):
-- A save is refused unless the weigher saw the day's latest entry, or saw it blank if it has none.
+- A save is refused unless the weigher saw the day's latest entry, or saw it blank if it has none. That the page reports truly what they saw is only tested.
 - If they did, and they may record that day, `record` accepts it, unless their role changes during the call. Their mark is then the one that counts, and no other entry changes.
 
 **What's saved,** for every mutation (src/state.stet):

@@ -1,5 +1,5 @@
 // Where a weigher types one learner's weights, and sees what they'll mean before saving them.
-import calls
+import calls { Seen }
 import locale
 import widgets/dialog
 import widgets/toasts
@@ -20,23 +20,35 @@ pub data Pick { line: Line, ladder: Ladder }
 pub view WeighDialog(picked: Pick, on.close) {
   live sheet = Server.weighing.sheet(picked.line.slot.date)
   live line = @sheet?.lines.first_where(it => it.slot.learner_id == picked.line.slot.learner_id)
+    else picked.line
+
+  // The day as the weigher picked it, until they're told that it has changed. This isn't left to
+  // `calls.deciding_on`, which misses a change that comes with a query's first answer.
+  var seen = picked.line.slot
+
+  fn record(mark: Mark) {
+    await Server.weighing.record(Seen.of(@seen), mark) catch error {
+      if error.code == "changed_elsewhere" { @seen = @line.slot }
+      fail error
+    }
+  }
 
   <LineDialog
-    line={@line else picked.line}
+    line={@line}
     ladder={@sheet?.ladder else picked.ladder}
+    on.record={await record(value)}
     on.close={on.close()}
   />
 }
 
-view LineDialog(line: Line, ladder: Ladder, on.close) {
-  live decision = calls.deciding_on(line.slot)
+view LineDialog(line: Line, ladder: Ladder, on.record: Mark, on.close) {
   live start = line.start.on(ladder)
   live target = ladder.target(@start.rung)
   var whole: Grams? = line.slot.mark.weights()?.whole
   var broken: Grams? = line.slot.mark.weights()?.broken
 
   fn save(mark: Mark) {
-    await Server.weighing.record(@decision.seen, mark)
+    await on.record(mark)
     toasts.show("{line.name}: {words.describe(mark)}.", kind: :success)
 
     // With `await`, this would close the next learner's dialog if this one has already gone.
