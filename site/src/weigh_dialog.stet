@@ -27,6 +27,7 @@ pub view WeighDialog(picked: Pick, on.close) {
   var seen = picked.line.slot
 
   fn record(mark: Mark) {
+    // allow(unchecked-edit): `seen` is a var, so no refresh changes it.
     await Server.weighing.record(Seen.of(@seen), mark) catch error {
       if error.code == "changed_elsewhere" { @seen = @line.slot }
       fail error
