@@ -1,16 +1,7 @@
 # Notes
 
 ## Open questions
-The brief leaves these open. Each says what the app does today.
-
-1. **Do the two days with too much breakage have to be in a row?** Yes. A careful day between them, even a slow one, clears the warning.
-2. **Does the daily weight count broken kernels?** Yes: it's whole and broken grams together. The whole share is by weight too.
-3. **What about someone who is careful but stays too slow?** They hold their rung for as long as that lasts, since only breakage lowers anyone.
-4. **Can an experienced sheller start higher?** No. Everyone starts on rung 1, and nobody sets a rung by hand.
-5. **Do shellers have email?** The app assumes not. A trainer hands each person a slip with a code, so a trainer could use the code first and sign in as that person, even another trainer. Removing that trainer stops their unused slips, but not an account that they've already taken. The alternative is to send each code to its owner's phone or email.
-6. **May a learner tell that weighing has begun?** They can. A changed ladder starts at once until the first day is recorded, and tomorrow after that. So it shows that someone's day has been recorded, though not whose or how it went. The alternative is for every change after the first ladder to wait a day, even a typing mistake's.
-7. **What should become of a day that was recorded while the server's clock ran ahead?** It stays, and nobody can correct it or change the ladder until that date comes, since a change would judge it anew. That's a long wait if the clock was months out. The alternative is to let a trainer strike such a day out.
-8. **Should a rung that's removed by mistake be given back?** Not to anyone who was weighed while it was gone. They climb again, while those who were absent keep their rung. The alternative is to remember each learner's rung until the ladder has it again.
+None.
 
 ## Rules that must always hold
 
@@ -24,18 +15,28 @@ The brief leaves these open. Each says what the app does today.
 | Add people, give roles, hand out slips | no | no | yes |
 
 - A visitor sees nothing, and nobody joins by themselves.
-- A learner can't find out anything about another learner's weights, short of question 6.
-- Nobody records or corrects their own weights, whatever their role.
+- A learner can't find out anything about another learner's weights. They can tell that weighing has begun, since a changed ladder then starts tomorrow, but not whose day was recorded or how it went.
+- Nobody records or corrects their own weights or time, whatever their role.
+
+### Judging a day
+- The day's target is the rung's weight, times the time worked, divided by the full day, rounded up to a whole gram. The whole share is the same for any time.
+- The weight is whole and broken grams together, and the whole share is by weight too.
+- No time worked ever excuses breakage: a day with too many broken counts toward easing down, and ends a good run, whatever its length.
+- A careful day of at least half the full day is "Met both" or "Careful but slow" by the day's target, and counts like any other.
+- A careful day of less than half is "Too short to count", whatever it weighs. It leaves every rung and run just as an absent day would.
 
 ### Moving on the ladder
-- Three recorded days in a row that meet both targets raise a learner one rung. Nothing else does.
+- Everyone starts on rung 1, and nobody sets a rung by hand.
+- Three recorded days in a row that meet both targets raise a learner one rung. Nothing else does. So each of the three is at least half a day long, and at no less than their rung's pace.
 - Two recorded days in a row with too much breakage lower a learner one rung, however much they shelled. Nothing else does, short of a trainer taking their rung off the ladder.
-- Absent days change nothing, and nor do days that nobody recorded. They don't count toward a run, and don't break one.
+- A careful day that counts, even a slow one, clears the warning for breakage. Someone who is careful but slow holds their rung for as long as that lasts.
+- Absent days change nothing, and nor do days that nobody recorded or that are too short to count. They don't count toward a run, and don't break one.
 - No day counts toward two moves: after a move, the count starts again.
 - Nobody goes above the top rung or below the first.
 
 ### The record
 - A learner's day counts once, however often it's saved.
+- Weights are saved with a time, in quarter hours, from 15 minutes up to that day's full day. An absent day has none. Changing only the time is a correction like any other.
 - Nothing that was recorded is ever erased. A correction is added beside it, with who made it and when.
 - Nobody is removed from the list of people, so their days, and their name on what they recorded, stay in the log.
 - Nobody overwrites a record that they haven't seen.
@@ -47,15 +48,22 @@ The brief leaves these open. Each says what the app does today.
 - A move applies from the next day, so today's target doesn't change when today's kernels are weighed.
 - A late record or a correction works out that learner's later days again, which can change their rung.
 - A day of 0 g isn't a weighing. It's marked absent instead.
-- A weigher is asked to confirm a day that's three times the target or more.
+- A weigher is asked to confirm a day that's three times the day's target or more.
+- A ladder's full day is 1 to 12 hours, in quarter hours, with 8 suggested. Ladders and weighings that were saved before there were times have 8 hours.
+- A dialog starts at the time that's recorded. If the day is absent it starts at the full day, and if it isn't recorded, at the sheet's time.
+- A sheet's time is the full day until a weigher sets it. It's kept only in their tab, for that day's sheet, until the page is reloaded.
+- The sheet and "Day by day" show each weighed day's time and its own target. The card's large figure and the overview show the full day's target.
 - Weights are saved for the day that their dialog was opened for, even if midnight or Back has turned the sheet behind it. Today's sheet turns to the next day at midnight.
 - Weights and targets are in whole grams, up to 100,000. A ladder has 1 to 30 rungs, each heavier than the one below.
-- When the ladder changes, learners keep their rung's number and their run. Anyone above the new top stands on the top, and gets their old rung back only if it returns before they're next weighed.
+- When the ladder changes, learners keep their rung's number and their run. Anyone above the new top stands on the top, and gets their old rung back only if it returns before their next day that counts, even if it was removed by mistake.
 - A run on the top rung is kept, so if a rung is added, the next good day can raise the learner to it.
-- The chart has a column for each weighed day, and leaves out the others. The overview's "7 days" are today and the six before, for those now in training.
-- A learner is "worth a word" if their last weighed day had too much breakage, their last five were all careful but slow, or they have three good days in a row on the top rung.
+- The chart has a column for each weighed day, and leaves out the others. A short day's column is marked, and has that day's own target.
+- The overview's "7 days" are today and the six before, for those now in training. Those totals and the "Latest days" include days that are too short to count.
+- A learner is "worth a word" if their last weighed day had too much breakage, their last five were all careful but slow, or they have three good days in a row on the top rung. Days that are too short to count are passed over.
+- The spreadsheet's "Target g" is the day's target. Its two columns of minutes are empty for an absent day.
 - "Today" is the date in the workshop's time zone, which is UTC until a trainer sets it. Once weighing has begun, it can't be changed to a zone where it's still yesterday.
-- If the server's clock is set back, a day that's in the future again keeps its result in the log and the spreadsheet. It moves nobody's target until it has passed, and the ladder can't be changed until it has come (question 7).
+- If the server's clock is set back, a day that's in the future again keeps its result in the log and the spreadsheet. It moves nobody's target until it has passed, and nobody can correct it, strike it out or change the ladder until it has come.
 - Someone who has left, or has become a weigher or a trainer, is off the weigh sheet, and their days can be read but not changed.
 - No two people have the same name, so that a weigher can tell them apart. Case, extra spaces and invisible characters don't make a name different. A trainer who is added by ADMIN_EMAIL is called "Trainer", or "Trainer 2" and so on if that's taken.
+- Shellers need no email, since a trainer hands each person a slip with a code. That trainer could use the code first, and removing them doesn't take back an account that they've taken.
 - A slip works once, within a week, and only while whoever made it is a trainer who hasn't left. A new slip ends the person's old password and signs them out. A trainer has to be made a weigher before they can be given one.

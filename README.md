@@ -6,7 +6,7 @@ A training log for cashew shellers. It raises each learner's daily target only w
 - **A weigher** records each learner's whole and broken grams, and sees what they'll mean before saving.
 - **A learner** sees today's target, how near the next rung is, and a chart of their speed and breakage.
 
-SPEC.md is the brief. NOTES.md has the open questions and the rules.
+SPEC.md is the brief. NOTES.md has the rules.
 
 ## Starting it
 It's written in Stet. Its tests and `stet run --watch` need Node 22.15 or later.
@@ -60,7 +60,7 @@ That stops at the server's reply. That these queries answer at all, the names, c
 - Queries can open an entry only through one function, and it lets in just that entry's learner, weighers and trainers.
 - Other people's entries make no difference to any reply or refusal that a learner gets from the queries listed in src/privacy.stet, which today are all of the app's that they can call. A learner who tries to record a day gets the same refusal whatever is saved.
 
-That doesn't cover how long a reply takes, or a mutation that lets an entry affect something else. One does: the day on which a changed ladder starts shows whether anyone has been recorded yet (NOTES.md, question 6). src/access.tests looks for leaks through every route, including any that isn't listed.
+That doesn't cover how long a reply takes, or a mutation that lets an entry affect something else. One does: the day on which a changed ladder starts shows whether anyone has been recorded yet. src/access.tests looks for leaks through every route, including any that isn't listed.
 
 ## What's checked on every save
 A change that breaks one of these is refused, but nothing proves that no mutation tries:
@@ -86,3 +86,5 @@ For a hosting service, run `stet release --verify --target x86_64-linux-gnu` and
 - STET_BEHIND_PROXY=https says that a proxy in front of it handles TLS. With no proxy, as on a local network, set it to `none`. Passwords and cookies then travel unencrypted.
 - DATA is the folder that it saves in, which has to be on a disk that lasts. After the first start, set DATA_THERE=1, so that it won't start empty if that disk is missing. Back it up with `out/backup --from FOLDER --to NEW_FOLDER`, and never with cp.
 - ADMIN_EMAIL and ADMIN_PASSWORD add the first trainer. The address is only their username, and is never mailed. If no trainer can sign in, a new address adds another.
+
+**Keep the server's clock right.** A day that's recorded under a fast clock holds up ladder changes until its date, and can't be corrected before then.
