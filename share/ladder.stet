@@ -1,13 +1,25 @@
-// What a trainer asks of learners: a daily weight on each rung, and a share of whole kernels.
+// What a trainer asks of learners: a full day's weight on each rung, and a share of whole kernels.
 import json { Json }
 
 // This is several times what anyone shells in a day, so it only stops a slip of the finger.
 pub const max_grams = 100_000
 pub const max_rungs = 30
 
+// Times are in minutes.
+pub const quarter_hour = 15
+pub const shortest_full_day = 60
+pub const longest_full_day = 720
+
+// Whatever was saved before there were times is read as this long, so it can never change.
+pub const eight_hours = 480
+
 // A form shows the message that follows each `where`.
 pub type Target = Int where 1 <= it <= max_grams, "Enter a target from 1 to 100,000 grams."
 pub type Percent = Int where 1 <= it <= 100, "Enter a share from 1 to 100 percent."
+
+pub type FullDay = Int
+  where shortest_full_day <= it <= longest_full_day and it % quarter_hour == 0,
+    "A full day is 1 to 12 hours, in quarter hours."
 
 // Rungs are counted from 1, as people say them.
 pub type Rung = Int where 1 <= it <= max_rungs
@@ -16,7 +28,7 @@ pub type Targets = List<Target>
   where 1 <= it.size <= max_rungs and is_rising(it),
     "Give 1 to 30 rungs, each heavier than the one before."
 
-pub data Ladder { targets: Targets, whole_percent: Percent }
+pub data Ladder { targets: Targets, whole_percent: Percent, full_day: FullDay = eight_hours }
 
 // Everyone may read the whole of a ladder.
 pub Ladder is Json

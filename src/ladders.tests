@@ -62,6 +62,39 @@ test "the suggested ladder can be saved as it is" with scenarios, test_tabs {
     tab.click("Set the ladder")
     tab.click("Save the ladder")
     expect tab.count(css(".rungs li")) == 6
+    expect tab.texts(css(".full-day")) == ["These are for a full day of 8 h."]
+  })
+}
+
+test "the full day is changed like the rest of the ladder" with scenarios, test_tabs {
+  play(() => {
+    set_ladder(Ladder { ..three_rungs, full_day: 420 })
+    put_down(as_trainer(), added("Bindu").1, day(0), :absent)
+    tab = as_trainer().open_tab("/ladder")
+    tab.click("Change the ladder")
+    choices = tab.texts(css("dialog option"))
+    expect (choices.size, choices.first(), choices.last()) == (45, "12 h", "1 h")
+    expect tab.value("Full day") == "420"
+    tab.type("Full day", "6 h 15 min")
+    tab.click("Save the ladder")
+    expect tab.texts(css(".full-day b")) == ["7 h", "6 h 15 min"]
+    expect as_trainer().send(Server.ladders.current()).tomorrow
+      == Ladder { ..three_rungs, full_day: 375 }
+  })
+}
+
+test "a full day is 1 to 12 hours, in quarter hours" with scenarios {
+  play(() => {
+    (trainer, minutes) = (as_trainer(), each(0, 45, 60, 70, 720, 735))
+    honest = Server.ladders.set(Edit.of(none, some(Ladder { ..three_rungs, full_day: 345 })))
+    body = trainer.new_call(honest).body.replace("345", "{minutes}")
+    reply = trainer.post("/_calls/ladders/set", body)
+    saved = trainer.send(Server.ladders.current()).today
+    if minutes is 60 | 720 {
+      expect saved?.full_day == minutes
+    } else {
+      expect saved is none and reply.contains("A full day is 1 to 12 hours, in quarter hours.")
+    }
   })
 }
 

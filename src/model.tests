@@ -99,7 +99,7 @@ fn Model.replay(self, who: Sheller, until: Int) -> (Int, List<Text>) {
     if mark is :absent { rows.push("{who.label},{day(offset)},Absent,,,,,,,{by}") }
     :weighed(weights) = mark else continue
 
-    Ladder { targets, whole_percent } = @ladder(offset)
+    Ladder { targets, whole_percent, full_day: _ } = @ladder(offset)
     (from, total) = (min(rung, targets.size), weights.whole + weights.broken)
     (letter, words) = if 100 * weights.whole / total < whole_percent {
       ("B", "Too many broken")

@@ -1,2 +1,2 @@
 .targets { display: grid; grid-template-columns: repeat(auto-fill, minmax(6.5rem, 1fr)); gap: 0.75rem; width: 100% }
-.input { max-width: 9rem }
+.input, select { max-width: 9rem }

@@ -1,10 +1,17 @@
 // The form in which a trainer sets the ladder.
 import editing { Draft }
 import icons { Icon }
-import ../../share/ladder { Ladder, max_grams, max_rungs }
+import ../../share/ladder {
+  eight_hours, Ladder, longest_full_day, max_grams, max_rungs, shortest_full_day,
+}
 import ../../src/ladders
+import ./time_options { TimeOptions }
 
-const suggestion = Ladder { targets: [1_000, 1_500, 2_000, 3_000, 4_000, 5_000], whole_percent: 80 }
+const suggestion = Ladder {
+  targets: [1_000, 1_500, 2_000, 3_000, 4_000, 5_000],
+  whole_percent: 80,
+  full_day: eight_hours,
+}
 
 // Learners keep their rung's number, so rungs are only added and removed at the top.
 pub view LadderEditor(saved: Ladder?, on.close) {
@@ -32,8 +39,16 @@ pub view LadderEditor(saved: Ladder?, on.close) {
         </span>
       </label>
     </div>
+    <div>
+      <label>
+        "A full day"
+        <select aria-label="Full day" value={edit @draft.full_day}>
+          <TimeOptions shortest={shortest_full_day} longest={longest_full_day}/>
+        </select>
+      </label>
+    </div>
     <fieldset form-part={edit @draft.targets}>
-      <legend>"Daily weight on each rung, whole and broken together"</legend>
+      <legend>"A full day's weight on each rung, whole and broken together"</legend>
       <div class="targets">
         for i, _ in @draft.targets key i {
           <div>

@@ -8,6 +8,7 @@ import ./ladder_editor { LadderEditor }
 import ./layout { Shell }
 import ./rungs { Rungs }
 import ./time_zone_form { TimeZoneCard }
+import ./words
 
 view LadderScreen() at "/ladder" in Shell {
   live me = await Server.account.me()
@@ -60,6 +61,9 @@ view Version(title: Str, ladder: Ladder) {
       <h2>{title}</h2>
       <span class="badge primary end">"At least {ladder.whole_percent}% whole"</span>
     </div>
+    <p class="muted full-day">
+      "These are for a full day of " <b>{words.time(ladder.full_day)}</b> "."
+    </p>
     <Rungs ladder={ladder}/>
   </section>
 }
