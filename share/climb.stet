@@ -2,37 +2,44 @@
 // their days each time, so that a correction to any of them takes effect.
 import json { Json }
 import time { Date }
-import ./ladder { Ladder, max_grams, Percent, Rung, Target }
+import ./ladder { eight_hours, FullDay, Ladder, max_grams, Minutes, Percent, Rung, Target }
 
 pub const days_to_rise = 3
 pub const days_to_ease = 2
 
 pub type Grams = Int where 0 <= it <= max_grams, "Enter whole grams, from 0 to 100,000."
 
-pub data Weights { whole: Grams, broken: Grams } where whole + broken > 0
+// What was shelled in a day, and how long that took.
+pub data Weights { whole: Grams, broken: Grams, minutes: Minutes = eight_hours }
+  where whole + broken > 0
 
 pub Weights is Json
 
 pub fn Weights.total(self) -> Int { @whole + @broken }
 
 // A day is `slow` if it's careful enough but short of the weight. Breakage comes first, so a day
-// that misses both targets is `broken`.
-pub type Verdict = met | slow | broken
+// that misses both targets is `broken`, and only a careful day can be `too_short`.
+pub type Verdict = met | slow | broken | too_short
 
 pub table Verdict.label(self) -> Str {
-  :met    => "Met both"
-  :slow   => "Careful but slow"
-  :broken => "Too many broken"
+  :met       => "Met both"
+  :slow      => "Careful but slow"
+  :broken    => "Too many broken"
+  :too_short => "Too short to count"
 }
 
-pub fn judge(weights: Weights, target: Target, whole_percent: Percent) -> Verdict {
+pub fn judge(weights: Weights, rung: Rung, ladder: Ladder) -> Verdict {
   spec total = weights.whole + weights.broken
-  spec has_too_much_breakage = 100 * weights.broken > (100 - whole_percent) * total
+  spec has_too_much_breakage = 100 * weights.broken > (100 - ladder.whole_percent) * total
+  spec is_half_a_day = weights.minutes >= ladder.full_day - weights.minutes
+  spec keeps_pace = total * ladder.full_day >= ladder.target(rung) * weights.minutes
   claim (result is :broken) == has_too_much_breakage
-  claim (result is :met) == (not has_too_much_breakage and total >= target)
+  claim (result is :too_short) == (not has_too_much_breakage and not is_half_a_day)
+  claim (result is :met) == (not has_too_much_breakage and is_half_a_day and keeps_pace)
 
-  if weights.whole * 100 < whole_percent * weights.total() { return :broken }
-  if weights.total() >= target { :met } else { :slow }
+  if weights.whole * 100 < ladder.whole_percent * weights.total() { return :broken }
+  if 2 * weights.minutes < ladder.full_day { return :too_short }
+  if weights.total() >= ladder.day_target(rung, weights.minutes) { :met } else { :slow }
 }
 
 // A learner's rung, and how many of their latest days on it were in a row of each kind. The runs
@@ -53,33 +60,52 @@ fn Standing.after(self, verdict: Verdict, top: Rung) -> Standing {
   Standing { rung: @rung, good_run, broken_run }
 }
 
-// A weighed day, with what was asked of the learner, and where it left them.
+// A weighed day, with what was asked of the learner, and where it left them. `target` is for the
+// time that they worked, and `full_target` is their rung's weight.
 pub data JudgedDay {
   key date: Date,
   weights: Weights,
   rung: Rung,
   top: Rung,
-  target: Target,
+  target: Int,
+  full_target: Target,
+  full_day: FullDay,
   whole_percent: Percent,
   verdict: Verdict,
   after: Standing,
 }
 
+// `after` can be above the top, if a day was too short to count while their rung was off the
+// ladder.
+pub fn JudgedDay.next_rung(self) -> Rung { min(@after.rung, @top) }
+
 pub type Move = up | hold | down
 
 pub fn JudgedDay.move(self) -> Move {
-  claim (result is :up) == (@after.rung > @rung) and (result is :down) == (@after.rung < @rung)
+  claim (result is :up) == (@after.rung > @rung and @top > @rung)
+  claim (result is :down) == (@after.rung < @rung or @top < @rung)
 
-  if @after.rung == @rung { return :hold }
-  if @after.rung > @rung { :up } else { :down }
+  if @next_rung() == @rung { return :hold }
+  if @next_rung() > @rung { :up } else { :down }
 }
 
 pub fn Standing.work_day(self, date: Date, weights: Weights, ladder: Ladder) -> JudgedDay {
   start = @on(ladder)
-  (top, target, whole_percent) = (ladder.top(), ladder.target(start.rung), ladder.whole_percent)
-  verdict = judge(weights, target, whole_percent)
-  after = start.after(verdict, top)
-  JudgedDay { date, weights, rung: start.rung, top, target, whole_percent, verdict, after }
+  verdict = judge(weights, start.rung, ladder)
+  JudgedDay {
+    date,
+    weights,
+    rung: start.rung,
+    top: ladder.top(),
+    target: ladder.day_target(start.rung, weights.minutes),
+    full_target: ladder.target(start.rung),
+    full_day: ladder.full_day,
+    whole_percent: ladder.whole_percent,
+    verdict,
+
+    // Like an absence, a day that's too short doesn't even cost a rung that's off the ladder.
+    after: if verdict is :too_short { self } else { start.after(verdict, ladder.top()) },
+  }
 }
 
 // A learner's weighed days, oldest first.
@@ -88,9 +114,14 @@ pub type Climb { pub readonly days: List<JudgedDay> = [] }
   claim every j in 0..@days.size {
     every i in 0..j { @days[i].date < @days[j].date }
   }
-  claim every i in 0..@days.size { moves_by_the_rules(@days, i) }
-  claim every i in 0..@days.size { does_no_harm(@days, i) }
-  claim every i in 0..@days.size { has_right_runs(@days, i) }
+  // The rules only look at the days that count, so the others might as well be absences.
+  claim every i in 0..counted(@days).size { moves_by_the_rules(counted(@days), i) }
+  claim every i in 0..counted(@days).size { does_no_harm(counted(@days), i) }
+  claim every i in 0..counted(@days).size { has_right_runs(counted(@days), i) }
+  claim every i in 0..@days.size {
+    if not counts(@days[i]) { changes_nothing(@days, i) }
+  }
+  claim left_at(@days) == left_at(counted(@days))
 
 pub fn Climb.new() -> Climb {
   claim result.days.is_empty()
@@ -127,16 +158,30 @@ pub fn Climb.add(edit self, date: Date, weights: Weights?, ladder: Ladder) {
   @days.push(@standing().work_day(date, weighed, ladder))
 }
 
-// ## The rules, as the brief gives them
+// ## The rules, as NOTES.md gives them
 // These look back over the days, where the code above keeps counts.
 
 pub spec fn is_judged_by(day: JudgedDay, weights: Weights, ladder: Ladder) -> Bool {
   day.weights == weights
     and day.top == ladder.targets.size
     and day.rung <= day.top
-    and day.target == ladder.targets[day.rung - 1]
+    and day.full_target == ladder.targets[day.rung - 1]
+    and day.full_day == ladder.full_day
+    and day.target == ladder.day_target(day.rung, weights.minutes)
     and day.whole_percent == ladder.whole_percent
-    and day.verdict == judge(weights, day.target, day.whole_percent)
+    and day.verdict == judge(weights, day.rung, ladder)
+}
+
+// No time worked excuses breakage.
+spec fn counts(day: JudgedDay) -> Bool { not took_care(day) or lasted_half_a_day(day) }
+
+spec fn counted(days: [JudgedDay]) -> List<JudgedDay> { days.filter(day => counts(day)) }
+
+spec fn left_at(days: [JudgedDay]) -> Standing { days.last()?.after else Standing { rung: 1 } }
+
+spec fn changes_nothing(days: [JudgedDay], i: Int) -> Bool {
+  day = days[i]
+  day.after == left_at(days[..i]) and day.rung == min(day.after.rung, day.top)
 }
 
 // Whether there's a day `i`, and it had this verdict, and hasn't been used up by a move.
@@ -161,18 +206,27 @@ spec fn moves_by_the_rules(days: [JudgedDay], i: Int) -> Bool {
   day.rung == start and day.after.rung == start + step
 }
 
-// Nobody is asked for more speed within three days of breaking too many kernels, and nobody loses a
-// rung on a day when they took care, however slow it was.
+// Nobody is asked for more speed without three days of keeping up, with care, for at least half the
+// day. Nobody loses a rung on a day when they took care, however slow it was.
 spec fn does_no_harm(days: [JudgedDay], i: Int) -> Bool {
   day = days[i]
   is_rushed = day.after.rung > day.rung
-    and not (i >= 2 and took_care(days[i - 2]) and took_care(days[i - 1]) and took_care(day))
+    and not (i >= 2 and was_good(days[i - 2]) and was_good(days[i - 1]) and was_good(day))
   is_punished = day.after.rung < day.rung and took_care(day)
   not is_rushed and not is_punished and (day.verdict is :broken) != took_care(day)
 }
 
 spec fn took_care(day: JudgedDay) -> Bool {
   100 * day.weights.whole >= day.whole_percent * (day.weights.whole + day.weights.broken)
+}
+
+spec fn lasted_half_a_day(day: JudgedDay) -> Bool { 2 * day.weights.minutes >= day.full_day }
+
+spec fn was_good(day: JudgedDay) -> Bool {
+  total = day.weights.whole + day.weights.broken
+  took_care(day)
+    and lasted_half_a_day(day)
+    and total * day.full_day >= day.full_target * day.weights.minutes
 }
 
 // The runs that a learner is shown are those in their days.

@@ -24,6 +24,11 @@ pub type FullDay = Int
 // Rungs are counted from 1, as people say them.
 pub type Rung = Int where 1 <= it <= max_rungs
 
+// How long someone worked. The server also checks that it fits in that day's full day.
+pub type Minutes = Int
+  where quarter_hour <= it <= longest_full_day and it % quarter_hour == 0,
+    "Give the time in quarter hours, from 15 minutes up to the full day."
+
 pub type Targets = List<Target>
   where 1 <= it.size <= max_rungs and is_rising(it),
     "Give 1 to 30 rungs, each heavier than the one before."
@@ -45,6 +50,13 @@ pub fn Ladder.top(self) -> Rung { @targets.size }
 
 // A rung that has been taken off the ladder counts as the top one.
 pub fn Ladder.target(self, rung: Rung) -> Target { @targets[min(rung, @top()) - 1] }
+
+// The rung's weight for this much of a full day, rounded up to a whole gram.
+pub fn Ladder.day_target(self, rung: Rung, minutes: Minutes) -> Int {
+  claim (result - 1) * @full_day < @target(rung) * minutes <= result * @full_day
+
+  (@target(rung) * minutes).ceil_div(@full_day)
+}
 
 expect Targets.of([1_000, 1_500]) is not none
 expect Targets.of([]) is none

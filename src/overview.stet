@@ -78,12 +78,13 @@ fn summary(db: State, user: User, id: Str, today: Date) -> Summary {
 fn latest(days: [JudgedDay], count: Size) -> List<JudgedDay> { days[max(days.size - count, 0)..] }
 
 fn note(weighed: [JudgedDay]) -> Note? {
-  last = try weighed.last()
+  counted = weighed.filter(day => day.verdict is not :too_short)
+  last = try counted.last()
   if last.move() is :down { return :eased_down }
   if last.verdict is :broken { return :breaking }
   if last.after.good_run == days_to_rise { return :finished }
 
-  slow_days = latest(weighed, days_to_be_stuck).count(day => day.verdict is :slow)
+  slow_days = latest(counted, days_to_be_stuck).count(day => day.verdict is :slow)
   if slow_days == days_to_be_stuck { :stuck } else { none }
 }
 

@@ -1,5 +1,6 @@
 import test_tabs { css }
 import server/scenarios
+import ../share/marks { Mark }
 import ./account { as_trainer }
 import ./ladders { set_ladder, three_rungs }
 import ./main { play }
@@ -57,6 +58,26 @@ test "the overview says who is worth a word, and why" with scenarios, test_tabs 
       "Bo Careful, but short of the weight five days running.",
       "Asha Has three good days in a row on the top rung.",
     ]
+  })
+}
+
+test "a note passes over days that are too short to count" with scenarios {
+  play(() => {
+    set_ladder(three_rungs)
+    (good, broken, slow, short) =
+      (good_day(), broken_day(), weighed(500, 0), weighed(9, 0, minutes: 60))
+    cases: List<(List<Mark>, Note?)> = [
+      ([short], none),
+      ([broken, short], :breaking),
+      ([good, good, good, broken, broken, short], :eased_down),
+      ([slow, slow, short, slow, slow], none),
+      ([slow, slow, short, slow, slow, slow, short], :stuck),
+      (List.filled(9, good) + [short], :finished),
+    ]
+
+    (marks, expected) = cases[each(0..6)]
+    put_down_past(added("Asha").1, marks)
+    expect as_trainer().send(Server.overview.everyone()).learners[0].note == expected
   })
 }
 

@@ -36,7 +36,7 @@ fn result_cells(judged: JudgedDay?) -> List<Text> {
     day.rung,
     day.target,
     day.whole_percent,
-    day.after.rung,
+    day.next_rung(),
   ]
   [Text(day.verdict.label())] + numbers.map(number => "{number}")
 }

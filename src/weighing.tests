@@ -15,7 +15,9 @@ pub fn day(offset: Int) -> Date {
   Date { year: 2027, month: 3, day: 1 }.plus_days(offset) else panic("that's a date")
 }
 
-pub fn weighed(whole: Int, broken: Int) -> Mark { :weighed(Weights { whole, broken }) }
+pub fn weighed(whole: Int, broken: Int, minutes: Int = 480) -> Mark {
+  :weighed(Weights { whole, broken, minutes })
+}
 
 pub fn line_of(staff: TestClient, learner_id: Str, date: Date) -> Line {
   lines = staff.send(Server.weighing.sheet(date)).lines

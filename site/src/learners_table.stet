@@ -62,6 +62,7 @@ view Recent(days: List<JudgedDay>) {
           :met => <Icon name={icons.check}/>
           :slow => <Icon name={icons.minus}/>
           :broken => <Icon name={icons.x}/>
+          :too_short => <Icon name={icons.clock}/>
         }
       </span>
     }

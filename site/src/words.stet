@@ -35,12 +35,13 @@ pub fn describe(mark: Mark) -> Text {
 }
 
 // How a day went, whether or not it was weighed.
-pub table Outcome  | label: Str             | tone: Literal {
-  not_recorded     | "Not recorded"         | "muted"
-  absent           | "Absent"               | "muted"
-  too_many_broken  | Verdict.broken.label() | "danger"
-  careful_but_slow | Verdict.slow.label()   | "warning"
-  met_both         | Verdict.met.label()    | "success"
+pub table Outcome  | label: Str                | tone: Literal {
+  not_recorded     | "Not recorded"            | "muted"
+  absent           | "Absent"                  | "muted"
+  too_short        | Verdict.too_short.label() | "muted"
+  too_many_broken  | Verdict.broken.label()    | "danger"
+  careful_but_slow | Verdict.slow.label()      | "warning"
+  met_both         | Verdict.met.label()       | "success"
 }
 
 pub fn outcome(mark: Mark, verdict: Verdict?) -> Outcome {
@@ -48,6 +49,7 @@ pub fn outcome(mark: Mark, verdict: Verdict?) -> Outcome {
     some(:met) => :met_both
     some(:slow) => :careful_but_slow
     some(:broken) => :too_many_broken
+    some(:too_short) => :too_short
     none => if mark is :absent { :absent } else { :not_recorded }
   }
 }
