@@ -58,6 +58,13 @@ pub fn Ladder.day_target(self, rung: Rung, minutes: Minutes) -> Int {
   (@target(rung) * minutes).ceil_div(@full_day)
 }
 
+// This is here since the server's refusals write times too.
+pub fn time_text(minutes: Int) -> Text {
+  if minutes < 60 { return "{minutes} min" }
+  if minutes % 60 == 0 { "{minutes / 60} h" } else { "{minutes / 60} h {minutes % 60} min" }
+}
+
+expect [45, 60, 225].map(time_text) == ["45 min", "1 h", "3 h 45 min"]
 expect Targets.of([1_000, 1_500]) is not none
 expect Targets.of([]) is none
 expect Targets.of([1_000, each(999, 1_000)]) is none

@@ -222,6 +222,14 @@ pub State is saved_state.Stored {
       tx.keeps_rule("no day is recorded early, or over a week late but by a trainer", is_in_time)
     proved require kept_is_in_time
 
+    fits_its_day = entries.all_changes(before.entries, (key, _, stored) => {
+      entry = stored?.read(private_rows.read_as(key.0)) else return false
+      calendar.ladder_on(before.ladders, key.1) is some(ladder) and entry.mark.fits(ladder)
+    })
+
+    kept_fits_its_day = tx.keeps_rule("no time is longer than its day's full day", fits_its_day)
+    proved require kept_fits_its_day
+
     is_signed = entries.all_changes(before.entries, (key, _, stored) => {
       entry = stored?.read(private_rows.read_as(key.0)) else return false
       entry.by == tx.user_id and entry.at == tx.now

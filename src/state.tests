@@ -1,5 +1,6 @@
 // These tests break each rule in `State.rules` on purpose. The mutations never do, so nothing else
 // would notice if a rule were weakened or removed.
+import ../share/climb { Weights }
 
 const one_rung = Ladder { targets: [1_000], whole_percent: 80 }
 const today = Date { year: 2027, month: 3, day: 10 }
@@ -162,6 +163,16 @@ test "no day is recorded early, or over a week late but by a trainer" {
   expect not may_record(each(Role.weigher, Role.trainer), "asha", day(1))
   expect may_record(:weigher, "asha", day(-7)) and not may_record(:weigher, "asha", day(-8))
   expect may_record(:trainer, "asha", day(-400))
+}
+
+test "no time is longer than its day's full day" {
+  var before = workshop()
+  before.ladders.put(today, Ladder { ..one_rung, full_day: 360 })
+  (date, minutes) = (each(day(-2), today), each(360, 375, 480, 495))
+  mark = Mark.weighed(Weights { whole: 450, broken: 50, minutes })
+  entry = Private("asha", Entry { mark, by: "me", at: today.start_of_day() })
+  expect is_allowed(:trainer, before: before, db => db.entries.put(("asha", date, 0), entry))
+    == (minutes <= if date == today { 360 } else { 480 })
 }
 
 test "an entry says who made it, and when" {

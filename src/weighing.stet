@@ -4,7 +4,7 @@ import time { Date }
 import server/backend { Now, Tx, User }
 import server/private_rows { Private }
 import ../share/climb { Standing }
-import ../share/ladder { Ladder }
+import ../share/ladder { Ladder, time_text }
 import ../share/marks { Mark }
 import ./access
 import ./calendar
@@ -82,8 +82,12 @@ export mutation record(user: User, edit db: State, edit tx: Tx, seen: Seen<Slot>
   spec shown = seen.value
 
   // Nobody overwrites a record that they haven't seen, and a valid save is never refused.
-  claim if succeeds { is_current(shown, old db) }
+  claim if succeeds {
+    is_current(shown, old db) and is_within_its_day(mark, old db, shown.date)
+  }
+
   claim if is_current(shown, old db)
+      and is_within_its_day(mark, old db, shown.date)
       and user.role == (old tx).role
       and access.may_record(old db, old tx, shown.learner_id, shown.date) {
     succeeds
@@ -102,6 +106,11 @@ export mutation record(user: User, edit db: State, edit tx: Tx, seen: Seen<Slot>
 
   Slot { learner_id, date, .. } = seen.value
   access.permit_recording(db, tx, learner_id, date)
+  ladder = calendar.ladder_on(db.ladders, date) else never
+  if not mark.fits(ladder) {
+    fail calls.invalid("That's longer than this day's full day of {time_text(ladder.full_day)}.")
+  }
+
   saved = slot(db, user, learner_id, date)
   seen.check_unchanged(saved, message: "Someone else has just recorded this day. Check it first.")
   if mark == saved.mark { return }
@@ -114,6 +123,13 @@ spec fn is_line_on(shown: Line, db: State, date: Date) -> Bool {
   shown.slot.date == date
     and is_current(shown.slot, db)
     and logbook.stood_at(db, shown.slot.learner_id, date, shown.start)
+}
+
+spec fn is_within_its_day(mark: Mark, db: State, date: Date) -> Bool {
+  :weighed(weights) = mark else return true
+  every ladder: Ladder {
+    if calendar.stands_on(db.ladders, ladder, date) { weights.minutes <= ladder.full_day }
+  }
 }
 
 // Whether this is the day as it's saved: its latest entry, or blank if it has none.

@@ -136,6 +136,52 @@ test "only a learner goes back on the sheet when they're brought back" with scen
   })
 }
 
+test "a short day is judged by its own target, and carries on a run if it meets that"
+    with scenarios {
+  play(() => {
+    set_ladder(three_rungs)
+    ((asha, id), whole) = (added("Asha"), each(425, 424))
+    put_down_past(id, [weighed(850, 150), weighed(whole, 75, minutes: 240), weighed(850, 150)])
+    mine = asha.send(Server.progress.mine())
+    second = mine.days[1].judged else panic("it was weighed")
+    expect second.target == 500
+    if whole == 425 {
+      expect second.verdict is :met and mine.today?.standing == Standing { rung: 2 }
+    } else {
+      expect second.verdict is :slow and mine.today?.standing == Standing { rung: 1, good_run: 1 }
+    }
+  })
+}
+
+test "a time is judged and limited by the full day of its own date" with scenarios {
+  play(() => {
+    set_ladder(three_rungs)
+    ((wen, _), (_, asha), (_, bindu)) = (added("Wen", :weigher), added("Asha"), added("Bindu"))
+    (monday, tuesday) = (day(0), day(1))
+    put_down(wen, bindu, monday, weighed(850, 150))
+    set_ladder(Ladder { ..three_rungs, full_day: 360 })
+    move_clock(24h)
+    for date in [monday, tuesday] { put_down(wen, asha, date, weighed(450, 50, minutes: 180)) }
+    judged = wen.send(Server.progress.of(asha)).days.filter_map(it => it.judged)
+    expect judged.map(it => (it.verdict.label(), it.target))
+      == [("Too short to count", 375), ("Met both", 500)]
+
+    seven_hours = weighed(450, 50, minutes: 420)
+    put_down(wen, asha, monday, seven_hours)
+    expect put_down(wen, asha, tuesday, seven_hours) fails e
+      and e.message == "That's longer than this day's full day of 6 h."
+    put_down(wen, asha, tuesday, weighed(450, 50, minutes: 360))
+    expect (revisions(asha, monday), revisions(asha, tuesday)) == (2, 2)
+
+    seen = Seen.of(line_of(wen, asha, each(monday, tuesday)).slot)
+    honest = wen.new_call(Server.weighing.record(seen, weighed(450, 50, minutes: 345)))
+    forged = honest.body.replace(`"minutes":345`, `"minutes":` + each("0", "20", "-15", "735"))
+    reply = wen.post("/_calls/weighing/record", forged)
+    expect reply.status() == 400
+      and reply.contains("Give the time in quarter hours, from 15 minutes up to the full day.")
+  })
+}
+
 // ## Several people, and bad luck
 
 // How many entries the learner's day has.

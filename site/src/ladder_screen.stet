@@ -1,14 +1,13 @@
 // The ladder of daily targets, and how people move on it.
 import icons { Icon }
 import widgets/dialog
-import ../../share/ladder { Ladder }
+import ../../share/ladder { Ladder, time_text }
 import ../../src/account
 import ../../src/ladders
 import ./ladder_editor { LadderEditor }
 import ./layout { Shell }
 import ./rungs { Rungs }
 import ./time_zone_form { TimeZoneCard }
-import ./words
 
 view LadderScreen() at "/ladder" in Shell {
   live me = await Server.account.me()
@@ -62,7 +61,7 @@ view Version(title: Str, ladder: Ladder) {
       <span class="badge primary end">"At least {ladder.whole_percent}% whole"</span>
     </div>
     <p class="muted full-day">
-      "These are for a full day of " <b>{words.time(ladder.full_day)}</b> "."
+      "These are for a full day of " <b>{time_text(ladder.full_day)}</b> "."
     </p>
     <Rungs ladder={ladder}/>
   </section>

@@ -1,14 +1,9 @@
-// How the screens write weights, times, shares and results.
+// How the screens write weights, shares and results.
 import locale
 import ../../share/climb { Verdict, Weights }
 import ../../share/marks { Mark }
 
 pub fn grams(amount: Int) -> Text { "{locale.number(amount)} g" }
-
-pub fn time(minutes: Int) -> Text {
-  if minutes < 60 { return "{minutes} min" }
-  if minutes % 60 == 0 { "{minutes / 60} h" } else { "{minutes / 60} h {minutes % 60} min" }
-}
 
 // A share in tenths of a percent. It's rounded down, so that a miss never looks like a pass.
 pub fn whole_tenths(whole: Int, broken: Int) -> Int {
@@ -55,4 +50,3 @@ pub fn outcome(mark: Mark, verdict: Verdict?) -> Outcome {
 }
 
 expect whole_tenths(7_999, 2_001) == 799
-expect [45, 60, 225].map(time) == ["45 min", "1 h", "3 h 45 min"]
