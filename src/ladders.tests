@@ -153,8 +153,8 @@ test "an earlier day's sheet, log and spreadsheet keep that day's ladder"
       "Mon, Mar 1, 2027 1,000 g 850 g 150 g 85% Met both Trainer",
     ]
     expect trainer.send(Server.spreadsheet.all_days()).lines()[1..] == [
-      "Asha,2027-03-01,Met both,850,150,1,1000,80,1,Trainer",
-      "Asha,2027-03-02,Too many broken,850,150,1,1200,90,1,Trainer",
+      "Asha,2027-03-01,Met both,850,150,1,1000,80,1,Trainer,480,480",
+      "Asha,2027-03-02,Too many broken,850,150,1,1200,90,1,Trainer,480,480",
     ]
   })
 }
@@ -190,7 +190,7 @@ test "a recorded day keeps its ladder, even if the server's clock is set back" w
     stricter = Ladder { ..three_rungs, whole_percent: 95 }
     reply = trainer.post_call(Server.ladders.set(Edit.of(some(three_rungs), some(stricter))))
     expect trainer.send(Server.spreadsheet.all_days()).lines().last()
-      == "Asha,2027-03-01,Met both,900,100,1,1000,80,2,Trainer"
+      == "Asha,2027-03-01,Met both,900,100,1,1000,80,2,Trainer,480,480"
     expect reply.text_at("message")
       == "2027-03-01 has already been recorded, so the ladder can't be changed until that day. Check the server's clock."
 

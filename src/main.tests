@@ -2,6 +2,11 @@
 // 2027-03-01, just after 09:00 UTC.
 import test_tabs
 import server/scenarios
+import ./account { as_trainer }
+import ./ladders { three_rungs }
+import ./people
+import ./spreadsheet
+import ./weighing { day, put_down, weighed }
 
 // Starts the server, with a trainer, and runs a scene.
 pub fn play(scene: fn()) {
@@ -12,5 +17,36 @@ pub fn play(scene: fn()) {
 test "a server with no settings starts, and says how to add a trainer" with scenarios, test_tabs {
   scenarios.run(main, () => {
     expect test_tabs.open_tab("/").has_text(test_tabs.css(".alert"), "ADMIN_EMAIL")
+  })
+}
+
+// This is the DATA folder of a scene that ran before there were times, without its zero padding.
+// Bindu's rows below are those that it then exported, with the two new columns.
+const saved_before_times = embed "saved_before_times/"
+
+test "what was saved before there were times is read as full days of 8 hours" with scenarios {
+  scenarios.run(main, autostart: false, () => {
+    for (name, bytes) in saved_before_times { scenarios.write_file("data/{name}", bytes) }
+    scenarios.move_clock(48h)
+    scenarios.start([])
+    trainer = as_trainer()
+    expect trainer.send(Server.ladders.current()).today == three_rungs
+    asha = people.id_of(trainer, "Asha")
+    put_down(trainer, asha, day(1), weighed(425, 75, minutes: 240))
+    put_down(trainer, asha, day(2), :absent)
+
+    scenarios.kill()
+    scenarios.start([])
+    expect trainer.send(Server.spreadsheet.all_days()).lines()[1..] == [
+      "Asha,2027-03-01,Met both,850,150,1,1000,80,1,Trainer,480,480",
+      "Asha,2027-03-02,Met both,425,75,1,500,80,1,Trainer,240,480",
+      "Asha,2027-03-03,Absent,,,,,,,Trainer,,",
+      "Bindu,2027-02-23,Met both,850,150,1,1000,80,1,Trainer,480,480",
+      "Bindu,2027-02-24,Met both,850,150,1,1000,80,1,Trainer,480,480",
+      "Bindu,2027-02-25,Absent,,,,,,,Trainer,,",
+      "Bindu,2027-02-26,Met both,850,150,1,1000,80,2,Trainer,480,480",
+      "Bindu,2027-02-27,Careful but slow,1200,299,2,1500,80,2,Trainer,480,480",
+      "Bindu,2027-02-28,Too many broken,1100,400,2,1500,80,2,Trainer,480,480",
+    ]
   })
 }

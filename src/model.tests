@@ -34,24 +34,38 @@ table When   | days_ago: Int {
   tomorrow   | -1
 }
 
-// How `modest` and `hasty` go depends on the day's ladder, and on the learner's rung.
-type Work = strong | modest | hasty | broken | absent | blank
+// How most of these go depends on the day's ladder, and on the learner's rung.
+type Work =
+  | strong
+  | modest
+  | hasty
+  | broken
+  | seven_hours
+  | four_hours
+  | brief
+  | brief_and_broken
+  | absent
+  | blank
 
-table mark_for(work: Work) -> Mark {
-  :strong => weighed(2_000, 0)
-  :modest => weighed(1_000, 0)
-  :hasty  => weighed(1_700, 300)
-  :broken => weighed(1_000, 1_000)
-  :absent => :absent
-  :blank  => :blank
+table mark_for(work: Work, full_day: Int) -> Mark {
+  :strong           | _ => weighed(2_000, 0, minutes: full_day)
+  :modest           | _ => weighed(1_000, 0, minutes: full_day)
+  :hasty            | _ => weighed(1_700, 300, minutes: full_day)
+  :broken           | _ => weighed(1_000, 1_000, minutes: full_day)
+  :seven_hours      | _ => weighed(1_312, 0, minutes: 420)
+  :four_hours       | _ => weighed(750, 0, minutes: 240)
+  :brief            | _ => weighed(900, 100, minutes: 225)
+  :brief_and_broken | _ => weighed(30, 10, minutes: 15)
+  :absent           | _ => :absent
+  :blank            | _ => :blank
 }
 
 type Plan = usual | strict | one_rung
 
 table ladder_for(plan: Plan) -> Ladder {
-  :usual    => Ladder { targets: [1_000, 1_500, 2_000], whole_percent: 80 }
-  :strict   => Ladder { targets: [1_100, 1_600], whole_percent: 90 }
-  :one_rung => Ladder { targets: [900], whole_percent: 85 }
+  :usual    => Ladder { targets: [1_000, 1_500, 2_000], whole_percent: 80, full_day: 480 }
+  :strict   => Ladder { targets: [1_100, 1_600], whole_percent: 90, full_day: 360 }
+  :one_rung => Ladder { targets: [900], whole_percent: 85, full_day: 540 }
 }
 
 // A `spell` is three days of the same work, so that a short list of steps still moves people.
@@ -96,27 +110,33 @@ fn Model.replay(self, who: Sheller, until: Int) -> (Int, List<Text>) {
   for offset in -10..until {
     history = @history(who, offset)
     Record { mark, by, .. } = history.last() else continue
-    if mark is :absent { rows.push("{who.label},{day(offset)},Absent,,,,,,,{by}") }
+    if mark is :absent { rows.push("{who.label},{day(offset)},Absent,,,,,,,{by},,") }
     :weighed(weights) = mark else continue
 
-    Ladder { targets, whole_percent, full_day: _ } = @ladder(offset)
+    Ladder { targets, whole_percent, full_day } = @ladder(offset)
     (from, total) = (min(rung, targets.size), weights.whole + weights.broken)
+    target = (targets[from - 1] * weights.minutes + full_day - 1) / full_day
     (letter, words) = if 100 * weights.whole / total < whole_percent {
       ("B", "Too many broken")
-    } else if total < targets[from - 1] {
+    } else if weights.minutes * 2 < full_day {
+      ("", "Too short to count")
+    } else if total < target {
       ("S", "Careful but slow")
     } else {
       ("G", "Met both")
     }
 
-    since_move.add(letter)
-    rung = from
-    if since_move.ends_with("GGG") and from < targets.size { rung += 1 }
-    if since_move.ends_with("BB") and from > 1 { rung -= 1 }
-    if rung != from { since_move.clear() }
+    var to = from
+    if not letter.is_empty() {
+      since_move.add(letter)
+      if since_move.ends_with("GGG") and from < targets.size { to += 1 }
+      if since_move.ends_with("BB") and from > 1 { to -= 1 }
+      if to != from { since_move.clear() }
+      rung = to
+    }
 
-    numbers = "{weights.whole},{weights.broken},{from},{targets[from - 1]},{whole_percent},{rung}"
-    rows.push("{who.label},{day(offset)},{words},{numbers},{by}")
+    numbers = "{weights.whole},{weights.broken},{from},{target},{whole_percent},{to}"
+    rows.push("{who.label},{day(offset)},{words},{numbers},{by},{weights.minutes},{full_day}")
   }
 
   (rung, rows)
@@ -131,7 +151,9 @@ fn Model.rung(self, who: Sheller, offset: Int) -> Int {
 data Workshop { trainer: TestClient, weigher: TestClient, ids: List<Text> }
 
 fn Workshop.record(self, edit model: Model, by: Recorder, who: Sheller, days_ago: Int, work: Work) {
-  (offset, mark) = (model.today - days_ago, mark_for(work))
+  offset = model.today - days_ago
+  full_day = model.ladder(offset).full_day
+  mark = mark_for(work, full_day)
   history = model.history(who, offset)
   seen = Slot {
     learner_id: @ids[Int(who)],
@@ -144,7 +166,18 @@ fn Workshop.record(self, edit model: Model, by: Recorder, who: Sheller, days_ago
   status = client.post_call(Server.weighing.record(Seen.of(seen), mark)).status()
 
   is_in_reach = days_ago >= 0 and (by is :trainer or days_ago <= 7)
-  expect status == if not model.is_in_training(who) { 404 } else if is_in_reach { 200 } else { 403 }
+  is_too_long = mark is :weighed(weights) and weights.minutes > full_day
+  expect status
+    == if not model.is_in_training(who) {
+      404
+    } else if not is_in_reach {
+      403
+    } else if is_too_long {
+      400
+    } else {
+      200
+    }
+
   if status == 200 and mark != seen.mark {
     model.records.push(Record { who, offset, mark, by: by.label })
   }
@@ -281,5 +314,23 @@ test "the server agrees with the model through a long training" with scenarios {
     :record(:trainer, :asha, :today, :strong),
     :set_role(:asha, :learner),
     :spell(:asha, :strong),
+  ])
+}
+
+test "the server agrees with the model through short days on each ladder" with scenarios {
+  compare_after_each([
+    :spell(:asha, :four_hours),
+    :spell(:asha, :seven_hours),
+    :spell(:asha, :brief),
+    :spell(:asha, :four_hours),
+    :change_ladder(:one_rung),
+    :next_day,
+    :spell(:asha, :four_hours),
+    :change_ladder(:strict),
+    :spell(:asha, :seven_hours),
+    :spell(:asha, :brief_and_broken),
+    :spell(:asha, :brief),
+    :record(:weigher, :asha, :a_week_ago, :seven_hours),
+    :record(:weigher, :asha, :yesterday, :seven_hours),
   ])
 }

@@ -8,7 +8,7 @@ import ./state { State }
 
 const headings: List<Text> = [
   "Learner", "Day", "Result", "Whole g", "Broken g", "Rung", "Target g", "Target % whole",
-  "Next rung", "Recorded by",
+  "Next rung", "Recorded by", "Minutes worked", "Full day minutes",
 ]
 
 // This has a row for each day that's weighed or absent, including those of people who have left.
@@ -20,7 +20,9 @@ export query all_days(user: User, db: State, now: Now) -> Text {
     for day in learner.days {
       if day.entry.mark is :blank { continue }
       who_and_when: List<Text> = [learner.name, "{day.date}"]
-      sheet.write_row(who_and_when + result_cells(day.judged) + [copy day.entry.by])
+      sheet.write_row(
+        who_and_when + result_cells(day.judged) + [copy day.entry.by] + time_cells(day.judged)
+      )
     }
   }
 
@@ -39,4 +41,9 @@ fn result_cells(judged: JudgedDay?) -> List<Text> {
     day.next_rung(),
   ]
   [Text(day.verdict.label())] + numbers.map(number => "{number}")
+}
+
+fn time_cells(judged: JudgedDay?) -> List<Text> {
+  day = judged else return ["", ""]
+  ["{day.weights.minutes}", "{day.full_day}"]
 }
