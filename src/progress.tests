@@ -267,8 +267,8 @@ test "a learner reads each day, and what a correction replaced" with scenarios, 
     wait(1s)
     tab.click("Corrected")
     [first, second] = tab.texts(css("ol.list li")) else panic("there are two entries")
-    expect first.starts_with("90 g whole, 100 g broken Trainer, Mar 1")
-    expect second.starts_with("900 g whole, 100 g broken Wen, Mar 1")
+    expect first.starts_with("90 g whole, 100 g broken, in 8 h Trainer, Mar 1")
+    expect second.starts_with("900 g whole, 100 g broken, in 8 h Wen, Mar 1")
   })
 }
 

@@ -379,6 +379,84 @@ test "a weigher has to confirm three times the learner's own target, but not a g
   })
 }
 
+test "the dialog starts at the full day, and its target and preview follow the time"
+    with scenarios, test_tabs {
+  play(() => {
+    set_ladder(Ladder { ..three_rungs, full_day: 420 })
+    ((wen, _), (_, asha)) = (added("Wen", :weigher), added("Asha"))
+    tab = wen.open_tab("/weigh")
+    weigh_by_form(tab, "Asha", "850", "150")
+    expect line_of(wen, asha, day(0)).slot.mark == weighed(850, 150, minutes: 420)
+
+    tab.click("Change Asha")
+    choices = tab.texts(css("dialog option"))
+    expect (choices.size, choices.first(), choices.last()) == (28, "7 h (full day)", "15 min")
+    tab.type("Time worked", "5 h")
+    expect tab.is_visible("Rung 1: 715 g in 5 h, at least 80% whole")
+    expect preview(tab, "600", "115") == "715 g, 83.9% whole Met both"
+    expect preview(tab, "600", "114") == "714 g, 84% whole Careful but slow"
+    tab.type("Time worked", "3 h 30 min")
+    expect preview(tab, "450", "50") == "500 g, 90% whole Met both"
+    tab.type("Time worked", "3 h 15 min")
+    expect tab.is_visible("Rung 1: 465 g in 3 h 15 min, at least 80% whole")
+    expect preview(tab, "450", "50") == "500 g, 90% whole Too short to count"
+    tab.click("Save")
+
+    // Mending a weight keeps the time that was recorded.
+    tab.click("Change Asha")
+    tab.type("Broken grams", "60")
+    tab.click("Save")
+    expect line_of(wen, asha, day(0)).slot.mark == weighed(450, 60, minutes: 195)
+  })
+}
+
+test "an open dialog follows a full day that's mended before the first weighing"
+    with scenarios, test_tabs {
+  play(() => {
+    set_ladder(three_rungs)
+    ((wen, _), (_, asha)) = (added("Wen", :weigher), added("Asha"))
+    tab = wen.open_tab("/weigh")
+    tab.click("Weigh Asha")
+    expect preview(tab, "850", "150") == "1,000 g, 85% whole Met both"
+    full_day = each(360, 600)
+    set_ladder(Ladder { ..three_rungs, full_day })
+    wait(5s)
+    tab.click("Save")
+    expect line_of(wen, asha, day(0)).slot.mark == weighed(850, 150, minutes: full_day)
+  })
+}
+
+test "changing only the time is a correction, under all of their rules" with scenarios, test_tabs {
+  play(() => {
+    set_ladder(three_rungs)
+    ((wen, _), (xi, _), (asha, id)) = (added("Wen", :weigher), added("Xi", :weigher), added("Asha"))
+    put_down_past(id, [weighed(850, 150), weighed(425, 75), weighed(850, 150)])
+    expect line_of(wen, id, day(0)).start.rung == 1
+    (first, second) = (wen.open_tab("/weigh?date={day(-2)}"), xi.open_tab("/weigh?date={day(-2)}"))
+    for tab in [first, second] { tab.click("Change Asha") }
+    first.type("Time worked", "4 h")
+    first.click("Save")
+    expect line_of(wen, id, day(0)).start.rung == 2
+
+    wait(each(0s, 5s))
+    second.click("Save")
+    expect becomes_true(
+      5s,
+      () => second.has_text(css("dialog"), "Wen put down: 425 g whole, 75 g broken, in 4 h."),
+    )
+    saved = line_of(wen, id, day(-2)).slot
+    expect saved.mark == weighed(425, 75, minutes: 240) and saved.revision == 2
+    expect asha.send(Server.weighing.record(Seen.of(saved), weighed(425, 75, minutes: 120))) fails e
+      and e.kind is :forbidden
+
+    log = asha.open_tab("/")
+    log.click("Corrected")
+    [before, after] = log.texts(css("ol.list li")) else panic("there are two entries")
+    expect before.starts_with("425 g whole, 75 g broken, in 8 h Trainer")
+    expect after.starts_with("425 g whole, 75 g broken, in 4 h Wen")
+  })
+}
+
 test "a weigher corrects an earlier day, until it's over a week old" with scenarios, test_tabs {
   play(() => {
     set_ladder(three_rungs)
@@ -427,7 +505,7 @@ test "a weigher who is overtaken sees the other's weights before replacing them"
     expect line_of(wen, asha, day(0)).slot.mark == weighed(500, 50)
     expect becomes_true(
       5s,
-      () => tab.has_text(css("dialog"), "Xi put down: 500 g whole, 50 g broken."),
+      () => tab.has_text(css("dialog"), "Xi put down: 500 g whole, 50 g broken, in 8 h."),
     )
 
     wait(1s)

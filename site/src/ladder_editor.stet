@@ -5,7 +5,7 @@ import ../../share/ladder {
   eight_hours, Ladder, longest_full_day, max_grams, max_rungs, shortest_full_day,
 }
 import ../../src/ladders
-import ./time_options { TimeOptions }
+import ./time_select { TimeOptions }
 
 const suggestion = Ladder {
   targets: [1_000, 1_500, 2_000, 3_000, 4_000, 5_000],

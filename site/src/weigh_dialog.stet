@@ -1,13 +1,15 @@
-// Where a weigher types one learner's weights, and sees what they'll mean before saving them.
+// Where a weigher types one learner's weights and time, and sees what they'll mean before saving
+// them.
 import calls { Seen }
 import locale
 import widgets/dialog
 import widgets/toasts
 import ../../share/climb { Grams, Weights }
-import ../../share/ladder { Ladder }
+import ../../share/ladder { Ladder, Minutes }
 import ../../share/marks { Mark }
 import ../../src/weighing { Line }
 import ./cells { OutcomeBadges }
+import ./time_select { TimeWorkedSelect }
 import ./words { grams }
 
 // A weight of this many times the target is more likely to be a typing mistake than a good day.
@@ -44,9 +46,13 @@ pub view WeighDialog(picked: Pick, on.close) {
 
 view LineDialog(line: Line, ladder: Ladder, on.record: Mark, on.close) {
   live start = line.start.on(ladder)
-  live target = ladder.target(@start.rung)
   var whole: Grams? = line.slot.mark.weights()?.whole
   var broken: Grams? = line.slot.mark.weights()?.broken
+
+  // With none chosen, the time follows the ladder, which can change before the first weighing.
+  var chosen: Minutes? = line.slot.mark.weights()?.minutes
+  live minutes: Minutes = @chosen else ladder.full_day
+  live target = ladder.day_target(@start.rung, @minutes)
 
   fn save(mark: Mark) {
     await on.record(mark)
@@ -57,10 +63,10 @@ view LineDialog(line: Line, ladder: Ladder, on.record: Mark, on.close) {
   }
 
   fn save_weights(whole_grams: Grams, broken_grams: Grams) {
-    weights = weights_of(whole_grams, broken_grams)
+    weights = weights_of(whole_grams, broken_grams, @minutes)
       else fail calls.invalid("That's 0 g in all. If they didn't work, mark them absent.")
     if weights.total() >= suspicious_times_target * @target {
-      detail = "That's far above {line.name}'s target of {grams(@target)}."
+      detail = "That's far above {line.name}'s target of {words.target_in(@target, @minutes, ladder.full_day)}."
       if not await dialog.confirm(
         "Is {grams(weights.total())} right?",
         detail: detail,
@@ -82,7 +88,7 @@ view LineDialog(line: Line, ladder: Ladder, on.record: Mark, on.close) {
     <form key={(line.slot.learner_id, line.slot.date)} on.submit={await save_weights(form)}>
       <p>
         "Rung {@start.rung}: "
-        <b>{grams(@target)}</b>
+        <b>{words.target_in(@target, @minutes, ladder.full_day)}</b>
         ", at least "
         <b>"{ladder.whole_percent}%"</b>
         " whole"
@@ -96,7 +102,16 @@ view LineDialog(line: Line, ladder: Ladder, on.record: Mark, on.close) {
         <GramsField label="Whole" name="whole_grams" amount={edit @whole} autofocus/>
         <GramsField label="Broken" name="broken_grams" amount={edit @broken}/>
       </div>
-      <Preview line={line} ladder={ladder} weights={weights_of(@whole, @broken)}/>
+      <label>
+        "Time worked"
+        <TimeWorkedSelect
+          aria-label="Time worked"
+          minutes={@minutes}
+          full_day={ladder.full_day}
+          on.pick={@chosen = value}
+        />
+      </label>
+      <Preview line={line} ladder={ladder} weights={weights_of(@whole, @broken, @minutes)}/>
       <footer>
         if line.slot.mark is not :blank {
           <button type="button" class="ghost" on.click={await save(:blank)}>"Clear"</button>
@@ -111,9 +126,9 @@ view LineDialog(line: Line, ladder: Ladder, on.record: Mark, on.close) {
   </dialog.Dialog>
 }
 
-fn weights_of(typed_whole: Grams?, typed_broken: Grams?) -> Weights? {
+fn weights_of(typed_whole: Grams?, typed_broken: Grams?, minutes: Minutes) -> Weights? {
   (whole, broken) = (try typed_whole, try typed_broken)
-  if whole + broken > 0 { Weights { whole, broken } } else { none }
+  if whole + broken > 0 { Weights { whole, broken, minutes } } else { none }
 }
 
 view GramsField(label: Str, edit amount: Grams?, ...input) {

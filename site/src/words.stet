@@ -1,6 +1,7 @@
 // How the screens write weights, shares and results.
 import locale
 import ../../share/climb { Verdict, Weights }
+import ../../share/ladder { time_text }
 import ../../share/marks { Mark }
 
 pub fn grams(amount: Int) -> Text { "{locale.number(amount)} g" }
@@ -17,13 +18,18 @@ pub fn whole_tenths(whole: Int, broken: Int) -> Int {
 
 pub fn percent(tenths: Int) -> Text { "{locale.number(F64(tenths) / 10.0)}%" }
 
+// A day's target, with its time unless that's the full day.
+pub fn target_in(target: Int, minutes: Int, full_day: Int) -> Text {
+  if minutes == full_day { grams(target) } else { "{grams(target)} in {time_text(minutes)}" }
+}
+
 pub fn total_and_share(weights: Weights) -> Text {
   "{grams(weights.total())}, {percent(whole_tenths(weights.whole, weights.broken))} whole"
 }
 
 pub fn describe(mark: Mark) -> Text {
   match mark {
-    :weighed(weights) => "{grams(weights.whole)} whole, {grams(weights.broken)} broken"
+    :weighed(weights) => "{grams(weights.whole)} whole, {grams(weights.broken)} broken, in {time_text(weights.minutes)}"
     :absent => "absent"
     :blank => "not recorded"
   }
