@@ -75,6 +75,8 @@ pub data JudgedDay {
   after: Standing,
 }
 
+pub fn JudgedDay.is_short(self) -> Bool { @weights.minutes < @full_day }
+
 // `after` can be above the top, if a day was too short to count while their rung was off the
 // ladder.
 pub fn JudgedDay.next_rung(self) -> Rung { min(@after.rung, @top) }

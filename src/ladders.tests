@@ -63,6 +63,7 @@ test "the suggested ladder can be saved as it is" with scenarios, test_tabs {
     tab.click("Save the ladder")
     expect tab.count(css(".rungs li")) == 6
     expect tab.texts(css(".full-day")) == ["These are for a full day of 8 h."]
+    expect tab.has_text(css(".list"), "half a day asks for half of it")
   })
 }
 
@@ -141,16 +142,17 @@ test "an earlier day's sheet, log and spreadsheet keep that day's ladder"
     put_down(trainer, id, day(1), same_weights)
 
     tab = trainer.open_tab("/weigh")
-    expect tab.texts(css("tbody tr")) == ["A Asha 1,200 g 850 g 150 g 85% Too many broken Change"]
+    expect tab.texts(css("tbody tr"))
+      == ["A Asha 8 h 1,200 g 850 g 150 g 85% Too many broken Change"]
     tab.click("The day before")
-    expect tab.texts(css("tbody tr")) == ["A Asha 1,000 g 850 g 150 g 85% Met both Change"]
+    expect tab.texts(css("tbody tr")) == ["A Asha 8 h 1,000 g 850 g 150 g 85% Met both Change"]
     tab.click("Change Asha")
     expect tab.is_visible("Rung 1: 1,000 g, at least 80% whole")
     expect tab.texts(css(".preview")) == ["1,000 g, 85% whole Met both"]
 
     expect asha.open_tab("/").texts(css("tbody tr")) == [
-      "Tue, Mar 2, 2027 1,200 g 850 g 150 g 85% Too many broken Trainer",
-      "Mon, Mar 1, 2027 1,000 g 850 g 150 g 85% Met both Trainer",
+      "Tue, Mar 2, 2027 8 h 1,200 g 850 g 150 g 85% Too many broken Trainer",
+      "Mon, Mar 1, 2027 8 h 1,000 g 850 g 150 g 85% Met both Trainer",
     ]
     expect trainer.send(Server.spreadsheet.all_days()).lines()[1..] == [
       "Asha,2027-03-01,Met both,850,150,1,1000,80,1,Trainer,480,480",

@@ -79,6 +79,52 @@ test "a weighing shows at once, and the target moves at midnight" with scenarios
   })
 }
 
+test "a day that's too short is shown and totaled, and leaves the run as it was"
+    with scenarios, test_tabs {
+  play(() => {
+    (tab, trainer) = (after_days([weighed(850, 150), weighed(850, 150)]), as_trainer())
+    asha = people.id_of(trainer, "Asha")
+    put_down(trainer, asha, day(0), weighed(900, 100, minutes: 225))
+    expect becomes_true(3s, () => tab.texts(css(".result .badge")) == ["Too short to count"])
+    expect target_shown(tab) == "1,000 g with at least 80% whole"
+    expect tab.texts(css(".result p")) == [
+      "Weighed today: 1,000 g, 90% whole",
+      "A short day of 3 h 45 min, so the target was 469 g",
+      "Tomorrow's target: 1,000 g, 80% whole",
+    ]
+    expect tab.count(css(".run .kernel:not(.hollow)")) == 2
+    expect tab.texts(css("tbody tr")).first()
+      == "Mon, Mar 1, 2027 3 h 45 min 469 g 900 g 100 g 90% Too short to count Trainer"
+
+    scenarios.move_clock(24h)
+    put_down(trainer, asha, day(1), weighed(850, 150))
+    expect becomes_true(3s, () => tab.texts(css(".result .badge")) == ["Met both", "Up to rung 2"])
+    everyone = trainer.open_tab("/learners")
+    expect everyone.texts(css("tbody tr")) == ["A Asha 1 1,000 g 4,000 g 86.2%"]
+    expect everyone.attribute(css(".recent .muted"), "aria-label") == "Mar 1: Too short to count"
+  })
+}
+
+test "a day that's too short doesn't clear a warning, and breakage counts however short the day"
+    with scenarios, test_tabs {
+  play(() => {
+    tab = after_days(
+      List.filled(3, good_day()) + [weighed(1_100, 400), weighed(200, 0, minutes: 60)]
+    )
+    trainer = as_trainer()
+    expect tab.texts(css(".run p"))
+      == ["Go gently. One more day with too many broken eases the target to 1,000 g."]
+    expect trainer.send(Server.overview.everyone()).learners[0].note == :breaking
+
+    put_down(trainer, people.id_of(trainer, "Asha"), day(0), weighed(30, 10, minutes: 15))
+    expect becomes_true(
+      3s,
+      () => tab.texts(css(".result .badge")) == ["Too many broken", "Down to rung 1"],
+    )
+    expect tab.is_visible("A short day of 15 min, so the target was 47 g")
+  })
+}
+
 test "a learner sees that today is marked absent, until that's cleared" with scenarios, test_tabs {
   play(() => {
     (tab, trainer) = (after_days([]), as_trainer())
@@ -258,9 +304,9 @@ test "a learner reads each day, and what a correction replaced" with scenarios, 
     )
     expect becomes_true(3s, () => tab.is_visible("Corrected"))
     expect tab.texts(css("tbody tr")) == [
-      "Sun, Feb 28, 2027 1,000 g 900 g 100 g 90% Met both Wen Corrected",
-      "Sat, Feb 27, 2027 – – – – Absent Trainer",
-      "Fri, Feb 26, 2027 1,000 g 700 g 300 g 70% Too many broken Trainer",
+      "Sun, Feb 28, 2027 8 h 1,000 g 900 g 100 g 90% Met both Wen Corrected",
+      "Sat, Feb 27, 2027 – – – – – Absent Trainer",
+      "Fri, Feb 26, 2027 8 h 1,000 g 700 g 300 g 70% Too many broken Trainer",
     ]
     expect tab.count(css("main :is(a, input)")) == 0
 

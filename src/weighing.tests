@@ -295,11 +295,29 @@ test "a weigher fills in the sheet, which shows how each day went" with scenario
 
     // Each row begins with the initial in its avatar.
     expect tab.texts(css("tbody tr")) == [
-      "A Asha 1,000 g 800 g 200 g 80% Met both Up to rung 2 Change",
-      "B Bo 1,500 g 1,599 g 400 g 79.9% Too many broken Down to rung 1 Change",
-      "C Cy 1,000 g 900 g 0 g 100% Careful but slow Change",
-      "D Di 1,000 g – – – Absent Change",
-      "E Ed 1,000 g – – – Not recorded Weigh",
+      "A Asha 8 h 1,000 g 800 g 200 g 80% Met both Up to rung 2 Change",
+      "B Bo 8 h 1,500 g 1,599 g 400 g 79.9% Too many broken Down to rung 1 Change",
+      "C Cy 8 h 1,000 g 900 g 0 g 100% Careful but slow Change",
+      "D Di – 1,000 g – – – Absent Change",
+      "E Ed – 1,000 g – – – Not recorded Weigh",
+    ]
+  })
+}
+
+test "the sheet shows each day's time, target and grams, even on a phone"
+    with scenarios, test_tabs {
+  play(() => {
+    set_ladder(three_rungs)
+    wen = added("Wen", :weigher).0
+    put_down(wen, added("Asha").1, day(0), weighed(425, 75, minutes: 240))
+    put_down(wen, added("Bo").1, day(0), weighed(900, 100, minutes: 225))
+    put_down(wen, added("Cy").1, day(0), weighed(850, 149))
+    tab = wen.open_tab("/weigh")
+    tab.resize(each(390, 844), 800)
+    expect tab.texts(css("tbody tr")) == [
+      "A Asha 4 h 500 g 425 g 75 g Met both Change",
+      "B Bo 3 h 45 min 469 g 900 g 100 g Too short to count Change",
+      "C Cy 8 h 1,000 g 850 g 149 g Careful but slow Change",
     ]
   })
 }

@@ -1,6 +1,7 @@
 // The small pieces that say how a day went, which several tables share.
 import icons { Icon }
 import ../../share/climb { JudgedDay }
+import ../../share/ladder { time_text }
 import ./words { Outcome }
 
 pub view OutcomeBadges(outcome: Outcome, day: JudgedDay?) {
@@ -23,9 +24,15 @@ view MoveBadge(day: JudgedDay) {
 }
 
 pub view Grams(amount: Int?) {
-  if amount is some(known) { {words.grams(known)} } else { <span class="muted">"–"</span> }
+  if amount is some(known) { {words.grams(known)} } else { <Missing/> }
+}
+
+pub view TimeWorked(minutes: Int?) {
+  if minutes is some(known) { {time_text(known)} } else { <Missing/> }
 }
 
 pub view Share(tenths: Int?) {
-  if tenths is some(known) { {words.percent(known)} } else { <span class="muted">"–"</span> }
+  if tenths is some(known) { {words.percent(known)} } else { <Missing/> }
 }
+
+view Missing() { <span class="muted missing">"–"</span> }

@@ -6,11 +6,11 @@ import time { Date }
 import extra/data_table
 import widgets/menus
 import ../../src/progress { LoggedDay }
-import ./cells { Grams, OutcomeBadges, Share }
+import ./cells { Grams, OutcomeBadges, Share, TimeWorked }
 import ./words
 
 // A day, with the values that its columns sort by.
-data Row { date: Date, target: Int?, whole: Int?, broken: Int?, share: Int? }
+data Row { date: Date, minutes: Int?, target: Int?, whole: Int?, broken: Int?, share: Int? }
 
 Row is fields.Fields
 
@@ -18,6 +18,7 @@ fn Row.new(day: LoggedDay) -> Row {
   weights = day.entry.mark.weights()
   Row {
     date: day.date,
+    minutes: weights?.minutes,
     target: day.judged?.target,
     whole: weights?.whole,
     broken: weights?.broken,
@@ -29,6 +30,7 @@ fn Row.new(day: LoggedDay) -> Row {
 pub view DaysTable(days: List<LoggedDay>, links_to_sheets: Bool) {
   live columns = [
     data_table.column("date", "Day"),
+    data_table.column("minutes", "Time"),
     data_table.column("target", "Target"),
     data_table.column("whole", "Whole"),
     data_table.column("broken", "Broken"),
@@ -47,11 +49,12 @@ pub view DaysTable(days: List<LoggedDay>, links_to_sheets: Bool) {
     on.query: @query = value,
   )
 
-  <data_table.Table table={@table} label="Day by day">
+  <data_table.Table table={@table} label="Day by day" class="in-pane">
     view cell(row, field) {
       day = days.first_where(it => it.date == row.date) else return
       match field {
         "date" => <DayName date={row.date} is_link={links_to_sheets}/>
+        "minutes" => <TimeWorked minutes={row.minutes}/>
         "target" => <Grams amount={row.target}/>
         "whole" => <Grams amount={row.whole}/>
         "broken" => <Grams amount={row.broken}/>

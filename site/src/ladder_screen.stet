@@ -92,6 +92,24 @@ view HowItWorks() {
         </div>
       </li>
       <li>
+        <Icon name={icons.clock} class="muted"/>
+        <div>
+          "A short day"
+          <small>
+            "The weight shrinks with the time: half a day asks for half of it. The whole share stays the same."
+          </small>
+        </div>
+      </li>
+      <li>
+        <Icon name={icons.clock_alert} class="muted"/>
+        <div>
+          "Less than half a day"
+          <small>
+            "A careful day is too short to count, so nothing changes. Too many broken always counts."
+          </small>
+        </div>
+      </li>
+      <li>
         <Icon name={icons.calendar_off} class="muted"/>
         <div>"Absent"<small>"Nothing changes. You carry on where you left off."</small></div>
       </li>

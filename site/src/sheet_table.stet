@@ -5,13 +5,14 @@ import extra/data_table
 import ../../share/climb { JudgedDay }
 import ../../share/ladder { Ladder }
 import ../../src/weighing { Line }
-import ./cells { Grams, OutcomeBadges, Share }
+import ./cells { Grams, OutcomeBadges, Share, TimeWorked }
 import ./words { Outcome }
 
 // A line of the sheet, with the values that its columns sort by.
 data Row {
   id: Text,
   name: Text,
+  minutes: Int?,
   target: Int,
   whole: Int?,
   broken: Int?,
@@ -26,15 +27,16 @@ fn judged(line: Line, ladder: Ladder) -> JudgedDay? {
 }
 
 fn Row.new(line: Line, ladder: Ladder) -> Row {
-  weights = line.slot.mark.weights()
+  (weights, day) = (line.slot.mark.weights(), judged(line, ladder))
   Row {
     id: line.slot.learner_id,
     name: line.name,
-    target: ladder.target(line.start.rung),
+    minutes: weights?.minutes,
+    target: day?.target else ladder.target(line.start.rung),
     whole: weights?.whole,
     broken: weights?.broken,
     share: weights.map(it => words.whole_tenths(it.whole, it.broken)),
-    outcome: words.outcome(line.slot.mark, judged(line, ladder)?.verdict),
+    outcome: words.outcome(line.slot.mark, day?.verdict),
   }
 }
 
@@ -42,9 +44,10 @@ fn Row.new(line: Line, ladder: Ladder) -> Row {
 pub view SheetTable(lines: List<Line>, ladder: Ladder, may_record: Bool, on.pick: Text) {
   live columns = [
     data_table.column("name", "Learner"),
+    data_table.column("minutes", "Time", searchable: false),
     data_table.column("target", "Target", searchable: false),
-    data_table.column("whole", "Whole", cell_class: "wide-only", searchable: false),
-    data_table.column("broken", "Broken", cell_class: "wide-only", searchable: false),
+    data_table.column("whole", "Whole", searchable: false),
+    data_table.column("broken", "Broken", searchable: false),
     data_table.column("share", "Whole share", cell_class: "wide-only", searchable: false),
     data_table.column("outcome", "Result", filter: true, searchable: false),
     data_table.actions_column("Record", width: 116),
@@ -73,7 +76,7 @@ pub view SheetTable(lines: List<Line>, ladder: Ladder, may_record: Bool, on.pick
   <data_table.Table
     table={@table}
     label="Weigh sheet"
-    class="sheet"
+    class="sheet in-pane"
     empty="There are no learners yet. A trainer adds them under People."
   >
     view cell(row, field) {
@@ -81,6 +84,7 @@ pub view SheetTable(lines: List<Line>, ladder: Ladder, may_record: Bool, on.pick
         "name" => <a class="person" href="/learners/{row.id}">
           <Avatar name={row.name}/>{row.name}
         </a>
+        "minutes" => <TimeWorked minutes={row.minutes}/>
         "target" => <Grams amount={row.target}/>
         "whole" => <Grams amount={row.whole}/>
         "broken" => <Grams amount={row.broken}/>

@@ -1,6 +1,6 @@
 // Today's target, and what it would take to move from it.
 import ../../share/climb { days_to_rise }
-import ../../share/ladder { Ladder }
+import ../../share/ladder { Ladder, time_text }
 import ../../src/progress { LoggedDay, Place }
 import ./cells { OutcomeBadges }
 import ./kernel { Kernel }
@@ -30,6 +30,14 @@ view Result(day: LoggedDay, tomorrow: Place) {
     <OutcomeBadges outcome={words.outcome(day.entry.mark, day.judged?.verdict)} day={day.judged}/>
     if day.entry.mark is :weighed(weights) {
       <p>"Weighed today: " <b>{words.total_and_share(weights)}</b></p>
+    }
+    if day.judged is some(judged) and judged.is_short() {
+      <p>
+        "A short day of "
+        <b>{time_text(judged.weights.minutes)}</b>
+        ", so the target was "
+        <b>{grams(judged.target)}</b>
+      </p>
     }
     <p>
       "Tomorrow's target: "
