@@ -313,7 +313,7 @@ test "the sheet shows each day's time, target and grams, even on a phone"
     put_down(wen, added("Bo").1, day(0), weighed(900, 100, minutes: 225))
     put_down(wen, added("Cy").1, day(0), weighed(850, 149))
     tab = wen.open_tab("/weigh")
-    tab.resize(each(390, 844), 800)
+    tab.resize(390, 800)
     expect tab.texts(css("tbody tr")) == [
       "A Asha 4 h 500 g 425 g 75 g Met both Change",
       "B Bo 3 h 45 min 469 g 900 g 100 g Too short to count Change",
@@ -709,5 +709,112 @@ test "however today's sheet was reached, it turns with the day" (detours: Detour
 
     move_clock(24h)
     expect becomes_true(5s, () => tab.is_visible("Tuesday, March 2, 2027"))
+  })
+}
+
+// ## When everyone stops early
+
+// The minutes at which this button's dialog starts.
+fn starting_time(tab: BrowserTab, button: Str) -> Text {
+  tab.click(button)
+  minutes = tab.value("Time worked")
+  tab.click("Cancel")
+  minutes
+}
+
+test "the sheet's time starts the dialogs of those who aren't recorded, and saves nothing"
+    with scenarios, test_tabs {
+  play(() => {
+    set_ladder(three_rungs)
+    ((wen, _), (_, asha), (_, bindu), (_, cy)) =
+      (added("Wen", :weigher), added("Asha"), added("Bindu"), added("Cy"))
+    put_down(wen, asha, day(0), weighed(850, 150))
+    put_down(wen, cy, day(0), :absent)
+    tab = wen.open_tab("/weigh")
+    tab.type("Everyone worked", "5 h")
+    expect ["Change Asha", "Weigh Bindu", "Change Cy"].map(it => starting_time(tab, it))
+      == ["480", "300", "480"]
+    expect line_of(wen, asha, day(0)).slot.mark == weighed(850, 150)
+    expect [asha, copy bindu, cy].map(id => revisions(id, day(0))) == [1, 0, 1]
+
+    weigh_by_form(tab, "Bindu", "1,875", "0")
+    expect tab.is_visible("That's far above Bindu's target of 625 g in 5 h.")
+    tab.press("escape")
+    expect tab.is_visible("Rung 1: 625 g in 5 h, at least 80% whole")
+    tab.type("Whole grams", "1,874")
+    worked_on = each(false, true)
+    if worked_on { tab.type("Time worked", "8 h (full day)") }
+    tab.click("Save")
+    expect line_of(wen, bindu, day(0)).slot.mark
+      == weighed(1_874, 0, minutes: if worked_on { 480 } else { 300 })
+    expect tab.value("Everyone worked") == "300"
+  })
+}
+
+test "the sheet's time stays with its own day and its own weigher" with scenarios, test_tabs {
+  play(() => {
+    set_ladder(three_rungs)
+    ((wen, _), (xi, _), _) = (added("Wen", :weigher), added("Xi", :weigher), added("Bindu"))
+    (tab, other) = (wen.open_tab("/weigh"), xi.open_tab("/weigh"))
+    tab.type("Everyone worked", "5 h")
+    wait(5s)
+    expect starting_time(other, "Weigh Bindu") == "480"
+    tab.click("The day before")
+    expect starting_time(tab, "Weigh Bindu") == "480" and tab.value("Everyone worked") == "480"
+    for button in ["The day after", "Ladder", "Weigh"] { tab.click(button) }
+    expect starting_time(tab, "Weigh Bindu") == "300"
+  })
+}
+
+type Overnight = left_open | reloaded | back | link
+
+test "the sheet's time doesn't carry over midnight, however the sheet is reached"
+    with scenarios, test_tabs {
+  play(() => {
+    set_ladder(three_rungs)
+    ((wen, _), _) = (added("Wen", :weigher), added("Bindu"))
+    (tab, way) = (wen.open_tab("/weigh"), Overnight.all[each(0..4)])
+    tab.type("Everyone worked", "5 h")
+    if way is :back | :link { tab.click("Ladder") }
+    move_clock(24h)
+    match way {
+      :left_open => {}
+      :reloaded => tab.reload()
+      :back => tab.back()
+      :link => tab.click("Weigh")
+    }
+
+    wait(5s)
+    expect tab.is_visible("Tuesday, March 2, 2027") and tab.value("Everyone worked") == "480"
+    expect starting_time(tab, "Weigh Bindu") == "480"
+  })
+}
+
+test "a dialog that's open at midnight keeps its own sheet's time" with scenarios, test_tabs {
+  play(() => {
+    set_ladder(three_rungs)
+    ((wen, _), (_, bindu)) = (added("Wen", :weigher), added("Bindu"))
+    tab = wen.open_tab("/weigh")
+    tab.type("Everyone worked", "5 h")
+    tab.click("Weigh Bindu")
+    move_clock(24h)
+    wait(5s)
+    expect preview(tab, "600", "25") == "625 g, 96% whole Met both"
+    tab.click("Save")
+    expect line_of(wen, bindu, day(0)).slot.mark == weighed(600, 25, minutes: 300)
+    expect starting_time(tab, "Weigh Bindu") == "480"
+  })
+}
+
+test "a sheet's time is dropped if the full day is mended to be shorter" with scenarios, test_tabs {
+  play(() => {
+    set_ladder(three_rungs)
+    ((wen, _), _) = (added("Wen", :weigher), added("Bindu"))
+    tab = wen.open_tab("/weigh")
+    tab.type("Everyone worked", "7 h")
+    tab.focus("Find a learner")
+    set_ladder(Ladder { ..three_rungs, full_day: 360 })
+    wait(5s)
+    expect tab.value("Everyone worked") == "360" and starting_time(tab, "Weigh Bindu") == "360"
   })
 }

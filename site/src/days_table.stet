@@ -49,7 +49,7 @@ pub view DaysTable(days: List<LoggedDay>, links_to_sheets: Bool) {
     on.query: @query = value,
   )
 
-  <data_table.Table table={@table} label="Day by day" class="in-pane">
+  <data_table.Table table={@table} label="Day by day" class="days">
     view cell(row, field) {
       day = days.first_where(it => it.date == row.date) else return
       match field {

@@ -76,7 +76,7 @@ pub view SheetTable(lines: List<Line>, ladder: Ladder, may_record: Bool, on.pick
   <data_table.Table
     table={@table}
     label="Weigh sheet"
-    class="sheet in-pane"
+    class="sheet"
     empty="There are no learners yet. A trainer adds them under People."
   >
     view cell(row, field) {

@@ -15,8 +15,8 @@ import ./words { grams }
 // A weight of this many times the target is more likely to be a typing mistake than a good day.
 const suspicious_times_target = 3
 
-// A line of a sheet, and that sheet's ladder, as they were when the weigher picked it.
-pub data Pick { line: Line, ladder: Ladder }
+// A line of a sheet, with that sheet's ladder and time, as they were when the weigher picked it.
+pub data Pick { line: Line, ladder: Ladder, sheet_time: Minutes? }
 
 // This follows its own day, since midnight or Back can turn the sheet behind it to another.
 pub view WeighDialog(picked: Pick, on.close) {
@@ -39,18 +39,24 @@ pub view WeighDialog(picked: Pick, on.close) {
   <LineDialog
     line={@line}
     ladder={@sheet?.ladder else picked.ladder}
+    sheet_time={picked.sheet_time}
     on.record={await record(value)}
     on.close={on.close()}
   />
 }
 
-view LineDialog(line: Line, ladder: Ladder, on.record: Mark, on.close) {
+view LineDialog(line: Line, ladder: Ladder, sheet_time: Minutes?, on.record: Mark, on.close) {
   live start = line.start.on(ladder)
   var whole: Grams? = line.slot.mark.weights()?.whole
   var broken: Grams? = line.slot.mark.weights()?.broken
 
   // With none chosen, the time follows the ladder, which can change before the first weighing.
-  var chosen: Minutes? = line.slot.mark.weights()?.minutes
+  var chosen: Minutes? = if line.slot.mark is :blank {
+    sheet_time
+  } else {
+    line.slot.mark.weights()?.minutes
+  }
+
   live minutes: Minutes = @chosen else ladder.full_day
   live target = ladder.day_target(@start.rung, @minutes)
 

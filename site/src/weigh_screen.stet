@@ -2,15 +2,29 @@
 import icons { Icon }
 import locale
 import time { Date }
-import ../../share/ladder { Ladder }
+import ../../share/ladder { Ladder, Minutes }
 import ../../src/weighing { Line, Sheet }
 import ./layout { Shell }
 import ./sheet_table { SheetTable }
+import ./time_select { TimeWorkedSelect }
 import ./weigh_dialog { Pick, WeighDialog }
+
+// The time at which everyone stopped, for each day that this weigher has set one. It's outside the
+// screen so that it lasts while they look at another.
+var sheet_times = Map<Date, Minutes>()
 
 view WeighScreen(edit date: Date? = none) at "/weigh" in Shell {
   live sheet = await Server.weighing.sheet(@date)
   var picked: Pick? = none
+
+  // The full day can be shortened after a time is set, until the first weighing.
+  live sheet_time: Minutes? = if @sheet_times.get(@sheet.date) is some(minutes)
+      and @sheet.ladder is some(ladder)
+      and minutes < ladder.full_day {
+    minutes
+  } else {
+    none
+  }
 
   // Today's sheet has no date in its address, so that a screen that's left open turns with the day.
   task follow_today {
@@ -21,7 +35,7 @@ view WeighScreen(edit date: Date? = none) at "/weigh" in Shell {
 
   fn open_dialog(learner_id: Str, ladder: Ladder) {
     line = @sheet.lines.first_where(it => it.slot.learner_id == learner_id) else return
-    @picked = Pick { line, ladder }
+    @picked = Pick { line, ladder, sheet_time: @sheet_time }
   }
 
   <title>"Weigh sheet"</title>
@@ -42,6 +56,21 @@ view WeighScreen(edit date: Date? = none) at "/weigh" in Shell {
     }
     if @sheet.ladder is some(ladder) {
       if not @sheet.lines.is_empty() { <Tally lines={@sheet.lines}/> }
+      if @sheet.refusal is none and not @sheet.lines.is_empty() {
+        <label class="sheet-time">
+          "Everyone worked"
+          // If the page kept this as typing, it could come back on another day's sheet.
+          <TimeWorkedSelect
+            key={@sheet.date}
+            aria-label="Everyone worked"
+            data-never-store=""
+            minutes={@sheet_time else ladder.full_day}
+            full_day={ladder.full_day}
+            on.pick={@sheet_times[@sheet.date] = value}
+          />
+          <small>"Each new weighing on this sheet starts at this time."</small>
+        </label>
+      }
       <SheetTable
         lines={@sheet.lines}
         ladder={ladder}
