@@ -262,6 +262,31 @@ test "the chart draws each weighed day against that day's targets" with scenario
   })
 }
 
+test "the chart marks short days up to their rung, and draws their own targets"
+    with scenarios, test_tabs {
+  play(() => {
+    full = weighed(850, 150)
+    tab = after_days([
+      full,
+      full,
+      weighed(900, 100, minutes: 225),
+      full,
+      weighed(700, 50, minutes: 240),
+    ])
+    expect tab.texts(css(".legend .short")) == ["Short day"]
+    expect [1, 2, 3, 4, 5].map(i => tab.count(css(".speed .day:nth-of-type({i}) .short")))
+      == [0, 0, 1, 0, 1]
+    expect tab.attribute(css(".day:last-child .short"), "style") == "height: 75%;"
+    expect styles(tab, "speed", "whole") == heights("height", ["42.5", "42.5", "45", "42.5", "35"])
+    expect styles(tab, "speed", "target") == heights("bottom", ["50", "50", "23.4", "50", "37.5"])
+    expect tab.count(css(".speed .day :is(.success, .danger)")) == 1
+    expect tab.attribute(css(".speed .day:nth-of-type(3)"), "aria-label")
+      == "Feb 26: 1,000 g, 90% whole. The target was 469 g in 3 h 45 min. Too short to count."
+    expect tab.attribute(css(".speed .day:last-child"), "aria-label")
+      == "Feb 28: 750 g, 93.3% whole. The target was 750 g in 4 h."
+  })
+}
+
 test "the chart marks each move, and follows a change to the whole share"
     with scenarios, test_tabs {
   play(() => {

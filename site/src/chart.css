@@ -10,6 +10,7 @@
 .whole { --ink: var(--kernel) }
 .broken { --ink: light-dark(#c9553c, #d9684f) }
 .target { --ink: var(--foreground) }
+.short { --ink: repeating-linear-gradient(135deg, color-mix(in oklab, var(--input) 40%, transparent) 0 2px, transparent 0 6px) }
 .limit { --ink: color-mix(in oklab, var(--destructive) 16%, transparent) }
 
 .panel { display: grid; grid-template-columns: var(--axis) minmax(0, 1fr) }
@@ -28,11 +29,12 @@
 
 .day { position: relative; display: flex; flex: 1; flex-direction: column; align-items: center; justify-content: end; min-width: 0 }
 .day:hover { background: color-mix(in oklab, var(--foreground) 5%, transparent) }
-.day > * { flex: none }
+.day > * { position: relative; flex: none }
 .day > i { background: var(--ink) }
 .day > :is(.whole, .broken) { width: min(64%, 3rem) }
 .day > .broken { border-radius: 4px 4px 0 0 }
 .day > .target { position: absolute; inset-inline: 0; height: 2px; translate: 0 50% }
+.day > .short { position: absolute; inset-inline: 0; bottom: 0; border-block-start: 1.5px dotted var(--muted-foreground) }
 .day > .limit { position: absolute; inset-inline: 0; top: 0; border-block-end: 1.5px dashed var(--destructive) }
 
 .day > .dot { --ink: var(--primary-text); position: absolute; width: min(80%, 0.7rem); aspect-ratio: 1; border-radius: 50%; translate: 0 50% }

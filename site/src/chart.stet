@@ -34,19 +34,24 @@ pub view Chart(days: List<JudgedDay>) {
 }
 
 view SpeedPanel(days: List<JudgedDay>) {
-  live top = axis_top(days.map(day => max(day.weights.total(), day.target)), step: 1_000)
+  live top = axis_top(days.map(day => max(day.weights.total(), day.full_target)), step: 1_000)
 
   <div class="legend">
     <h3>"Shelled"</h3>
     <span class="whole">"Whole"</span>
     <span class="broken">"Broken"</span>
     <span class="target">"Target"</span>
+    if days.any(day => day.is_short()) { <span class="short">"Short day"</span> }
   </div>
   <div class="panel speed">
     <Axis labels={[grams(@top), grams(@top / 2), "0"]}/>
     <div class="plot">
       for day in days {
         <div class="day" role="img" aria-label={caption(day)} data-tip={caption(day)}>
+          // This reaches up to the rung's weight, to show that a lower target isn't a lower rung.
+          if day.is_short() {
+            <i class="short" style.height="{height(day.full_target, @top)}%"></i>
+          }
           match day.move() {
             :up => <Icon name={icons.arrow_up} class="success"/>
             :down => <Icon name={icons.arrow_down} class="danger"/>
@@ -113,7 +118,9 @@ view Dates(days: List<JudgedDay>) {
 
 fn caption(day: JudgedDay) -> Text {
   date = locale.date(day.date, :month_and_day)
-  "{date}: {words.total_and_share(day.weights)}. The target was {grams(day.target)}."
+  target = words.target_in(day.target, day.weights.minutes, day.full_day)
+  note = if day.verdict is :too_short { " {day.verdict.label()}." } else { "" }
+  "{date}: {words.total_and_share(day.weights)}. The target was {target}.{note}"
 }
 
 // These two are in tenths of a percent.
