@@ -38,11 +38,13 @@ async function waitForServer() {
   assert.fail("the server didn't start");
 }
 
-// Every day is good, apart from the last two, so everyone reaches the top and is then eased down.
+// Every day is good or too short to count, apart from the last two. So everyone reaches the top, and
+// is then eased down.
 async function recordDays(learner_id, today) {
   for (let daysAgo = dayCount; daysAgo > 0; daysAgo--) {
     const date = new Date(Date.parse(today) - daysAgo * 86_400_000).toISOString().slice(0, 10);
-    const weighed = { whole: 5000, broken: daysAgo <= 2 ? 5000 : 0 };
+    const minutes = daysAgo % 5 === 1 ? 15 : daysAgo % 5 === 2 ? 360 : 720;
+    const weighed = { whole: 5000, broken: daysAgo <= 2 ? 5000 : 0, minutes };
     await call("weighing/record", { seen: { learner_id, date, mark: "blank", revision: 0 }, mark: { weighed } });
   }
 }
@@ -53,7 +55,7 @@ try {
   await waitForServer();
   await call("account/sign_in", { username, password });
   const targets = Array.from({ length: 30 }, (_, i) => 1000 + 100 * i);
-  await call("ladders/set", { change: { now: { targets, whole_percent: 80 } } });
+  await call("ladders/set", { change: { now: { targets, whole_percent: 80, full_day: 720 } } });
   for (let i = 0; i < learnerCount; i++) {
     await call("people/add", { name: `Learner ${i}`, username: `learner${i}`, role: "learner" });
   }
