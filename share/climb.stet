@@ -116,6 +116,7 @@ pub type Climb { pub readonly days: List<JudgedDay> = [] }
   claim every j in 0..@days.size {
     every i in 0..j { @days[i].date < @days[j].date }
   }
+  claim every day in @days { took_care(day) or is_not_excused(day) }
   // The rules only look at the days that count, so the others might as well be absences.
   claim every i in 0..counted(@days).size { moves_by_the_rules(counted(@days), i) }
   claim every i in 0..counted(@days).size { does_no_harm(counted(@days), i) }
@@ -174,7 +175,7 @@ pub spec fn is_judged_by(day: JudgedDay, weights: Weights, ladder: Ladder) -> Bo
     and day.verdict == judge(weights, day.rung, ladder)
 }
 
-// No time worked excuses breakage.
+// Only a careful day of less than half the full day doesn't count.
 spec fn counts(day: JudgedDay) -> Bool { not took_care(day) or lasted_half_a_day(day) }
 
 spec fn counted(days: [JudgedDay]) -> List<JudgedDay> { days.filter(day => counts(day)) }
@@ -215,7 +216,15 @@ spec fn does_no_harm(days: [JudgedDay], i: Int) -> Bool {
   is_rushed = day.after.rung > day.rung
     and not (i >= 2 and was_good(days[i - 2]) and was_good(days[i - 1]) and was_good(day))
   is_punished = day.after.rung < day.rung and took_care(day)
-  not is_rushed and not is_punished and (day.verdict is :broken) != took_care(day)
+  not is_rushed
+    and not is_punished
+    and (day.verdict is :broken) != took_care(day)
+    and (day.verdict is :met) == was_good(day)
+}
+
+// However short the day, breakage ends a good run, and either eases the learner down or warns them.
+spec fn is_not_excused(day: JudgedDay) -> Bool {
+  day.after.good_run == 0 and (day.after.rung < day.rung or day.after.broken_run > 0)
 }
 
 spec fn took_care(day: JudgedDay) -> Bool {
