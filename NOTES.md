@@ -57,7 +57,7 @@ None.
 - Weights and targets are in whole grams, up to 100,000. A ladder has 1 to 30 rungs, each heavier than the one below.
 - When the ladder changes, learners keep their rung's number and their run. Anyone above the new top stands on the top, and gets their old rung back only if it returns before their next day that counts, even if it was removed by mistake.
 - A run on the top rung is kept, so if a rung is added, the next good day can raise the learner to it.
-- The chart has a column for each weighed day, and leaves out the others. A short day's column is marked, and has that day's own target.
+- The chart has a column for each weighed day, and leaves out the others. A short day's column has that day's own target, and is hatched up to its rung's weight.
 - The overview's "7 days" are today and the six before, for those now in training. Those totals and the "Latest days" include days that are too short to count.
 - A learner is "worth a word" if their last weighed day had too much breakage, their last five were all careful but slow, or they have three good days in a row on the top rung. Days that are too short to count are passed over.
 - The spreadsheet's "Target g" is the day's target. Its two columns of minutes are empty for an absent day.

@@ -2,8 +2,8 @@
 
 A training log for cashew shellers. It raises each learner's daily target only while enough of their kernels come out unbroken.
 
-- **A trainer** sets the ladder of daily weights and the whole share, adds people, and sees who is worth a word.
-- **A weigher** records each learner's whole and broken grams, and sees what they'll mean before saving.
+- **A trainer** sets the ladder of daily weights, the whole share and the length of a full day, adds people, and sees who is worth a word.
+- **A weigher** records each learner's whole and broken grams and how long they worked, and sees what that will mean before saving. A short day has a smaller target.
 - **A learner** sees today's target, how near the next rung is, and a chart of their speed and breakage.
 
 SPEC.md is the brief. NOTES.md has the rules.
@@ -26,13 +26,18 @@ Start reading at share/climb.stet, which moves learners, then src/state.stet for
 ## What's proved
 The proofs take Stet's libraries on trust, including the store and who it says is signed in. They say nothing of a call that panics. Working out today's date from the clock and the time zone is only tested.
 
+**Judging a day** (share/ladder.stet, share/climb.stet):
+- The day's target is the rung's weight for the time worked, rounded up to a whole gram.
+- A day has too many broken exactly when its whole share falls short, however long it was. A careful day is too short to count exactly when it's under half the full day. Any other meets both targets exactly when it keeps the rung's pace.
+
 **Moving on the ladder,** for any series of days (share/climb.stet):
-- A learner goes up a rung exactly when three weighed days in a row meet both targets, and down exactly when two in a row have too much breakage, as far as the ladder goes. No day counts toward two moves. Anyone above the top of a shortened ladder is weighed on its top.
-- A day with no weights changes nothing.
-- Nobody is raised unless their last three weighed days all had enough whole kernels, and a careful day never lowers anyone.
+- Of the days that count, three in a row that meet both targets raise a learner a rung, and two in a row with too much breakage lower them one, as far as the ladder goes. No other day moves them, and no day counts toward two moves. Anyone above the top of a shortened ladder is weighed on its top.
+- A day with no weights changes nothing. A day that's too short to count leaves the rung and both runs as they were, even if that rung is off the ladder.
+- No time worked excuses breakage: such a day always ends a good run, and counts toward easing down.
+- Nobody is raised unless their last three days that count were all careful, at least half a day long, and at their rung's pace. A careful day never lowers anyone.
 
 **Which days those are,** whatever is saved (src/logbook.stet, src/calendar.stet):
-- A learner is moved by just their own days whose latest entry is a weighing. Each counts once, in order of date, with that entry's weights and the ladder that stood on that day.
+- A learner is moved by just their own days whose latest entry is a weighing. Each counts once, in order of date, with that entry's weights and time, and the ladder that stood on that day.
 
 **What the screens are sent** (src/weighing.stet, src/progress.stet, src/overview.stet):
 - The weigh sheet has the ladder of its own day. It lists just those in training, each with that day's latest mark and where they stood that morning.
@@ -43,10 +48,11 @@ That stops at the server's reply. That these queries answer at all, the names, c
 
 **Recording a day** (src/weighing.stet, src/access.stet):
 - A save is refused unless the weigher saw the day's latest entry, or saw it blank if it has none. That the page reports truly what they saw is only tested.
-- If they did, and they may record that day, `record` accepts it, unless their role changes during the call. Their mark is then the one that counts, and no other entry changes.
+- If they did, and they may record that day, and the time fits in its full day, `record` accepts it, unless their role changes during the call. Their mark is then the one that counts, and no other entry changes.
 
 **What's saved,** for every mutation (src/state.stet):
 - Only a weigher or a trainer records a day, never their own, and only for someone listed as in training, on a day that has a ladder.
+- No weighing is given a longer time than its own day's full day.
 - An entry is never changed or erased, and a correction goes after the entries that it corrects.
 - No day is recorded early, and only a trainer records one that's over a week old.
 - Only a trainer changes the list of people, the ladder or the time zone, and nobody is ever taken off that list.
@@ -69,14 +75,15 @@ A change that breaks one of these is refused, but nothing proves that no mutatio
 - Someone is listed as in training exactly while their account is a learner's and they haven't left. That's checked when their row or their role changes, and when they're weighed.
 
 ## What's only tested
-Signing in, slips and roles; which names read the same; races, lost replies, crashes and midnight; that the weigh dialog keeps to its learner and its day; the spreadsheet; the overview's totals and notes; and the figures, previews, lists and charts on each screen.
+Signing in, slips and roles; which names read the same; races, lost replies, crashes and midnight; that the weigh dialog keeps to its learner and its day; the time that it starts at, and the sheet's time; that a time which isn't in quarter hours is refused; the spreadsheet; the overview's totals and notes; and the figures, previews, lists and charts on each screen.
 
-src/model.tests compares the server with a plain model of the rules, over generated weighings, corrections, ladders, roles and crashes. test/large_workshop.mjs runs 100 learners with 120 days each through the built server. The two races in src/weighing.tests run in only about a dozen orders under `--thorough`, so after changing how a day is saved, run `stet test src/weighing.tests --only "at once" --for 1m`.
+src/model.tests compares the server with a plain model of the rules, over generated weighings, short days, corrections, ladders, roles and crashes. src/main.tests starts it on data that was saved before there were times. test/large_workshop.mjs runs 100 learners with 120 days each through the built server. The two races in src/weighing.tests run in only about a dozen orders under `--thorough`, so after changing how a day is saved, run `stet test src/weighing.tests --only "at once" --for 1m`.
 
 ## Parts that were left out
 - extra/data_table's `grid`: a weigher takes one learner at a time, often on a phone, and has to save two weights together. So the sheet is a plain data table with a dialog.
 - extra/sortable: rungs go in order of weight, so there's nothing to drag.
 - widgets/tabs: the chart's ranges only filter one drawing, so they use the look's segmented buttons.
+- widgets/combobox: a time is one of at most 48 quarter hours, which a phone's own select picks without a keyboard.
 
 Stet has no part for charts, so that one is drawn by hand.
 
@@ -86,5 +93,7 @@ For a hosting service, run `stet release --verify --target x86_64-linux-gnu` and
 - STET_BEHIND_PROXY=https says that a proxy in front of it handles TLS. With no proxy, as on a local network, set it to `none`. Passwords and cookies then travel unencrypted.
 - DATA is the folder that it saves in, which has to be on a disk that lasts. After the first start, set DATA_THERE=1, so that it won't start empty if that disk is missing. Back it up with `out/backup --from FOLDER --to NEW_FOLDER`, and never with cp.
 - ADMIN_EMAIL and ADMIN_PASSWORD add the first trainer. The address is only their username, and is never mailed. If no trainer can sign in, a new address adds another.
+
+**Back up before upgrading from a release that had no times.** Its data opens as full days of 8 hours, but that release refuses data that has times in it.
 
 **Keep the server's clock right.** A day that's recorded under a fast clock holds up ladder changes until its date, and can't be corrected before then.
