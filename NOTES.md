@@ -1,7 +1,7 @@
 # Notes
 
 ## Open questions
-None.
+- **Should learners see "Everyone else" on their own chart?** For now they don't, and only weighers and trainers do. The ticket doesn't say who sees it, and a learner mustn't find out anything about another's weights. With one other person weighed, the figure is that person's own share. With more, watching it change as each is weighed gives theirs away too.
 
 ## Rules that must always hold
 
@@ -10,6 +10,7 @@ None.
 |-|-|-|-|
 | See the ladder | yes | yes | yes |
 | See weights, targets and charts | only their own | everyone's | everyone's |
+| See "Everyone else" on a chart | never | yes | yes |
 | Record or correct a day | never | today and the 7 days before | today and any earlier day |
 | Set the ladder and the time zone | no | no | yes |
 | Add people, give roles, hand out slips | no | no | yes |
@@ -33,6 +34,10 @@ None.
 - Absent days change nothing, and nor do days that nobody recorded or that are too short to count. They don't count toward a run, and don't break one.
 - No day counts toward two moves: after a move, the count starts again.
 - Nobody goes above the top rung or below the first.
+
+### Comparing with everyone else
+- The comparison never changes anyone's result, rung or run. A bad batch excuses nothing.
+- A learner's own grams are never part of their "Everyone else", and each other person's day counts in it once.
 
 ### The record
 - A learner's day counts once, however often it's saved.
@@ -58,6 +63,10 @@ None.
 - When the ladder changes, learners keep their rung's number and their run. Anyone above the new top stands on the top, and gets their old rung back only if it returns before their next day that counts, even if it was removed by mistake.
 - A run on the top rung is kept, so if a rung is added, the next good day can raise the learner to it.
 - The chart has a column for each weighed day, and leaves out the others. A short day's column has that day's own target, and is hatched up to its rung's weight.
+- A column's "Everyone else" is the others' broken grams together, over their whole and broken grams together, by each one's latest entry for that day. It includes every weighed day, however short, and people who have since left or changed role. Absent and cleared days add nothing.
+- In "Share that broke" it's a hollow ring, and the scale grows to fit it. The day's caption ends with its whole share, rounded down to a tenth, and the ring stands at the rest.
+- A day on which nobody else was weighed has no ring or figure. The legend has "Everyone else" only while a day on show has one.
+- On the day that a learner moves up to what will be tomorrow's top rung, their card says that they reach the top tomorrow.
 - The overview's "7 days" are today and the six before, for those now in training. Those totals and the "Latest days" include days that are too short to count.
 - A learner is "worth a word" if their last weighed day had too much breakage, their last five were all careful but slow, or they have three good days in a row on the top rung. Days that are too short to count are passed over.
 - The spreadsheet's "Target g" is the day's target. Its two columns of minutes are empty for an absent day.
