@@ -53,11 +53,20 @@ test "the overview says who is worth a word, and why" with scenarios, test_tabs 
     put_down_past(added("Flo").1, List.filled(8, good))
 
     expect as_trainer().open_tab("/").texts(css("ul.list li > div")) == [
-      "Di Too many broke on their last day.",
+      "Di Too many broke on their last day that counted.",
       "Cy Has just been eased down a rung.",
       "Bo Careful, but short of the weight five days running.",
       "Asha Has three good days in a row on the top rung.",
     ]
+  })
+}
+
+test "a note about breakage speaks of the last day that counted" with scenarios, test_tabs {
+  play(() => {
+    set_ladder(three_rungs)
+    put_down_past(added("Asha").1, [weighed(700, 300), weighed(200, 0, minutes: 60)])
+    expect as_trainer().open_tab("/").texts(css("ul.list li > div"))
+      == ["Asha Too many broke on their last day that counted."]
   })
 }
 

@@ -79,6 +79,45 @@ test "a weighing shows at once, and the target moves at midnight" with scenarios
   })
 }
 
+const reaches_the_top = "You reach the top of the ladder tomorrow. Keep those kernels whole!"
+const is_on_the_top = "This is the top of the ladder. Keep those kernels whole!"
+
+test "on the evening that the top rung is earned, the card says that it's reached tomorrow"
+    with scenarios, test_tabs {
+  play(() => {
+    set_ladder(three_rungs)
+    (trainer, (_, asha)) = (as_trainer(), added("Asha"))
+    for offset in -5..=0 { put_down(trainer, asha, day(offset), weighed(2_000, 0)) }
+    tab = trainer.open_tab("/learners/{asha}")
+    expect tab.is_visible("Rung 2 of 3") and tab.texts(css(".run p")) == [reaches_the_top]
+
+    scenarios.move_clock(24h)
+    expect becomes_true(3s, () => tab.is_visible("Rung 3 of 3"))
+    expect tab.texts(css(".run p")) == [is_on_the_top]
+
+    put_down(trainer, asha, day(1), weighed(2_000, 0))
+    expect becomes_true(3s, () => tab.texts(css(".result .badge")) == ["Met both"])
+    expect tab.texts(css(".run p")) == [is_on_the_top]
+  })
+}
+
+test "the top that's reached tomorrow is that of tomorrow's ladder" with scenarios, test_tabs {
+  play(() => {
+    cases: List<(Int, List<Target>, Text)> = [
+      (2, [1_000, 1_500], reaches_the_top),
+      (5, [1_000, 1_500], reaches_the_top),
+      (5, [1_000, 1_500, 2_000, 2_500], "3 good days in a row to move up to 2,500 g."),
+    ]
+
+    (good_days, targets, advice) = cases[each(0..3)]
+    (tab, trainer) = (after_days(List.filled(good_days, good_day())), as_trainer())
+    set_ladder(Ladder { targets, whole_percent: 80 })
+    put_down(trainer, people.id_of(trainer, "Asha"), day(0), good_day())
+    tab.reload()
+    expect tab.texts(css(".run p")) == [advice]
+  })
+}
+
 test "a day that's too short is shown and totaled, and leaves the run as it was"
     with scenarios, test_tabs {
   play(() => {

@@ -108,7 +108,7 @@ view Totals(learners: List<Summary>) {
 }
 
 table explain(note: Note) -> Str {
-  :breaking   => "Too many broke on their last day."
+  :breaking   => "Too many broke on their last day that counted."
   :eased_down => "Has just been eased down a rung."
   :stuck      => "Careful, but short of the weight five days running."
   :finished   => "Has three good days in a row on the top rung."

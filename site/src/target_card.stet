@@ -16,9 +16,9 @@ pub view TargetCard(today: Place, tomorrow: Place, recorded: LoggedDay?) {
     </div>
     if recorded is some(day) {
       <Result day={day} tomorrow={tomorrow}/>
-      <Run place={tomorrow} next_ladder={tomorrow.ladder}/>
+      <Run place={tomorrow} next_ladder={tomorrow.ladder} rose_today={day.judged?.move() == :up}/>
     } else {
-      <Run place={today} next_ladder={tomorrow.ladder}/>
+      <Run place={today} next_ladder={tomorrow.ladder} rose_today={false}/>
     }
   </section>
 }
@@ -47,17 +47,17 @@ view Result(day: LoggedDay, tomorrow: Place) {
 }
 
 // A kernel is filled in for each good day, so that the run can be read without the words.
-view Run(place: Place, next_ladder: Ladder) {
+view Run(place: Place, next_ladder: Ladder, rose_today: Bool) {
   <div class="run" class.at-risk={place.standing.broken_run > 0}>
     <span role="img" aria-label="{place.standing.good_run} of {days_to_rise} good days">
       for day in 1..=days_to_rise { <Kernel class.hollow={day > place.standing.good_run}/> }
     </span>
-    <p>{advice(place, next_ladder)}</p>
+    <p>{advice(place, next_ladder, rose_today)}</p>
   </div>
 }
 
 // A move applies tomorrow at the earliest, so it leads to a target on tomorrow's ladder.
-fn advice(place: Place, next_ladder: Ladder) -> Text {
+fn advice(place: Place, next_ladder: Ladder, rose_today: Bool) -> Text {
   rung = place.standing.rung
   if place.standing.broken_run > 0 {
     if rung == 1 {
@@ -68,6 +68,10 @@ fn advice(place: Place, next_ladder: Ladder) -> Text {
   }
 
   if rung == place.ladder.top() {
+    if rose_today {
+      return "You reach the top of the ladder tomorrow. Keep those kernels whole!"
+    }
+
     return "This is the top of the ladder. Keep those kernels whole!"
   }
 
