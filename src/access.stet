@@ -64,6 +64,9 @@ pub fn person(db: State, user: User, id: Str) -> Person {
   fail calls.not_found("There's no such learner, or their page isn't yours to see.")
 }
 
+// Whether a chart shows this user how everyone else did.
+pub fn may_compare(user: User) -> Bool { may(roles.with_rank(user.role), :see_everyone) }
+
 // The ids of everyone who has an account.
 pub fn everyone(db: State, user: User) -> List<Text> {
   permit(user.role, :see_everyone)

@@ -18,6 +18,7 @@ import ./weighing { day, Slot, weighed }
 table Sheller | label: Str {
   asha        | "Asha"
   bo          | "Bo"
+  cy          | "Cy"
 }
 
 table Recorder | label: Str {
@@ -91,7 +92,7 @@ data Model {
   today: Int,
   records: List<Record> = [],
   ladders: List<(Int, Ladder)> = [(-100, ladder_for(:usual))],
-  accounts: List<Account> = [Account {}, Account {}],
+  accounts: List<Account> = [Account {}, Account {}, Account {}],
 }
 
 fn Model.is_in_training(self, who: Sheller) -> Bool { @accounts[Int(who)] == Account {} }
@@ -144,6 +145,27 @@ fn Model.replay(self, who: Sheller, until: Int) -> (Int, List<Text>) {
 
 fn Model.rung(self, who: Sheller, offset: Int) -> Int {
   min(@replay(who, offset).0, @ladder(offset).targets.size)
+}
+
+// Returns the others' whole and broken grams, for each day on which both this learner and someone
+// else were weighed.
+fn Model.everyone_else(self, who: Sheller) -> List<(Int, Int, Int)> {
+  var days = List<(Int, Int, Int)>()
+  for offset in -10..=@today {
+    var weighed_people = List<Sheller>(), whole = 0, broken = 0
+    for person in Sheller.all {
+      some(:weighed(weights)) = @history(person, offset).last()?.mark else continue
+      weighed_people.push(person)
+      if person != who {
+        whole += weights.whole
+        broken += weights.broken
+      }
+    }
+
+    if weighed_people.has(who) and weighed_people.size > 1 { days.push((offset, whole, broken)) }
+  }
+
+  days
 }
 
 // ## Taking steps
@@ -248,6 +270,8 @@ fn Workshop.compare(self, model: Model) {
     expect page.date == day(today) and page.is_learning == model.is_in_training(who)
     expect page.today?.standing.rung == model.rung(who, today)
     expect page.tomorrow?.standing.rung == model.rung(who, today + 1)
+    expect page.others.map(it => (it.date, it.whole, it.broken))
+      == model.everyone_else(who).map(((offset, whole, broken)) => (day(offset), whole, broken))
 
     // Every entry is still there, in order, under the name of whoever made it.
     logged = page.days.flat_map(
@@ -332,5 +356,27 @@ test "the server agrees with the model through short days on each ladder" with s
     :spell(:asha, :brief),
     :record(:weigher, :asha, :a_week_ago, :seven_hours),
     :record(:weigher, :asha, :yesterday, :seven_hours),
+  ])
+}
+
+// Generated steps seldom weigh several people on one day.
+test "the server agrees with the model about everyone else" with scenarios {
+  compare_after_each([
+    :record(:weigher, :asha, :today, :hasty),
+    :record(:weigher, :bo, :today, :broken),
+    :record(:weigher, :cy, :today, :brief),
+    :record(:trainer, :bo, :today, :modest),
+    :next_day,
+    :record(:weigher, :cy, :today, :brief_and_broken),
+    :record(:weigher, :bo, :today, :absent),
+    :record(:weigher, :asha, :today, :strong),
+    :record(:weigher, :cy, :yesterday, :blank),
+    :record(:weigher, :bo, :yesterday, :absent),
+    :record(:weigher, :cy, :yesterday, :four_hours),
+    :record(:trainer, :bo, :too_late, :broken),
+    :record(:trainer, :asha, :too_late, :broken),
+    :set_left(:cy, true),
+    :set_role(:bo, :trainer),
+    :crash,
   ])
 }

@@ -46,7 +46,7 @@ fn reply_to(query: Query, user: User, db: State, now: Now) -> Reply {
     :progress_of(id) => :progress(progress.of(user, db, now, id))
     :sheet(date) => :sheet(weighing.sheet(user, db, now, date))
     :overview => :overview(overview.everyone(user, db, now))
-    :spreadsheet => :spreadsheet(spreadsheet.all_days(user, db, now))
+    :spreadsheet => :spreadsheet(spreadsheet.all_days(user, db))
   }
 }
 

@@ -6,6 +6,7 @@ import ../share/ladder { Ladder }
 import ../share/marks { Mark }
 import ./access
 import ./calendar
+import ./comparison { Others }
 import ./logbook { Logbook }
 import ./state { Entry, State }
 
@@ -30,6 +31,7 @@ pub data Progress {
   today: Place?,
   tomorrow: Place?,
   days: List<LoggedDay>,
+  others: List<Others>,
 }
 
 export query mine(user: User, db: State, now: Now) -> Progress { of(user, db, now, user.id) }
@@ -60,10 +62,11 @@ export query of(user: User, db: State, now: Now, id: Text) -> Progress {
     today: place(db, log.climb, today),
     tomorrow: place(db, log.climb, tomorrow),
     days: logged_days(db, log),
+    others: comparison.everyone_else(db, user, id, log.climb.days),
   }
 }
 
-fn logged_days(db: State, log: Logbook) -> List<LoggedDay> {
+pub fn logged_days(db: State, log: Logbook) -> List<LoggedDay> {
   claim lists(result, log)
 
   judged = Map.of(log.climb.days, day => (day.date, copy day))

@@ -1,8 +1,9 @@
 // The whole log as a CSV file, for a workshop's own records.
 import csv
-import server/backend { Now, User }
+import server/backend { User }
 import ../share/climb { JudgedDay }
 import ./access
+import ./logbook
 import ./progress
 import ./state { State }
 
@@ -12,14 +13,15 @@ const headings: List<Text> = [
 ]
 
 // This has a row for each day that's weighed or absent, including those of people who have left.
-export query all_days(user: User, db: State, now: Now) -> Text {
+export query all_days(user: User, db: State) -> Text {
   var sheet = csv.Writer.for_people(',', [:words])
   sheet.write_row(headings)
   for id in access.everyone(db, user) {
-    learner = progress.of(user, db, now, id)
-    for day in learner.days {
+    // `progress.of` would also go through everyone else's days, for each person in turn.
+    name = db.name_of(id)
+    for day in progress.logged_days(db, logbook.of(db, user, id)) {
       if day.entry.mark is :blank { continue }
-      who_and_when: List<Text> = [learner.name, "{day.date}"]
+      who_and_when: List<Text> = [name, "{day.date}"]
       sheet.write_row(
         who_and_when + result_cells(day.judged) + [copy day.entry.by] + time_cells(day.judged)
       )

@@ -67,7 +67,10 @@ try {
   assert.deepEqual((await timed("weighing/sheet")).lines.map((line) => line.start.rung), rungs);
   const { learners } = await timed("overview/everyone");
   assert.deepEqual(learners.map((learner) => learner.rung), rungs);
-  assert.equal((await timed("progress/of", { id: learners[0].id })).days.length, dayCount);
+  const { days, others } = await timed("progress/of", { id: learners[0].id });
+  assert.equal(days.length, dayCount);
+  const grams = 5000 * (learnerCount - 1);
+  assert.deepEqual(others, days.map(({ date }, i) => ({ date, whole: grams, broken: i < dayCount - 2 ? 0 : grams })));
   const log = await timed("spreadsheet/all_days");
   assert.equal(log.trim().split("\n").length, 1 + learnerCount * dayCount);
 } finally {
