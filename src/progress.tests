@@ -90,6 +90,7 @@ test "on the evening that the top rung is earned, the card says that it's reache
     for offset in -5..=0 { put_down(trainer, asha, day(offset), weighed(2_000, 0)) }
     tab = trainer.open_tab("/learners/{asha}")
     expect tab.is_visible("Rung 2 of 3") and tab.texts(css(".run p")) == [reaches_the_top]
+    expect tab.count(css(".speed .day")) == 6 and not tab.screen().contains("Everyone else")
 
     scenarios.move_clock(24h)
     expect becomes_true(3s, () => tab.is_visible("Rung 3 of 3"))
@@ -271,13 +272,13 @@ test "a learner can't open another's page, though a weigher can" with scenarios,
 }
 
 // Returns the style of each of the chart's marks of this kind, from left to right.
-fn styles(tab: BrowserTab, panel: Str, mark: Str) -> List<Text> {
+pub fn styles(tab: BrowserTab, panel: Str, mark: Str) -> List<Text> {
   List.filled_by(tab.count(css(".{panel} .day")), i => {
     tab.attribute(css(".{panel} .day:nth-of-type({i + 1}) .{mark}"), "style") else ""
   })
 }
 
-fn heights(property: Str, percents: [Str]) -> List<Text> {
+pub fn heights(property: Str, percents: [Str]) -> List<Text> {
   percents.map(percent => "{property}: {percent}%;")
 }
 

@@ -12,6 +12,7 @@
 .target { --ink: var(--foreground) }
 .short { --ink: repeating-linear-gradient(135deg, color-mix(in oklab, var(--input) 40%, transparent) 0 2px, transparent 0 6px) }
 .limit { --ink: color-mix(in oklab, var(--destructive) 16%, transparent) }
+.others { --ink: transparent }
 
 .panel { display: grid; grid-template-columns: var(--axis) minmax(0, 1fr) }
 .speed { height: 13rem }
@@ -39,6 +40,10 @@
 
 .day > .dot { --ink: var(--primary-text); position: absolute; width: min(80%, 0.7rem); aspect-ratio: 1; border-radius: 50%; translate: 0 50% }
 .day > .dot.over { --ink: var(--destructive); border-radius: 1px; rotate: 45deg }
+
+/* A ring is wider than a dot, so both show where they meet, and it stays hollow in a thin column. */
+.day > .others { position: absolute; width: clamp(5px, 100%, 1rem); aspect-ratio: 1; translate: 0 50% }
+.day > .others, .legend .others::before { box-sizing: border-box; border: 1px solid var(--muted-foreground); border-radius: 50% }
 
 .plot > svg { position: absolute; inset: 0; width: 100%; height: 100%; overflow: visible }
 line { stroke: var(--input); stroke-width: 1.5; vector-effect: non-scaling-stroke }

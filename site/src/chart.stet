@@ -2,7 +2,9 @@
 // in percents, so that its words stay the same size on a phone.
 import icons { Icon }
 import locale
+import time { Date }
 import ../../share/climb { JudgedDay }
+import ../../src/comparison { Others }
 import ./words { grams }
 
 table Span   | label: Str | days: Int {
@@ -11,10 +13,14 @@ table Span   | label: Str | days: Int {
   everything | "All"      | Int.max_value()
 }
 
+// Everyone else's whole share in tenths of a percent, for each day that has one.
+type Shares = Map<Date, Int>
+
 // The days are oldest first, and there's at least one.
-pub view Chart(days: List<JudgedDay>) {
+pub view Chart(days: List<JudgedDay>, others: List<Others>) {
   var span = Span.fortnight
   live shown: List<JudgedDay> = days[max(days.size - @span.days, 0)..]
+  live shares = Map.of(others, it => (it.date, words.whole_tenths(it.whole, it.broken)))
 
   <section class="card chart" aria-label="Speed and breakage">
     <header class="row">
@@ -27,13 +33,13 @@ pub view Chart(days: List<JudgedDay>) {
         </div>
       }
     </header>
-    <SpeedPanel days={@shown}/>
-    <BreakagePanel days={@shown}/>
+    <SpeedPanel days={@shown} others={@shares}/>
+    <BreakagePanel days={@shown} others={@shares}/>
     <Dates days={@shown}/>
   </section>
 }
 
-view SpeedPanel(days: List<JudgedDay>) {
+view SpeedPanel(days: List<JudgedDay>, others: Shares) {
   live top = axis_top(days.map(day => max(day.weights.total(), day.full_target)), step: 1_000)
 
   <div class="legend">
@@ -47,7 +53,12 @@ view SpeedPanel(days: List<JudgedDay>) {
     <Axis labels={[grams(@top), grams(@top / 2), "0"]}/>
     <div class="plot">
       for day in days {
-        <div class="day" role="img" aria-label={caption(day)} data-tip={caption(day)}>
+        <div
+          class="day"
+          role="img"
+          aria-label={caption(day, others)}
+          data-tip={caption(day, others)}
+        >
           // This reaches up to the rung's weight, to show that a lower target isn't a lower rung.
           if day.is_short() {
             <i class="short" style.height="{height(day.full_target, @top)}%"></i>
@@ -66,14 +77,16 @@ view SpeedPanel(days: List<JudgedDay>) {
   </div>
 }
 
-view BreakagePanel(days: List<JudgedDay>) {
-  live top = axis_top(days.map(day => max(breakage(day), limit(day))), step: 200)
+view BreakagePanel(days: List<JudgedDay>, others: Shares) {
+  live rings = days.filter_map(day => others_breakage(day, others))
+  live top = axis_top(days.map(day => max(breakage(day), limit(day))) + @rings, step: 200)
   live points =
     List.filled_by(days.size, i => (F64(i) + 0.5, 100.0 - height(breakage(days[i]), @top)))
 
   <div class="legend">
     <h3>"Share that broke"</h3>
     <span class="limit">"Too many"</span>
+    if not @rings.is_empty() { <span class="others">"Everyone else"</span> }
   </div>
   <div class="panel breakage">
     <Axis labels={[words.percent(@top), words.percent(@top / 2), "0"]}/>
@@ -84,8 +97,11 @@ view BreakagePanel(days: List<JudgedDay>) {
         }
       </svg>
       for day in days {
-        <div class="day" data-tip={caption(day)}>
+        <div class="day" data-tip={caption(day, others)}>
           <i class="limit" style.bottom="{height(limit(day), @top)}%"></i>
+          if others_breakage(day, others) is some(tenths) {
+            <i class="others" style.bottom="{height(tenths, @top)}%"></i>
+          }
           <i
             class="dot"
             class.over={day.verdict is :broken}
@@ -116,17 +132,21 @@ view Dates(days: List<JudgedDay>) {
   </div>
 }
 
-fn caption(day: JudgedDay) -> Text {
+fn caption(day: JudgedDay, others: Shares) -> Text {
   date = locale.date(day.date, :month_and_day)
   target = words.target_in(day.target, day.weights.minutes, day.full_day)
   note = if day.verdict is :too_short { " {day.verdict.label()}." } else { "" }
-  "{date}: {words.total_and_share(day.weights)}. The target was {target}.{note}"
+  own = "{date}: {words.total_and_share(day.weights)}. The target was {target}.{note}"
+  share = others.get(day.date) else return own
+  "{own} Everyone else: {words.percent(share)} whole."
 }
 
-// These two are in tenths of a percent.
+// These three are in tenths of a percent.
 fn breakage(day: JudgedDay) -> Int {
   1_000 - words.whole_tenths(day.weights.whole, day.weights.broken)
 }
+
+fn others_breakage(day: JudgedDay, others: Shares) -> Int? { 1_000 - (try others.get(day.date)) }
 
 fn limit(day: JudgedDay) -> Int { 10 * (100 - day.whole_percent) }
 
