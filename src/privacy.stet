@@ -1,4 +1,5 @@
-// Proves that a learner is told nothing about anyone else's entries. Nothing calls this code.
+// Proves that a learner is told nothing about anyone else's entries, and isn't judged by them.
+// Nothing calls this code.
 import calls { Seen }
 import time { Date }
 import server/backend { Now, Tx, User }
@@ -71,6 +72,24 @@ pub fn others_entries_change_no_reply(
   db.entries = copy other_entries
   after = outcome(() => reply_to(query, user, db, now))
   proof_only(if identical(logbook.own_rows(db, user.id), own_rows) { identical(before, after) })
+}
+
+// Whoever is looking, other people's entries change nothing on a learner's page but the comparison.
+// So a bad batch excuses nothing.
+pub fn others_entries_change_no_result(
+  user: User,
+  edit db: State,
+  now: Now,
+  id: Text,
+  other_entries: store.Table<EntryKey, Private<Entry>>,
+) -> ProofOnly<Bool> fails nothing {
+  claim result
+
+  spec own_rows = logbook.own_rows(db, id)
+  before = outcome(() => progress.Progress { ..progress.of(user, db, now, id), others: [] })
+  db.entries = copy other_entries
+  after = outcome(() => progress.Progress { ..progress.of(user, db, now, id), others: [] })
+  proof_only(if identical(logbook.own_rows(db, id), own_rows) { identical(before, after) })
 }
 
 // The only mutation that reads entries refuses a learner in the same way, whatever is saved and

@@ -23,7 +23,8 @@ pub data LoggedDay {
   replaced: List<SignedMark>,
 }
 
-// The places are none until there's a ladder. The days are oldest first.
+// The places are none until there's a ladder. The days are oldest first. A learner is sent no
+// `others`.
 pub data Progress {
   name: Text,
   is_learning: Bool,
@@ -48,6 +49,13 @@ export query of(user: User, db: State, now: Now, id: Text) -> Progress {
       logbook.is_log_of(log.days, db, id)
         and logbook.is_climb_of(log.climb, db, id)
         and lists(result.days, log)
+    }
+  }
+
+  claim if succeeds {
+    any climb: Climb {
+      logbook.is_climb_of(climb, db, id)
+        and comparison.is_comparison(result.others, db, user, id, climb.days)
     }
   }
 
