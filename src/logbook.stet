@@ -54,6 +54,7 @@ fn days_in(rows: [Row], user: User) -> List<Day> {
 
   var days = List<Day>()
   for at, (key, stored) in rows {
+    // The rows are sorted, so each belongs to the latest day or starts a later one.
     invariant is_in_order(days) and (at == 0) == days.is_empty()
     invariant if days.last() is some(last) { is_from(last, rows[at - 1]) }
     invariant every i in 0..days.size - 1 { is_from_last_row(days[i], rows) }
