@@ -6,6 +6,8 @@ A training log for cashew shellers. It raises each learner's daily target only w
 - **A weigher** records each learner's whole and broken grams and how long they worked, and sees what that will mean before saving. A short day has a smaller target.
 - **A learner** sees today's target, how near the next rung is, and a chart of their speed and breakage.
 
+When a trainer or a weigher opens that chart, it also shows how much broke for everyone else each day, so that a bad batch stands out. A learner isn't shown that.
+
 SPEC.md is the brief. NOTES.md has the rules.
 
 ## Starting it
@@ -46,6 +48,12 @@ The proofs take Stet's libraries on trust, including the store and who it says i
 
 That stops at the server's reply. That these queries answer at all, the names, correction histories and totals in them, and how the page draws them, are only tested.
 
+**Comparing with everyone else** (src/comparison.stet, src/progress.stet, src/privacy.stet):
+- For each of a learner's weighed days on which someone else was weighed, a weigher or a trainer is sent the others' whole and broken grams, added up. Everyone on the list of people but the learner counts once, by their latest entry, if that's a weighing. No other day has a total, and a learner is sent none.
+- Whoever is looking, other people's entries change nothing else that's sent for a learner's page, so no result, rung or run.
+
+Turning those totals into the chart's rings, figures, legend and scale is only tested.
+
 **Recording a day** (src/weighing.stet, src/access.stet):
 - A save is refused unless the weigher saw the day's latest entry, or saw it blank if it has none. That the page reports truly what they saw is only tested.
 - If they did, and they may record that day, and the time fits in its full day, `record` accepts it, unless their role changes during the call. Their mark is then the one that counts, and no other entry changes.
@@ -77,7 +85,7 @@ A change that breaks one of these is refused, but nothing proves that no mutatio
 ## What's only tested
 Signing in, slips and roles; which names read the same; races, lost replies, crashes and midnight; that the weigh dialog keeps to its learner and its day; the time that it starts at, and the sheet's time; that a time which isn't in quarter hours is refused; the spreadsheet; the overview's totals and notes; and the figures, previews, lists and charts on each screen.
 
-src/model.tests compares the server with a plain model of the rules, over generated weighings, short days, corrections, ladders, roles and crashes. src/main.tests starts it on data that was saved before there were times. test/large_workshop.mjs runs 100 learners with 120 days each through the built server. The two races in src/weighing.tests run in only about a dozen orders under `--thorough`, so after changing how a day is saved, run `stet test src/weighing.tests --only "at once" --for 1m`.
+src/model.tests compares the server with a plain model of the rules, over generated weighings, short days, corrections, ladders, roles and crashes, including each learner's "Everyone else". src/main.tests starts it on data that was saved before there were times. test/large_workshop.mjs runs 100 learners with 120 days each through the built server. The two races in src/weighing.tests run in only about a dozen orders under `--thorough`, so after changing how a day is saved, run `stet test src/weighing.tests --only "at once" --for 1m`.
 
 ## Parts that were left out
 - extra/data_table's `grid`: a weigher takes one learner at a time, often on a phone, and has to save two weights together. So the sheet is a plain data table with a dialog.
