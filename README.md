@@ -26,55 +26,61 @@ The app sends no mail. Each person gets a slip with a code, and uses it to choos
 Start reading at share/climb.stet, which moves learners, then src/state.stet for the data and its rules, src/logbook.stet for how entries become days, and src/access.stet for who may do what. The page is in site/src/.
 
 ## What's proved
-The proofs take Stet's libraries on trust, including the store and who it says is signed in. They say nothing of a call that panics. Working out today's date from the clock and the time zone is only tested.
+The proofs take Stet's libraries on trust, including the store and who it says is signed in. They say nothing of a call that panics. Working out today's and tomorrow's dates from the clock and the time zone is only tested.
+
+An *entry* is what's put down for a learner's day: their weights and time, that they were absent, or that the day is cleared. A correction is a later entry for the same day. A day is *careful* if enough of its kernels were whole.
 
 **Judging a day** (share/ladder.stet, share/climb.stet):
 - The day's target is the rung's weight for the time worked, rounded up to a whole gram.
 - A day has too many broken exactly when its whole share falls short, however long it was. A careful day is too short to count exactly when it's under half the full day. Any other meets both targets exactly when it keeps the rung's pace.
 
 **Moving on the ladder,** for any series of days (share/climb.stet):
-- Of the days that count, three in a row that meet both targets raise a learner a rung, and two in a row with too much breakage lower them one, as far as the ladder goes. No other day moves them, and no day counts toward two moves. Anyone above the top of a shortened ladder is weighed on its top.
-- A day with no weights changes nothing. A day that's too short to count leaves the rung and both runs as they were, even if that rung is off the ladder.
-- No time worked excuses breakage: such a day always ends a good run, and counts toward easing down.
+- Of the days that count, three in a row that meet both targets raise a learner a rung, and two in a row with too many broken lower them one, as far as the ladder goes. No other day moves them, and no day counts toward two moves.
+- A day with no weights, or one that's too short to count, changes neither their rung nor their run of good or bad days.
+- A day with too many broken, however short, ends a good run and counts toward moving down.
 - Nobody is raised unless their last three days that count were all careful, at least half a day long, and at their rung's pace. A careful day never lowers anyone.
+
+There's one exception. Anyone above the top of a shortened ladder stands on its top. Once they have a day there that counts, even a good one, they've lost their old rung, and putting it back on the ladder doesn't return them to it.
 
 **Which days those are,** whatever is saved (src/logbook.stet, src/calendar.stet):
 - A learner is moved by just their own days whose latest entry is a weighing. Each counts once, in order of date, with that entry's weights and time, and the ladder that stood on that day.
 
 **What the screens are sent** (src/weighing.stet, src/progress.stet, src/overview.stet):
-- The weigh sheet has the ladder of its own day. It lists just those in training, each with that day's latest mark and where they stood that morning.
-- A learner's page has their ladder, rung and run for today and tomorrow, and each recorded day with its latest mark and its verdict.
+- The weigh sheet has the ladder of its own day. It lists just those in training, each with that day's latest entry, and their rung and run that morning.
+- A learner's page has their ladder, rung and run for today and tomorrow, and each recorded day with its latest entry and its result.
 - The overview lists just those in training, each on today's rung.
 
-That stops at the server's reply. That these queries answer at all, the names, correction histories and totals in them, and how the page draws them, are only tested.
+These cover only the server's reply, when it gives one. Its names, correction histories and totals are only tested. So are the sheet's targets and results, the call that gets a learner's own page for "Today", and how everything is drawn.
 
 **Comparing with everyone else** (src/comparison.stet, src/progress.stet, src/privacy.stet):
-- For each of a learner's weighed days on which someone else was weighed, a weigher or a trainer is sent the others' whole and broken grams, added up. Everyone on the list of people but the learner counts once, by their latest entry, if that's a weighing. No other day has a total, and a learner is sent none.
-- Whoever is looking, other people's entries change nothing else that's sent for a learner's page, so no result, rung or run.
+- A weigher or a trainer is sent everyone else's total whole and broken grams, for just the days on which both the learner and someone else were weighed. A learner is sent none.
+- Each other person counts once in a total, by their latest entry for that day. The learner never does.
+- Other people's entries change nothing else that's sent for a learner's page, so a bad batch changes no result, rung or run.
 
 Turning those totals into the chart's rings, figures, legend and scale is only tested.
 
 **Recording a day** (src/weighing.stet, src/access.stet):
 - A save is refused unless the weigher saw the day's latest entry, or saw it blank if it has none. That the page reports truly what they saw is only tested.
-- If they did, and they may record that day, and the time fits in its full day, `record` accepts it, unless their role changes during the call. Their mark is then the one that counts, and no other entry changes.
+- If they did see it, may record that day, and give a time that fits in its full day, the save is accepted. The exceptions are a change to their role meanwhile, and the list under "What's checked on every save".
+- After a save, what they put down is what counts for that day, and no other entry has changed.
 
 **What's saved,** for every mutation (src/state.stet):
 - Only a weigher or a trainer records a day, never their own, and only for someone listed as in training, on a day that has a ladder.
 - No weighing is given a longer time than its own day's full day.
 - An entry is never changed or erased, and a correction goes after the entries that it corrects.
 - No day is recorded early, and only a trainer records one that's over a week old.
-- Only a trainer changes the list of people, the ladder or the time zone, and nobody is ever taken off that list.
-- Once weighing has begun, a new ladder can't start before tomorrow, and a new time zone can't bring back yesterday.
+- Only a trainer changes the list of people, the ladder or the time zone, and nobody is ever taken off that list. That list holds just names and who is in training. Who may give roles and slips is only tested.
+- Once there's any entry, even a cleared one, a new ladder can't start before tomorrow, and a new time zone can't bring back yesterday.
 - A day that has been recorded keeps its ladder, whatever the clock says.
 
 **Changing the ladder** (src/ladders.stet):
-- The ladder that a change saves stands on every day from tomorrow, so no earlier change can take over from it. That a change is accepted, and saved as it was typed, is only tested.
+- The ladder that was saved last stands on every day from tomorrow, so an earlier one can't come back. That a change is accepted, and saved as it was typed, is only tested.
 
 **Who sees weights** (src/access.stet, src/privacy.stet):
 - Queries can open an entry only through one function, and it lets in just that entry's learner, weighers and trainers.
 - Other people's entries make no difference to any reply or refusal that a learner gets from the queries listed in src/privacy.stet, which today are all of the app's that they can call. A learner who tries to record a day gets the same refusal whatever is saved.
 
-That doesn't cover how long a reply takes, or a mutation that lets an entry affect something else. One does: the day on which a changed ladder starts shows whether anyone has been recorded yet. src/access.tests looks for leaks through every route, including any that isn't listed.
+That doesn't cover how long a reply takes, or what a learner could work out from other saved data. There's one known case: the day on which a changed ladder starts shows whether anyone has been recorded yet. src/access.tests looks for leaks through every route, including any that isn't listed.
 
 ## What's checked on every save
 A change that breaks one of these is refused, but nothing proves that no mutation tries:
