@@ -322,6 +322,26 @@ test "the sheet shows each day's time, target and grams, even on a phone"
   })
 }
 
+test "a phone shows both weights in full once they've been typed" with scenarios, test_tabs {
+  set_time_limit(2m)
+  play(() => {
+    set_ladder(three_rungs)
+    ((wen, _), _) = (added("Wen", :weigher), added("Asha"))
+    tab = wen.open_tab("/weigh")
+    tab.click("Weigh Asha")
+    for width in [320, 360, 390] {
+      tab.resize(width, 800)
+      for (whole, broken) in [("1850", "1200"), ("100000", "18500")] {
+        tab.type("Whole grams", whole)
+        tab.type("Broken grams", broken)
+        tab.focus("Time worked")
+        expect not tab.overflows_horizontally("Whole grams")
+        expect not tab.overflows_horizontally("Broken grams")
+      }
+    }
+  })
+}
+
 test "a weigher is told of a mistake before it's saved" with scenarios, test_tabs {
   play(() => {
     set_ladder(three_rungs)
