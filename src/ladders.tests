@@ -4,7 +4,7 @@ import ./account { as_trainer }
 import ./main { play }
 import ./people { added }
 import ./roles { Role }
-import ./weighing { day, line_of, put_down, put_down_past, weighed }
+import ./weighing { day, line_of, put_down, put_down_past, weighed, widths_that_hide_grams }
 import ./spreadsheet
 
 pub const three_rungs = Ladder { targets: [1_000, 1_500, 2_000], whole_percent: 80 }
@@ -213,5 +213,15 @@ test "the latest change stands, even if an earlier one was made by a fast clock"
     set_ladder(latest)
     move_clock(each(24h, 264h))
     expect as_trainer().send(Server.ladders.current()).today == latest
+  })
+}
+
+test "the ladder's form shows any target in full, at any width" with scenarios, test_tabs {
+  set_time_limit(2m)
+  play(() => {
+    set_ladder(three_rungs)
+    tab = as_trainer().open_tab("/ladder")
+    tab.click("Change the ladder")
+    expect widths_that_hide_grams(tab, ["Rung 3"]) == []
   })
 }

@@ -342,6 +342,36 @@ test "a phone shows both weights in full once they've been typed" with scenarios
   })
 }
 
+// Types the largest weight into each of the form's boxes for grams, in each way that it can be
+// written. Returns the widths of window at which any of it is hidden.
+pub fn widths_that_hide_grams(tab: BrowserTab, boxes: [Str]) -> List<Int> {
+  var found = Set<Int>()
+  for typed in ["100000", "100,000", "1,00,000"] {
+    for box in boxes { tab.type(box, typed) }
+    tab.press("tab")
+    for width in [320, 340, 360, 375, 390, 412, 430, 450, 470, 480, 600, 768, 1_280] {
+      tab.resize(width, 800)
+      if boxes.any(box => tab.overflows_horizontally(box))
+          or tab.overflows_horizontally(css("form:has([inputmode=numeric])")) {
+        found.add(width)
+      }
+    }
+  }
+
+  found.into_list().sorted()
+}
+
+test "the dialog shows any weight in full, at any width" with scenarios, test_tabs {
+  set_time_limit(2m)
+  play(() => {
+    set_ladder(three_rungs)
+    ((wen, _), _) = (added("Wen", :weigher), added("Asha"))
+    tab = wen.open_tab("/weigh")
+    tab.click("Weigh Asha")
+    expect widths_that_hide_grams(tab, ["Whole grams", "Broken grams"]) == []
+  })
+}
+
 test "a weigher is told of a mistake before it's saved" with scenarios, test_tabs {
   play(() => {
     set_ladder(three_rungs)
