@@ -53,6 +53,7 @@
 - A move applies from the next day, so today's target doesn't change when today's kernels are weighed.
 - A late record or a correction works out that learner's later days again, which can change their rung.
 - A day of 0 g isn't a weighing. It's marked absent instead.
+- A box for grams shows any allowed weight in full, in a window of 320 px or more.
 - A weigher is asked to confirm a day that's three times the day's target or more.
 - A ladder's full day is 1 to 12 hours, in quarter hours, with 8 suggested. Ladders and weighings that were saved before there were times have 8 hours.
 - A dialog starts at the time that's recorded. If the day is absent it starts at the full day, and if it isn't recorded, at the sheet's time.
