@@ -3,7 +3,7 @@ import tasks
 import test_tabs { BrowserTab, css }
 import server/scenarios { TestClient, anonymous, becomes_true, kill, move_clock, start, wait }
 import ../share/climb { Weights }
-import ./account { as_trainer }
+import ./account { as_trainer, sign_in_by_form }
 import ./ladders { set_ladder, three_rungs }
 import ./main { play }
 import ./people { added }
@@ -813,6 +813,68 @@ test "the sheet's time stays with its own day and its own weigher" with scenario
     expect starting_time(tab, "Weigh Bindu") == "480" and tab.value("Everyone worked") == "480"
     for button in ["The day after", "Ladder", "Weigh"] { tab.click(button) }
     expect starting_time(tab, "Weigh Bindu") == "300"
+  })
+}
+
+test "the sheet's time outlasts a reload, so a good short day still counts"
+    with scenarios, test_tabs {
+  play(() => {
+    set_ladder(three_rungs)
+    ((wen, _), (_, asha)) = (added("Wen", :weigher), added("Asha"))
+    put_down_past(asha, [weighed(1_000, 0), weighed(1_000, 0)])
+    tab = wen.open_tab("/weigh")
+    tab.type("Everyone worked", "5 h")
+    tab.reload()
+    expect tab.value("Everyone worked") == "300"
+    tab.click("Weigh Asha")
+    expect tab.value("Time worked") == "300"
+    expect tab.is_visible("Rung 1: 625 g in 5 h, at least 80% whole")
+    _ = preview(tab, "650", "50")
+    tab.click("Save")
+    expect tab.texts(css("tbody .badge")) == ["Met both", "Up to rung 2"]
+  })
+}
+
+test "after a reload, the sheet's time is still just that day's" with scenarios, test_tabs {
+  play(() => {
+    set_ladder(three_rungs)
+    ((wen, _), _) = (added("Wen", :weigher), added("Asha"))
+    tab = wen.open_tab("/weigh")
+    tab.type("Everyone worked", "5 h")
+    tab.reload()
+    tab.click("The day before")
+    expect tab.value("Everyone worked") == "480"
+    tab.click("Today")
+    expect tab.value("Everyone worked") == "300"
+
+    move_clock(24h)
+    if each(false, true) { tab.reload() }
+    wait(5s)
+    expect tab.is_visible("Tuesday, March 2, 2027") and tab.value("Everyone worked") == "480"
+  })
+}
+
+test "the next weigher to use a tab doesn't get its sheet's time" with scenarios, test_tabs {
+  play(() => {
+    set_ladder(three_rungs)
+    ((wen, wen_id), _, _) = (added("Wen", :weigher), added("Xi", :weigher), added("Asha"))
+    tab = wen.open_tab("/weigh")
+    tab.type("Everyone worked", "5 h")
+    tab.reload()
+    expect tab.value("Everyone worked") == "300"
+
+    // A session can also end with no sign-out.
+    if each(false, true) {
+      tab.click("Sign out")
+    } else {
+      as_trainer().send(Server.people.set_left(wen_id, true))
+      tab.reload()
+    }
+
+    sign_in_by_form(tab, "xi", "a-password")
+    expect tab.value("Everyone worked") == "480"
+    tab.reload()
+    expect tab.value("Everyone worked") == "480" and starting_time(tab, "Weigh Asha") == "480"
   })
 }
 
