@@ -930,3 +930,70 @@ test "a sheet's time is dropped if the full day is mended to be shorter" with sc
     expect tab.value("Everyone worked") == "360" and starting_time(tab, "Weigh Bindu") == "360"
   })
 }
+
+type SheetStep = set_time(is_five_hours: Bool) | reload | turn_sheet | next_day | next_weigher
+type SheetSteps = List<SheetStep> where it.size <= 6
+
+// After each step, the sheet has to have the last time that its weigher set for its day since they
+// signed in, or else the full day.
+fn check_sheet_time_after_each(steps: [SheetStep]) {
+  play(() => {
+    set_ladder(three_rungs)
+    ((wen, _), _, _) = (added("Wen", :weigher), added("Xi", :weigher), added("Asha"))
+    tab = wen.open_tab("/weigh")
+    var times = Map<Int, Text>(), today = 0, shown = 0, is_wen = true
+    for step in steps {
+      match step {
+        :set_time(is_five_hours) => {
+          tab.type("Everyone worked", if is_five_hours { "5 h" } else { "6 h" })
+          times[shown] = if is_five_hours { "300" } else { "360" }
+        }
+        :reload => tab.reload()
+        :turn_sheet => {
+          tab.click(if shown == today { "The day before" } else { "Today" })
+          shown = if shown == today { today - 1 } else { today }
+        }
+        :next_day => {
+          move_clock(24h)
+          if shown == today { shown += 1 }
+          today += 1
+        }
+        :next_weigher => {
+          tab.click("Sign out")
+          is_wen = not is_wen
+          sign_in_by_form(tab, if is_wen { "wen" } else { "xi" }, "a-password")
+          times.clear()
+          shown = today
+        }
+      }
+
+      wait(5s)
+      minutes = times.get(shown) else "480"
+      expect tab.value("Day") == "{day(shown)}" and tab.value("Everyone worked") == minutes
+      expect starting_time(tab, "Weigh Asha") == minutes
+    }
+  })
+}
+
+test "a sheet has just the time that its weigher set for its day" (steps: SheetSteps)
+    with scenarios, test_tabs {
+  set_time_limit(2m)
+  check_sheet_time_after_each(steps)
+}
+
+// Generated steps seldom give two days a time.
+test "each day's sheet keeps its own time, until its weigher signs out" with scenarios, test_tabs {
+  check_sheet_time_after_each([
+    :set_time(true), :turn_sheet, :set_time(false), :reload, :turn_sheet, :next_day, :reload,
+    :turn_sheet, :next_weigher, :turn_sheet, :set_time(false), :next_weigher, :turn_sheet,
+  ])
+}
+
+test "the sheet's time stays in its own tab" with scenarios, test_tabs {
+  play(() => {
+    set_ladder(three_rungs)
+    ((wen, _), _) = (added("Wen", :weigher), added("Asha"))
+    wen.open_tab("/weigh").type("Everyone worked", "5 h")
+    expect wen.open_tab("/weigh").value("Everyone worked") == "480"
+  })
+}
