@@ -44,6 +44,7 @@
 - Weights are saved with a time, in quarter hours, from 15 minutes up to that day's full day. An absent day has none. Changing only the time is a correction like any other.
 - Nothing that was recorded is ever erased. A correction is added beside it, with who made it and when.
 - Nobody is removed from the list of people, so their days, and their name on what they recorded, stay in the log.
+- A sheet's time never reaches another day's sheet or another person.
 - Nobody overwrites a record that they haven't seen.
 - Nobody is weighed for a day that hasn't come, or before there's a ladder.
 - A day is judged by the ladder that stood on that day. Once weighing has begun, a change to the ladder starts tomorrow, and replaces any that hasn't started.
@@ -57,7 +58,7 @@
 - A weigher is asked to confirm a day that's three times the day's target or more.
 - A ladder's full day is 1 to 12 hours, in quarter hours, with 8 suggested. Ladders and weighings that were saved before there were times have 8 hours.
 - A dialog starts at the time that's recorded. If the day is absent it starts at the full day, and if it isn't recorded, at the sheet's time.
-- A sheet's time is the full day until a weigher sets it. It's kept only in their tab, for that day's sheet, until the page is reloaded.
+- A sheet's time is the full day until a weigher sets it. It outlasts a reload of their tab, and goes when they sign out or close the tab.
 - The sheet and "Day by day" show each weighed day's time and its own target. The card's large figure and the overview show the full day's target.
 - Weights are saved for the day that their dialog was opened for, even if midnight or Back has turned the sheet behind it. Today's sheet turns to the next day at midnight.
 - Weights and targets are in whole grams, up to 100,000. A ladder has 1 to 30 rungs, each heavier than the one below.

@@ -1,6 +1,7 @@
 // The weigh sheet for one day, which is today unless the address has a date.
 import icons { Icon }
 import locale
+import storage
 import time { Date }
 import ../../share/ladder { Ladder, Minutes }
 import ../../src/weighing { Line, Sheet }
@@ -9,16 +10,16 @@ import ./sheet_table { SheetTable }
 import ./time_select { TimeWorkedSelect }
 import ./weigh_dialog { Pick, WeighDialog }
 
-// The time at which everyone stopped, for each day that this weigher has set one. It's outside the
-// screen so that it lasts while they look at another.
-var sheet_times = Map<Date, Minutes>()
+// The time at which everyone stopped, for each day that this weigher has set one. The area
+// `:session` is one account's in one tab, and outlasts a reload but not a sign-out.
+live sheet_times = storage.slot("sheet-times", Map<Date, Minutes>(), area: :session)
 
 view WeighScreen(edit date: Date? = none) at "/weigh" in Shell {
   live sheet = await Server.weighing.sheet(@date)
   var picked: Pick? = none
 
   // The full day can be shortened after a time is set, until the first weighing.
-  live sheet_time: Minutes? = if @sheet_times.get(@sheet.date) is some(minutes)
+  live sheet_time: Minutes? = if @sheet_times.value.get(@sheet.date) is some(minutes)
       and @sheet.ladder is some(ladder)
       and minutes < ladder.full_day {
     minutes
@@ -66,7 +67,7 @@ view WeighScreen(edit date: Date? = none) at "/weigh" in Shell {
             data-never-store=""
             minutes={@sheet_time else ladder.full_day}
             full_day={ladder.full_day}
-            on.pick={@sheet_times[@sheet.date] = value}
+            on.pick={set_time(@sheet.date, value)}
           />
           <small>"Each new weighing on this sheet starts at this time."</small>
         </label>
@@ -83,6 +84,8 @@ view WeighScreen(edit date: Date? = none) at "/weigh" in Shell {
     }
   </main>
 }
+
+fn set_time(date: Date, minutes: Minutes) { @sheet_times.change(times => { times[date] = minutes }) }
 
 view DayPicker(sheet: Sheet, on.pick: Date?) {
   <div class="row picker">
