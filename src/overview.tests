@@ -111,3 +111,18 @@ test "a learner isn't offered the overview, and is refused it" with scenarios, t
     expect asha.send(Server.overview.everyone()) fails e and e.kind is :forbidden
   })
 }
+
+test "the note about the top rung goes once there's a rung above it" with scenarios, test_tabs {
+  play(() => {
+    set_ladder(three_rungs)
+    (trainer, (asha, id)) = (as_trainer(), added("Asha"))
+    put_down_past(id, List.filled(9, weighed(2_000, 0)))
+    set_ladder(Ladder { targets: [1_000, 1_500, 2_000, 2_500], whole_percent: 80 })
+    expect trainer.open_tab("/").texts(css("ul.list li > div"))
+      == ["Asha Has three good days in a row on the top rung."]
+
+    scenarios.move_clock(24h)
+    expect trainer.open_tab("/").is_visible("Nobody is breaking too many, and nobody is stuck.")
+    expect asha.open_tab("/").texts(css(".run p")) == ["1 more good day to move up to 2,500 g."]
+  })
+}
