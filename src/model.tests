@@ -105,8 +105,9 @@ fn Model.history(self, who: Sheller, offset: Int) -> List<Record> {
   @records.filter(it => it.who == who and it.offset == offset)
 }
 
-// Returns the learner's rung on the morning of `until`, and their spreadsheet rows before it.
-fn Model.replay(self, who: Sheller, until: Int) -> (Int, List<Text>) {
+// Returns the learner's rung on the morning of `until`, their spreadsheet rows before it, and a
+// letter for each day that has counted since they last moved.
+fn Model.replay(self, who: Sheller, until: Int) -> (Int, List<Text>, Text) {
   var rung = 1, since_move = "", rows = List<Text>()
   for offset in -10..until {
     history = @history(who, offset)
@@ -140,11 +141,15 @@ fn Model.replay(self, who: Sheller, until: Int) -> (Int, List<Text>) {
     rows.push("{who.label},{day(offset)},{words},{numbers},{by},{weights.minutes},{full_day}")
   }
 
-  (rung, rows)
+  (rung, rows, since_move)
 }
 
 fn Model.rung(self, who: Sheller, offset: Int) -> Int {
   min(@replay(who, offset).0, @ladder(offset).targets.size)
+}
+
+fn Model.has_finished(self, who: Sheller) -> Bool {
+  @replay(who, @today + 1).2.ends_with("GGG") and @rung(who, @today) == @ladder(@today).targets.size
 }
 
 // Returns the others' whole and broken grams, for each day on which both this learner and someone
@@ -252,6 +257,8 @@ fn Workshop.compare(self, model: Model) {
   summaries = @weigher.send(Server.overview.everyone()).learners
   expect summaries.map(it => (copy it.name, Int(it.rung)))
     == in_training.map(who => (Text(who.label), model.rung(who, today)))
+  expect summaries.map(it => it.note == :finished)
+    == in_training.map(who => model.has_finished(who))
 
   for offset in today - 2..=today {
     sheet = @weigher.send(Server.weighing.sheet(day(offset)))
@@ -356,6 +363,22 @@ test "the server agrees with the model through short days on each ladder" with s
     :spell(:asha, :brief),
     :record(:weigher, :asha, :a_week_ago, :seven_hours),
     :record(:weigher, :asha, :yesterday, :seven_hours),
+  ])
+}
+
+test "the server agrees with the model about who has finished, as the top moves" with scenarios {
+  compare_after_each([
+    :change_ladder(:strict),
+    :spell(:asha, :strong),
+    :spell(:asha, :strong),
+    :change_ladder(:usual),
+    :next_day,
+    :record(:weigher, :asha, :today, :brief),
+    :change_ladder(:one_rung),
+    :next_day,
+    :change_ladder(:usual),
+    :next_day,
+    :record(:weigher, :asha, :today, :strong),
   ])
 }
 

@@ -42,6 +42,12 @@ export query everyone(user: User, db: State, now: Now) -> Overview {
   }
 
   claim if succeeds {
+    every it in result.learners {
+      if it.note == :finished { result.ladder is some(ladder) and it.rung == ladder.targets.size }
+    }
+  }
+
+  claim if succeeds {
     every id: Text {
       db.is_learning(id) == any it in result.learners { it.id == id }
     }
