@@ -70,7 +70,7 @@
 - A day on which nobody else was weighed has no ring or figure. The legend has "Everyone else" only while a day on show has one.
 - On the day that a learner moves up to what will be tomorrow's top rung, their card says that they reach the top tomorrow.
 - The overview's "7 days" are today and the six before, for those now in training. Those totals and the "Latest days" include days that are too short to count.
-- A learner is "worth a word" if their last weighed day had too much breakage, their last five were all careful but slow, or they have three good days in a row on the top rung. Days that are too short to count are passed over.
+- A learner is "worth a word" if their last weighed day had too much breakage, their last five were all careful but slow, or they have three good days in a row and are on today's top rung. Days that are too short to count are passed over.
 - The spreadsheet's "Target g" is the day's target. Its two columns of minutes are empty for an absent day.
 - "Today" is the date in the workshop's time zone, which is UTC until a trainer sets it. Once weighing has begun, it can't be changed to a zone where it's still yesterday.
 - If the server's clock is set back, a day that's in the future again keeps its result in the log and the spreadsheet. It moves nobody's target until it has passed, and nobody can correct it, strike it out or change the ladder until it has come.

@@ -60,35 +60,37 @@ export query everyone(user: User, db: State, now: Now) -> Overview {
 
 fn summary(db: State, user: User, id: Str, today: Date) -> Summary {
   claim if succeeds { result.id == id and is_rung_on(result.rung, db, id, today) }
+  claim if succeeds and result.note == :finished {
+    calendar.ladder_on(db.ladders, today) is some(ladder) and result.rung == ladder.targets.size
+  }
 
   Logbook { days, climb: so_far } = logbook.of(db, user, id)
   weighed = so_far.days[..so_far.days.partition_point(day => day.date <= today)]
   this_week = weighed.filter(day => time.days_between(day.date, today) < week_days)
+  top = calendar.ladder_on(db.ladders, today)?.top() else 1
+  rung = min(so_far.standing_before(today).rung, top)
   Summary {
     id,
     name: db.name_of(id),
-    rung: min(
-      so_far.standing_before(today).rung,
-      calendar.ladder_on(db.ladders, today)?.top() else 1,
-    ),
+    rung,
     is_recorded_today: days.any(day => day.date == today and day.entry.mark is not :blank),
     week: Week {
       whole: this_week.sum(day => day.weights.whole),
       broken: this_week.sum(day => day.weights.broken),
     },
     recent: latest(weighed, recent_days),
-    note: note(weighed),
+    note: note(weighed, rung == top),
   }
 }
 
 fn latest(days: [JudgedDay], count: Size) -> List<JudgedDay> { days[max(days.size - count, 0)..] }
 
-fn note(weighed: [JudgedDay]) -> Note? {
+fn note(weighed: [JudgedDay], is_on_top_today: Bool) -> Note? {
   counted = weighed.filter(day => day.verdict is not :too_short)
   last = try counted.last()
   if last.move() is :down { return :eased_down }
   if last.verdict is :broken { return :breaking }
-  if last.after.good_run == days_to_rise { return :finished }
+  if last.after.good_run == days_to_rise and is_on_top_today { return :finished }
 
   slow_days = latest(counted, days_to_be_stuck).count(day => day.verdict is :slow)
   if slow_days == days_to_be_stuck { :stuck } else { none }
