@@ -7,6 +7,7 @@ import ./main { play }
 import ./people { added }
 import ./weighing { day, put_down, put_down_past, weighed }
 import ./overview
+import ./spreadsheet
 
 // These are good and broken on every rung of `three_rungs`.
 pub fn good_day() -> Mark { weighed(1_800, 200) }
@@ -81,6 +82,7 @@ test "a weighing shows at once, and the target moves at midnight" with scenarios
 
 const reaches_the_top = "You reach the top of the ladder tomorrow. Keep those kernels whole!"
 const is_on_the_top = "This is the top of the ladder. Keep those kernels whole!"
+const goes_no_higher = "Tomorrow's ladder goes no higher. Keep those kernels whole!"
 
 test "on the evening that the top rung is earned, the card says that it's reached tomorrow"
     with scenarios, test_tabs {
@@ -106,7 +108,7 @@ test "the top that's reached tomorrow is that of tomorrow's ladder" with scenari
   play(() => {
     cases: List<(Int, List<Target>, Text)> = [
       (2, [1_000, 1_500], reaches_the_top),
-      (5, [1_000, 1_500], reaches_the_top),
+      (5, [1_000, 1_500], goes_no_higher),
       (5, [1_000, 1_500, 2_000, 2_500], "3 good days in a row to move up to 2,500 g."),
     ]
 
@@ -116,6 +118,54 @@ test "the top that's reached tomorrow is that of tomorrow's ladder" with scenari
     put_down(trainer, people.id_of(trainer, "Asha"), day(0), good_day())
     tab.reload()
     expect tab.texts(css(".run p")) == [advice]
+  })
+}
+
+test "a card announces no rise to a rung that's gone tomorrow, though the day keeps it"
+    with scenarios, test_tabs {
+  play(() => {
+    set_ladder(three_rungs)
+    (trainer, (asha, asha_id), (bindu, bindu_id)) = (as_trainer(), added("Asha"), added("Bindu"))
+    put_down_past(asha_id, List.filled(3, weighed(2_000, 0)))
+    put_down_past(bindu_id, List.filled(5, weighed(2_000, 0)))
+    set_ladder(Ladder { targets: [1_000, 1_500], whole_percent: 80 })
+    for id in [asha_id, bindu_id] { put_down(trainer, id, day(0), weighed(2_000, 0)) }
+
+    tabs = [asha.open_tab("/"), bindu.open_tab("/")]
+    for tab in tabs {
+      expect tab.is_visible("Rung 2 of 3") and tab.texts(css(".run p")) == [goes_no_higher]
+      expect tab.is_visible("Tomorrow's target: 1,500 g, 80% whole")
+      expect tab.texts(css(".target .badge")) == ["Met both"]
+    }
+
+    expect tabs[1].texts(css("tbody tr:first-child .badge")) == ["Met both", "Up to rung 3"]
+    expect trainer.send(Server.spreadsheet.all_days()).lines().last()
+      == "Bindu,2027-03-01,Met both,2000,0,2,1500,80,3,Trainer,480,480"
+
+    scenarios.move_clock(24h)
+    for tab in tabs {
+      expect becomes_true(3s, () => tab.is_visible("Rung 2 of 2"))
+      expect tab.texts(css(".run p")) == [is_on_the_top]
+    }
+  })
+}
+
+test "a card names the rung if a move's weight would go the other way" with scenarios, test_tabs {
+  play(() => {
+    set_ladder(three_rungs)
+    ((asha, asha_id), (bindu, bindu_id)) = (added("Asha"), added("Bindu"))
+    put_down_past(asha_id, List.filled(3, weighed(2_000, 0)) + [weighed(1_000, 500)])
+    put_down_past(bindu_id, List.filled(4, weighed(2_000, 0)))
+    cases: List<(List<Target>, Text, Text)> = [
+      ([2_000, 2_500, 3_000], "moves you down to rung 1.", "3,000 g."),
+      ([500, 800, 1_200], "eases the target to 500 g.", "rung 3."),
+    ]
+
+    (targets, down, up) = cases[each(0..2)]
+    set_ladder(Ladder { targets, whole_percent: 80 })
+    expect asha.open_tab("/").texts(css(".run p"))
+      == ["Go gently. One more day with too many broken {down}"]
+    expect bindu.open_tab("/").texts(css(".run p")) == ["2 more good days to move up to {up}"]
   })
 }
 
