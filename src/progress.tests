@@ -255,12 +255,12 @@ test "on the day that the ladder is changed, a learner is shown each day's own t
   })
 }
 
-// Records this mark each day from today, for up to three days. If that moves the learner, this
-// returns how many days it took, and their target the morning after.
-fn work_until_moved(id: Str, mark: Mark) -> (Int, Text)? {
+// Records this mark each day from `first`, for up to three days. If that moves the learner, this
+// returns how many days it took, and their place the morning after.
+fn work_until_moved(id: Str, first: Int, mark: Mark) -> (Int, Place)? {
   trainer = as_trainer()
   for offset in 0..3 {
-    put_down(trainer, id, day(offset), mark)
+    put_down(trainer, id, day(first + offset), mark)
     scenarios.move_clock(24h)
     page = trainer.send(Server.progress.of(id))
     worked = page.days.last()?.judged else panic("it was weighed")
@@ -268,34 +268,101 @@ fn work_until_moved(id: Str, mark: Mark) -> (Int, Text)? {
 
     // A rise to a rung that has gone by the morning isn't one.
     if worked.move() is :down or morning.standing.rung > worked.rung {
-      return (offset + 1, "{morning.ladder.target(morning.standing.rung).with_commas()} g")
+      return (offset + 1, morning)
     }
   }
 
   none
 }
 
+fn weight_at(place: Place) -> Int { place.ladder.targets[place.standing.rung - 1] }
+
+// Reads a learner's card, and then does the work that it speaks of, to see what really happens.
+fn check_card(past: [Mark], tomorrows_targets: [Target], todays_mark: Mark) {
+  set_ladder(three_rungs)
+  ((asha, id), is_recorded) = (added("Asha"), todays_mark is not :blank)
+  put_down_past(id, past)
+  set_ladder(Ladder { targets: tomorrows_targets, whole_percent: 80 })
+  put_down(as_trainer(), id, day(0), todays_mark)
+  tab = asha.open_tab("/")
+  advice = tab.texts(css(".run p")).join("")
+  announced = tab.texts(css(".target .badge + .badge")).join("")
+  tab.close()
+
+  page = asha.send(Server.progress.mine())
+  (some(today), some(tomorrow)) = (page.today, page.tomorrow) else panic("there's a ladder")
+  rose = tomorrow.standing.rung > today.standing.rung
+  fell = is_recorded and page.days.last()?.judged?.move() == :down
+  expect announced
+    == if rose {
+      "Up to rung {tomorrow.standing.rung}"
+    } else if fell {
+      "Down to rung {tomorrow.standing.rung}"
+    } else {
+      ""
+    }
+
+  is_at_risk = (if is_recorded { tomorrow } else { today }).standing.broken_run > 0
+  is_on_top = today.standing.rung == today.ladder.targets.size
+  if is_recorded { scenarios.move_clock(24h) }
+  work = if is_at_risk { broken_day() } else { weighed(5_000, 0) }
+  match work_until_moved(id, if is_recorded { 1 } else { 0 }, work) {
+    _ if is_on_top and not is_recorded and not is_at_risk => expect advice == is_on_the_top
+    some((days, place)) => {
+      gain = weight_at(place) - weight_at(today)
+      names_weight = is_recorded or if is_at_risk { gain < 0 } else { gain > 0 }
+      promise = if names_weight {
+        "{weight_at(place).with_commas()} g"
+      } else {
+        "rung {place.standing.rung}"
+      }
+
+      expect advice.ends_with(" to {promise}.")
+      expect if is_at_risk { days == 1 } else { advice.starts_with("{days} ") }
+    }
+    none if is_at_risk => expect advice == "Go gently. Whole kernels matter more than the weight."
+    none if rose => expect advice == reaches_the_top
+    none => expect advice == if is_on_top { is_on_the_top } else { goes_no_higher }
+  }
+}
+
+// On the last two, some moves lead to the very weight that the learner has today.
+const next_targets: List<List<Target>> = [
+  [900, 1_200, 1_900, 2_400],
+  [700, 1_000, 1_500, 1_800],
+  [1_500, 2_000, 2_500, 3_000],
+]
+
+// These end on each rung, some a day short of a rise, and some a day short of a fall.
+fn past_days(good_days: Int, is_at_risk: Bool) -> List<Mark> {
+  List.filled(good_days, good_day()) + List.filled(if is_at_risk { 1 } else { 0 }, broken_day())
+}
+
 test "what a learner is promised comes true, however the ladder is about to change"
     with scenarios, test_tabs {
   play(() => {
-    set_ladder(three_rungs)
-    ((asha, id), is_at_risk) = (added("Asha"), each(false, true))
-    var marks = List.filled(each(3, 5, 6), good_day())
-    if is_at_risk { marks.push(broken_day()) }
-    put_down_past(id, marks)
-    targets: List<Target> = [900, 1_200, 1_900]
-    set_ladder(Ladder { targets: targets[..each(1..=3)], whole_percent: 80 })
+    past = past_days(each(2, 3, 5, 6), each(false, true))
+    check_card(past, next_targets[each(0..3)][..each(1..=4)], :blank)
+  })
+}
 
-    tab = asha.open_tab("/")
-    advice = tab.texts(css(".run p")).join("")
-    tab.close()
-    match work_until_moved(id, if is_at_risk { broken_day() } else { good_day() }) {
-      some((days, target)) => {
-        expect advice.ends_with(" to {target}.")
-        expect if is_at_risk { days == 1 } else { advice.starts_with("{days} ") }
-      }
-      none => expect advice.ends_with("Keep those kernels whole!")
-    }
+test "what a learner is told once today is recorded comes true too" with scenarios, test_tabs {
+  play(() => {
+    past = past_days(each(2, 3, 5, 6), each(false, true))
+    todays_mark = each(Mark.absent, good_day(), broken_day())
+    check_card(past, next_targets[each(1, 2)][..each(1..=4)], todays_mark)
+  })
+}
+
+test "a fall to a rung that's gone tomorrow is announced as far as it will go"
+    with scenarios, test_tabs {
+  play(() => {
+    (tab, trainer) = (after_days(past_days(6, true)), as_trainer())
+    set_ladder(Ladder { targets: [2_000], whole_percent: 80 })
+    put_down(trainer, people.id_of(trainer, "Asha"), day(0), broken_day())
+    tab.reload()
+    expect tab.texts(css(".target .badge")) == ["Too many broken", "Down to rung 1"]
+    expect tab.texts(css("tbody tr:first-child .badge")) == ["Too many broken", "Down to rung 2"]
   })
 }
 
