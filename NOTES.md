@@ -34,6 +34,7 @@
 - Absent days change nothing, and nor do days that nobody recorded or that are too short to count. They don't count toward a run, and don't break one.
 - No day counts toward two moves: after a move, the count starts again.
 - Nobody goes above the top rung or below the first.
+- A card never promises a rung or a weight that the ladder won't give.
 
 ### Comparing with everyone else
 - The comparison never changes anyone's result, rung or run. A bad batch excuses nothing.
@@ -68,7 +69,9 @@
 - A column's "Everyone else" is the others' broken grams together, over their whole and broken grams together, by each one's latest entry for that day. It includes every weighed day, however short, and people who have since left or changed role. Absent and cleared days add nothing.
 - In "Share that broke" it's a hollow ring, and the scale grows to fit it. The day's caption ends with its whole share, rounded down to a tenth, and the ring stands at the rest.
 - A day on which nobody else was weighed has no ring or figure. The legend has "Everyone else" only while a day on show has one.
-- On the day that a learner moves up to what will be tomorrow's top rung, their card says that they reach the top tomorrow.
+- On the day that a learner moves up to what will be tomorrow's top rung, their card says that they reach the top tomorrow. It says "This is the top of the ladder" only to someone on today's top rung.
+- A card announces today's move as far as tomorrow's ladder allows. A rise to a rung that's gone isn't announced, and the card says "Tomorrow's ladder goes no higher". A fall names the rung that they'll have tomorrow. Everywhere else, the day keeps what it earned on its own ladder.
+- A card gives the next move's weight from tomorrow's ladder. Until today is recorded it names the rung instead, unless that weight is lighter than today's for a move down, or heavier for a move up.
 - The overview's "7 days" are today and the six before, for those now in training. Those totals and the "Latest days" include days that are too short to count.
 - A learner is "worth a word" if their last weighed day had too much breakage, their last five were all careful but slow, or they have three good days in a row and are on today's top rung. Days that are too short to count are passed over.
 - The spreadsheet's "Target g" is the day's target. Its two columns of minutes are empty for an absent day.

@@ -89,7 +89,7 @@ A change that breaks one of these is refused, but nothing proves that no mutatio
 - Someone is listed as in training exactly while their account is a learner's and they haven't left. That's checked when their row or their role changes, and when they're weighed.
 
 ## What's only tested
-Signing in, slips and roles; which names read the same; races, lost replies, crashes and midnight; that the weigh dialog keeps to its learner and its day; the time that it starts at, and the sheet's time; that a time which isn't in quarter hours is refused; the spreadsheet; the overview's totals, and the rest of who gets a note; that a weight fits its box, in Chromium alone; and the figures, previews, lists and charts on each screen.
+Signing in, slips and roles; which names read the same; races, lost replies, crashes and midnight; that the weigh dialog keeps to its learner and its day; the time that it starts at, and the sheet's time; that a time which isn't in quarter hours is refused; the spreadsheet; the overview's totals, and the rest of who gets a note; what a card promises; that a weight fits its box, in Chromium alone; and the figures, previews, lists and charts on each screen.
 
 src/model.tests compares the server with a plain model of the rules, over generated weighings, short days, corrections, ladders, roles and crashes, including each learner's "Everyone else". src/main.tests starts it on data that was saved before there were times. test/large_workshop.mjs runs 100 learners with 120 days each through the built server. The two races in src/weighing.tests run in only about a dozen orders under `--thorough`, so after changing how a day is saved, run `stet test src/weighing.tests --only "at once" --for 1m`.
 

@@ -1,25 +1,24 @@
 // The small pieces that say how a day went, which several tables share.
 import icons { Icon }
 import ../../share/climb { JudgedDay }
-import ../../share/ladder { time_text }
+import ../../share/ladder { max_rungs, Rung, time_text }
 import ./words { Outcome }
 
-pub view OutcomeBadges(outcome: Outcome, day: JudgedDay?) {
+// This shows the move that the day earned on its own ladder, as far as a ladder with this `top` allows.
+pub view OutcomeBadges(outcome: Outcome, day: JudgedDay?, top: Rung = max_rungs) {
   <span class="badges">
     <span class="badge {outcome.tone}">{outcome.label}</span>
-    if day is some(judged) { <MoveBadge day={judged}/> }
+    if day is some(judged) { <MoveBadge day={judged} to={min(judged.after.rung, top)}/> }
   </span>
 }
 
-view MoveBadge(day: JudgedDay) {
+view MoveBadge(day: JudgedDay, to: Rung) {
   match day.move() {
-    :up => <span class="badge primary">
-      <Icon name={icons.arrow_up}/>"Up to rung {day.after.rung}"
+    :up if to > day.rung => <span class="badge primary">
+      <Icon name={icons.arrow_up}/>"Up to rung {to}"
     </span>
-    :down => <span class="badge">
-      <Icon name={icons.arrow_down}/>"Down to rung {day.after.rung}"
-    </span>
-    :hold => {}
+    :down => <span class="badge"><Icon name={icons.arrow_down}/>"Down to rung {to}"</span>
+    :up | :hold => {}
   }
 }
 

@@ -16,9 +16,9 @@ pub view TargetCard(today: Place, tomorrow: Place, recorded: LoggedDay?) {
     </div>
     if recorded is some(day) {
       <Result day={day} tomorrow={tomorrow}/>
-      <Run place={tomorrow} next_ladder={tomorrow.ladder} rose_today={day.judged?.move() == :up}/>
+      <Run place={tomorrow} today={today} next_ladder={tomorrow.ladder}/>
     } else {
-      <Run place={today} next_ladder={tomorrow.ladder} rose_today={false}/>
+      <Run place={today} today={today} next_ladder={tomorrow.ladder}/>
     }
   </section>
 }
@@ -27,7 +27,7 @@ fn target(place: Place) -> Int { place.ladder.target(place.standing.rung) }
 
 view Result(day: LoggedDay, tomorrow: Place) {
   <div class="result">
-    <OutcomeBadges outcome={words.outcome(day.entry.mark, day.judged?.verdict)} day={day.judged}/>
+    <OutcomeBadges outcome={words.outcome(day.entry.mark, day.judged?.verdict)} day={day.judged} top={tomorrow.ladder.top()}/>
     if day.entry.mark is :weighed(weights) {
       <p>"Weighed today: " <b>{words.total_and_share(weights)}</b></p>
     }
@@ -47,32 +47,43 @@ view Result(day: LoggedDay, tomorrow: Place) {
 }
 
 // A kernel is filled in for each good day, so that the run can be read without the words.
-view Run(place: Place, next_ladder: Ladder, rose_today: Bool) {
+view Run(place: Place, today: Place, next_ladder: Ladder) {
   <div class="run" class.at-risk={place.standing.broken_run > 0}>
     <span role="img" aria-label="{place.standing.good_run} of {days_to_rise} good days">
       for day in 1..=days_to_rise { <Kernel class.hollow={day > place.standing.good_run}/> }
     </span>
-    <p>{advice(place, next_ladder, rose_today)}</p>
+    <p>{advice(place, today, next_ladder)}</p>
   </div>
 }
 
-// A move applies tomorrow at the earliest, so it leads to a target on tomorrow's ladder.
-fn advice(place: Place, next_ladder: Ladder, rose_today: Bool) -> Text {
+// `place` is where the learner starts their next day's work, which is today's until it's recorded.
+// A move applies tomorrow at the earliest, so it leads to a target on tomorrow's ladder. If that
+// ladder is new, the weight can go the other way from the move, and then the rung is named.
+fn advice(place: Place, today: Place, next_ladder: Ladder) -> Text {
   rung = place.standing.rung
   if place.standing.broken_run > 0 {
     if rung == 1 {
       return "Go gently. Whole kernels matter more than the weight."
     }
 
-    return "Go gently. One more day with too many broken eases the target to {grams(next_ladder.target(rung - 1))}."
+    lower = min(rung - 1, next_ladder.top())
+    outcome = if next_ladder.target(lower) < target(place) {
+      "eases the target to {grams(next_ladder.target(lower))}"
+    } else {
+      "moves you down to rung {lower}"
+    }
+
+    return "Go gently. One more day with too many broken {outcome}."
   }
 
   if rung == place.ladder.top() {
-    if rose_today {
-      return "You reach the top of the ladder tomorrow. Keep those kernels whole!"
+    if today.standing.rung == today.ladder.top() {
+      return "This is the top of the ladder. Keep those kernels whole!"
     }
 
-    return "This is the top of the ladder. Keep those kernels whole!"
+    if rung > today.standing.rung {
+      return "You reach the top of the ladder tomorrow. Keep those kernels whole!"
+    }
   }
 
   if rung >= next_ladder.top() {
@@ -86,5 +97,7 @@ fn advice(place: Place, next_ladder: Ladder, rose_today: Bool) -> Text {
     days_left.with_noun("more good day", "more good days")
   }
 
-  "{days} to move up to {grams(next_ladder.target(rung + 1))}."
+  next_target = next_ladder.target(rung + 1)
+  goal = if next_target > target(place) { grams(next_target) } else { "rung {rung + 1}" }
+  "{days} to move up to {goal}."
 }
