@@ -43,7 +43,9 @@ export query everyone(user: User, db: State, now: Now) -> Overview {
 
   claim if succeeds {
     every it in result.learners {
-      if it.note == :finished { result.ladder is some(ladder) and it.rung == ladder.targets.size }
+      if it.note == :finished {
+        result.ladder is some(ladder) and it.rung == ladder.targets.size
+      }
     }
   }
 

@@ -4,11 +4,14 @@ import ../../share/climb { JudgedDay }
 import ../../share/ladder { max_rungs, Rung, time_text }
 import ./words { Outcome }
 
-// This shows the move that the day earned on its own ladder, as far as a ladder with this `top` allows.
+// This shows the move that the day earned on its own ladder, as far as a ladder with this `top`
+// allows.
 pub view OutcomeBadges(outcome: Outcome, day: JudgedDay?, top: Rung = max_rungs) {
   <span class="badges">
     <span class="badge {outcome.tone}">{outcome.label}</span>
-    if day is some(judged) { <MoveBadge day={judged} to={min(judged.after.rung, top)}/> }
+    if day is some(judged) {
+      <MoveBadge day={judged} to={min(judged.after.rung, top)}/>
+    }
   </span>
 }
 

@@ -27,7 +27,11 @@ fn target(place: Place) -> Int { place.ladder.target(place.standing.rung) }
 
 view Result(day: LoggedDay, tomorrow: Place) {
   <div class="result">
-    <OutcomeBadges outcome={words.outcome(day.entry.mark, day.judged?.verdict)} day={day.judged} top={tomorrow.ladder.top()}/>
+    <OutcomeBadges
+      outcome={words.outcome(day.entry.mark, day.judged?.verdict)}
+      day={day.judged}
+      top={tomorrow.ladder.top()}
+    />
     if day.entry.mark is :weighed(weights) {
       <p>"Weighed today: " <b>{words.total_and_share(weights)}</b></p>
     }

@@ -85,7 +85,9 @@ view WeighScreen(edit date: Date? = none) at "/weigh" in Shell {
   </main>
 }
 
-fn set_time(date: Date, minutes: Minutes) { @sheet_times.change(times => { times[date] = minutes }) }
+fn set_time(date: Date, minutes: Minutes) {
+  @sheet_times.change(times => { times[date] = minutes })
+}
 
 view DayPicker(sheet: Sheet, on.pick: Date?) {
   <div class="row picker">
