@@ -1,12 +1,13 @@
 // Scenes run the real main on a simulated network, disk and clock. Each starts on Monday
 // 2027-03-01, just after 09:00 UTC.
+import calls { Edit }
 import test_tabs
 import server/scenarios
-import ./account { as_trainer }
+import ./account { as_trainer, signed_in }
 import ./ladders { three_rungs }
 import ./people
 import ./spreadsheet
-import ./weighing { day, put_down, weighed }
+import ./weighing { day, line_of, put_down, weighed }
 
 // Starts the server, with a trainer, and runs a scene.
 pub fn play(scene: fn()) {
@@ -48,5 +49,27 @@ test "what was saved before there were times is read as full days of 8 hours" wi
       "Bindu,2027-02-27,Careful but slow,1200,299,2,1500,80,2,Trainer,480,480",
       "Bindu,2027-02-28,Too many broken,1100,400,2,1500,80,2,Trainer,480,480",
     ]
+  })
+}
+
+// This is the DATA folder of a server that accepted these three names, without its zero padding.
+const saved_with_namesakes = embed "saved_with_namesakes/"
+
+test "someone who was saved under a name that would now be refused carries on" with scenarios {
+  scenarios.run(main, autostart: false, () => {
+    for (name, bytes) in saved_with_namesakes { scenarios.write_file("data/{name}", bytes) }
+    scenarios.start(["ADMIN_EMAIL=second@example.com", "ADMIN_PASSWORD=a-password"])
+    trainer = signed_in("second@example.com")
+    for i, name in ["Işık", "IŞIK", "\u{2800}"] {
+      id = people.id_of(trainer, name)
+      put_down(trainer, id, day(-1), weighed(1_000, 0))
+      for has_left in [true, false] { trainer.send(Server.people.set_left(id, has_left)) }
+      put_down(trainer, id, day(0), weighed(1_000 + i, 0))
+      expect line_of(trainer, id, day(0)).slot.mark == weighed(1_000 + i, 0)
+      expect trainer.send(Server.people.rename(id, Edit.of(name, name))) == name
+    }
+
+    id = people.id_of(trainer, "IŞIK")
+    expect trainer.send(Server.people.rename(id, Edit.of("IŞIK", "Işık Demir"))) == "Işık Demir"
   })
 }

@@ -46,6 +46,34 @@ test "a second space doesn't make a name a new one" with scenarios {
   })
 }
 
+test "a blank, a Turkish I or another way to type a chillu doesn't make a name a new one"
+    with scenarios {
+  play(() => {
+    trainer = as_trainer()
+    for i, name in ["Asha", "Işık", "Lan", "\u{d30}\u{d3e}\u{d1c}\u{d7b}"] {
+      _ = trainer.send(Server.people.add(name, "learner{i}", :learner))
+    }
+
+    taken = each("Asha\u{2800}", "IŞIK", "\u{d30}\u{d3e}\u{d1c}\u{d28}\u{d4d}\u{200d}")
+    expect trainer.send(Server.people.add(taken, "another", :learner)) fails e
+      and e.message.starts_with("Someone already has that name.")
+    expect trainer.send(Server.people.rename(id_of(trainer, "Lan"), Edit.of("Lan", taken))) fails e
+      and e.message.starts_with("Someone already has that name.")
+    _ = trainer.send(Server.people.add("Lân", "another", :learner))
+  })
+}
+
+test "a name of only blanks is refused" with scenarios {
+  play(() => {
+    (trainer, (_, bo)) = (as_trainer(), added("Bo"))
+    blank = each("\u{2800}", " \u{2800}\u{a0}", "\u{200b}", "\u{3164}")
+    expect trainer.send(Server.people.add(blank, "another", :learner)) fails e
+      and e.message == "Enter a name that isn't blank."
+    expect trainer.send(Server.people.rename(bo, Edit.of("Bo", blank))) fails e
+      and e.message == "Enter a name that isn't blank."
+  })
+}
+
 test "a trainer who is added by the settings doesn't take another's name" with scenarios {
   play(() => {
     for address in ["second@example.com", "third@example.com"] { start(["ADMIN_EMAIL={address}"]) }

@@ -1,0 +1,2 @@
+
+449320192 8864 11 2 4634
