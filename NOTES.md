@@ -78,6 +78,8 @@
 - "Today" is the date in the workshop's time zone, which is UTC until a trainer sets it. Once weighing has begun, it can't be changed to a zone where it's still yesterday.
 - If the server's clock is set back, a day that's in the future again keeps its result in the log and the spreadsheet. It moves nobody's target until it has passed, and nobody can correct it, strike it out or change the ladder until it has come.
 - Someone who has left, or has become a weigher or a trainer, is off the weigh sheet, and their days can be read but not changed.
-- No two people have the same name, so that a weigher can tell them apart. Case, extra spaces and invisible characters don't make a name different. A trainer who is added by ADMIN_EMAIL is called "Trainer", or "Trainer 2" and so on if that's taken.
+- No two people have the same name, so that a weigher can tell them apart. Case, extra spaces and invisible characters don't make a name different, and U+2800 is a space. I, İ, i and ı are one letter. A Malayalam chillu is the same as its consonant and a virama, with or without the joiner, since that's invisible.
+- A name in which nothing can be seen is refused. Anyone who is already saved under such a name, or under another's, keeps it and carries on.
+- A trainer who is added by ADMIN_EMAIL is called "Trainer", or "Trainer 2" and so on if that's taken.
 - Shellers need no email, since a trainer hands each person a slip with a code. That trainer could use the code first, and removing them doesn't take back an account that they've taken.
 - A slip works once, within a week, and only while whoever made it is a trainer who hasn't left. A new slip ends the person's old password and signs them out. A trainer has to be made a weigher before they can be given one.

@@ -8,6 +8,8 @@ A training log for cashew shellers. It raises each learner's daily target only w
 
 When a trainer or a weigher opens that chart, it also shows how much broke for everyone else each day, so that a bad batch stands out. A learner isn't shown that.
 
+The app refuses a name that someone already has, so that a weigher can tell people apart. **Letters from different alphabets count as different, even if they look alike,** so "Asha" can be added again with a Cyrillic А.
+
 SPEC.md is the brief. NOTES.md has the rules.
 
 ## Starting it
@@ -85,13 +87,13 @@ That doesn't cover how long a reply takes, or what a learner could work out from
 ## What's checked on every save
 A change that breaks one of these is refused, but nothing proves that no mutation tries:
 - An entry names its true author and time.
-- A new name isn't one that someone else has.
+- A new name isn't blank, or one that someone else has.
 - Someone is listed as in training exactly while their account is a learner's and they haven't left. That's checked when their row or their role changes, and when they're weighed.
 
 ## What's only tested
 Signing in, slips and roles; which names read the same; races, lost replies, crashes and midnight; that the weigh dialog keeps to its learner and its day; the time that it starts at, and the sheet's time; that a time which isn't in quarter hours is refused; the spreadsheet; the overview's totals, and the rest of who gets a note; what a card promises; that a weight fits its box, in Chromium alone; and the figures, previews, lists and charts on each screen.
 
-src/model.tests compares the server with a plain model of the rules, over generated weighings, short days, corrections, ladders, roles and crashes, including each learner's "Everyone else". src/main.tests starts it on data that was saved before there were times. test/large_workshop.mjs runs 100 learners with 120 days each through the built server. The two races in src/weighing.tests run in only about a dozen orders under `--thorough`, so after changing how a day is saved, run `stet test src/weighing.tests --only "at once" --for 1m`.
+src/model.tests compares the server with a plain model of the rules, over generated weighings, short days, corrections, ladders, roles and crashes, including each learner's "Everyone else". src/main.tests starts it on data that was saved before there were times, and on data with names that would now be refused. test/large_workshop.mjs runs 100 learners with 120 days each through the built server. The two races in src/weighing.tests run in only about a dozen orders under `--thorough`, so after changing how a day is saved, run `stet test src/weighing.tests --only "at once" --for 1m`.
 
 ## Parts that were left out
 - extra/data_table's `grid`: a weigher takes one learner at a time, often on a phone, and has to save two weights together. So the sheet is a plain data table with a dialog.

@@ -9,6 +9,7 @@ import server/backend { ShownOnce, Staff, Tx }
 import server/members
 import server/password_reset
 import ../share/usernames { Username }
+import ./naming
 import ./roles { Role }
 import ./state { database, Person, State }
 
@@ -72,7 +73,7 @@ export mutation add(
   username: Username,
   role: Role,
 ) -> ShownOnce {
-  check_name_is_free(db, name, except_id: "")
+  check_new_name(db, name, except_id: "")
 
   // Inviting the same username again would hand this person someone else's account.
   if tx.members.by_name(username) is not none {
@@ -96,13 +97,14 @@ fn make_slip(trainer: Staff, edit db: State, edit tx: Tx, username: Str) -> (Tex
 export mutation rename(_: Staff, edit db: State, id: Text, change: Edit<PersonName>) -> PersonName {
   saved = db.people.get(id) else fail calls.not_found("There's no such person.")
   name = change.over(saved.name)
-  check_name_is_free(db, name, except_id: id)
+  if name != saved.name { check_new_name(db, name, except_id: id) }
   db.people.put(id, Person { ..saved, name })
   name
 }
 
 // A weigher picks each learner by name, so two who shared one would get each other's weights.
-fn check_name_is_free(db: State, name: Str, except_id: Str) {
+fn check_new_name(db: State, name: Str, except_id: Str) {
+  if naming.as_read(name).is_empty() { fail calls.invalid("Enter a name that isn't blank.") }
   if db.people_named(name).any(id => id != except_id) {
     fail calls.invalid("Someone already has that name. Add something that tells them apart.")
   }

@@ -66,7 +66,7 @@ test "a blank, a Turkish I or another way to type a chillu doesn't make a name a
 test "a name of only blanks is refused" with scenarios {
   play(() => {
     (trainer, (_, bo)) = (as_trainer(), added("Bo"))
-    blank = each("\u{2800}", " \u{2800}\u{a0}", "\u{200b}", "\u{3164}")
+    blank = each("\u{2800}", " \u{2800}\u{a0}", "\u{200b}\u{2800}", "\u{3164}")
     expect trainer.send(Server.people.add(blank, "another", :learner)) fails e
       and e.message == "Enter a name that isn't blank."
     expect trainer.send(Server.people.rename(bo, Edit.of("Bo", blank))) fails e

@@ -1,7 +1,6 @@
 // What the server saves, and the rules that it follows. Rows are held in memory, and each change is
 // synced to a log on disk before the reply is sent.
 import time { Date }
-import unicode
 import server/members
 import server/private_rows { Private }
 import server/saved_state
@@ -9,6 +8,7 @@ import server/store
 import ../share/ladder { Ladder }
 import ../share/marks { Mark }
 import ./calendar
+import ./naming { as_read }
 import ./roles { Role }
 
 // A form shows the message that follows each `where`.
@@ -50,12 +50,6 @@ pub fn State.name_of(self, id: Str) -> Text { @people.get(id)?.name else "" }
 pub fn State.people_named(self, name: Str) -> List<Text> {
   wanted = as_read(name)
   @people.all().keys().filter(id => as_read(@name_of(id)) == wanted)
-}
-
-// A browser draws any run of spaces as one, and some characters not at all.
-fn as_read(name: Str) -> Text {
-  visible = unicode.split_where(name, unicode.is_default_ignorable).join("")
-  unicode.name_key(unicode.words(visible).join(" "))
 }
 
 // The rules and the mutations both call these four, so only their claims would notice a mistake.
@@ -157,6 +151,14 @@ pub State is saved_state.Stored {
       name => after.people_named(name).size == 1,
     )
     tx.guard_rule("no two people have the same name", has_own_name)
+
+    // This isn't in PersonName's `where`, since names that are already saved have to open.
+    has_visible_name = people.all_new_values(
+      before.people,
+      person => person.name,
+      name => not as_read(name).is_empty(),
+    )
+    tx.guard_rule("a new name isn't blank", has_visible_name)
 
     // The accounts are the library's, so this looks at each one that a change may have affected.
     is_in_step = people.all_changes(before.people, (id, _, _) => after.agrees_with(tx.members, id))
