@@ -29,6 +29,25 @@ test "the day turns at midnight in the zone that the trainer picks" with scenari
   })
 }
 
+test "the search ignores spaces at either end, and treats several as one"
+    with scenarios, test_tabs {
+  play(() => {
+    cases = [
+      ("Kolkata ", "Asia/Kolkata"),
+      (" Kolkata", "Asia/Kolkata"),
+      ("ho  chi ", "Asia/Ho_Chi_Minh"),
+      ("ho\u{a0}chi\u{a0}", "Asia/Ho_Chi_Minh"),
+    ]
+
+    ((typed, zone), tab) = (cases[each(0..4)], as_trainer().open_tab("/ladder"))
+    tab.type("Time zone", typed)
+    expect tab.texts(test_tabs.role(:option)) == [zone]
+    tab.click(zone)
+    tab.click("Save the time zone")
+    expect as_trainer().send(Server.time_zone.current()) == zone
+  })
+}
+
 test "a zone is refused if it's unknown, or would bring back a weighed day" with scenarios {
   play(() => {
     expect set_zone("Cashew/Shed") fails e and e.message == "Choose a time zone from the list."
