@@ -76,6 +76,7 @@
 - A learner is "worth a word" if their last weighed day had too much breakage, their last five were all careful but slow, or they have three good days in a row and are on today's top rung. Days that are too short to count are passed over.
 - The spreadsheet's "Target g" is the day's target. Its two columns of minutes are empty for an absent day.
 - "Today" is the date in the workshop's time zone, which is UTC until a trainer sets it. Once weighing has begun, it can't be changed to a zone where it's still yesterday.
+- The time zone search ignores spaces at either end, and treats several as one.
 - If the server's clock is set back, a day that's in the future again keeps its result in the log and the spreadsheet. It moves nobody's target until it has passed, and nobody can correct it, strike it out or change the ladder until it has come.
 - Someone who has left, or has become a weigher or a trainer, is off the weigh sheet, and their days can be read but not changed.
 - No two people have the same name, so that a weigher can tell them apart. Case, extra spaces and invisible characters don't make a name different, and U+2800 is a space. I, İ, i and ı are one letter. A Malayalam chillu is the same as its consonant and a virama, with or without the joiner, since that's invisible.

@@ -2,6 +2,7 @@
 import calls { Edit }
 import text_search
 import tzdata
+import unicode
 import server/backend { Staff, Tx }
 import ./calendar
 import ./state { State }
@@ -9,7 +10,8 @@ import ./state { State }
 export query current(_: Staff, db: State) -> Text { db.time_zone }
 
 export query search(_: Staff, words: Text) -> List<Text> {
-  var found = tzdata.names().filter(name => text_search.contains(name, words.replace(" ", "_")))
+  wanted = unicode.words(words).join("_")
+  var found = tzdata.names().filter(name => text_search.contains(name, wanted))
   found.truncate(20)
   found
 }
