@@ -1,7 +1,7 @@
 # Notes
 
 ## Open questions
-- **Should learners see "Everyone else" on their own chart?** For now they don't, and only weighers and trainers do. The ticket doesn't say who sees it, and a learner mustn't find out anything about another's weights. With one other person weighed, the figure is that person's own share. With more, watching it change as each is weighed gives theirs away too.
+There are none. The owner has settled those in REVIEWS.md: each stands as the app answers it now.
 
 ## Rules that must always hold
 
@@ -56,7 +56,7 @@
 - A late record or a correction works out that learner's later days again, which can change their rung.
 - A day of 0 g isn't a weighing. It's marked absent instead.
 - A box for grams shows any allowed weight in full, in a window of 320 px or more.
-- A weigher is asked to confirm a day that's three times the day's target or more.
+- A weigher is asked to confirm a day that's three times the day's target or more, but not a very small one.
 - A ladder's full day is 1 to 12 hours, in quarter hours, with 8 suggested. Ladders and weighings that were saved before there were times have 8 hours.
 - A dialog starts at the time that's recorded. If the day is absent it starts at the full day, and if it isn't recorded, at the sheet's time.
 - A sheet's time is the full day until a weigher sets it. It outlasts a reload of their tab, and goes when they sign out or close the tab.
@@ -83,4 +83,4 @@
 - A name in which nothing can be seen is refused. Anyone who is already saved under such a name, or under another's, keeps it and carries on.
 - A trainer who is added by ADMIN_EMAIL is called "Trainer", or "Trainer 2" and so on if that's taken.
 - Shellers need no email, since a trainer hands each person a slip with a code. That trainer could use the code first, and removing them doesn't take back an account that they've taken.
-- A slip works once, within a week, and only while whoever made it is a trainer who hasn't left. A new slip ends the person's old password and signs them out. A trainer has to be made a weigher before they can be given one.
+- A slip works once, within a week, and only while whoever made it is a trainer who hasn't left. Marking someone as left ends their slip, even if they're brought back. A new slip ends the person's old password and signs them out. A trainer has to be made a weigher before they can be given one.
