@@ -2,12 +2,12 @@ import calls { Seen }
 import server/access_test { Customer }
 import server/scenarios { anonymous }
 import server/two_worlds
-import ./account { as_trainer }
-import ./ladders { set_ladder, three_rungs }
-import ./main { play }
-import ./people { added }
-import ./time_zone { set_zone }
-import ./weighing { day, first_entry, line_of, put_down, put_down_past, weighed }
+import ./helpers {
+  added, as_trainer, day, first_entry, line_of, play, put_down, put_down_past, set_ladder, set_zone,
+  three_rungs, weighed,
+}
+import ./people
+import ./weighing
 
 // This fails if a learner can see or change what's another's, or if anyone can use what's above
 // their role. It finds each export by itself.

@@ -1,21 +1,7 @@
-// Scenes get their users from `as_trainer` here, and from `added` in people.tests.
-import test_tabs { BrowserTab, css, open_tab }
-import server/scenarios { TestClient, anonymous, as_user, wait }
-import ./main { play }
-import ./people { added }
-
-pub fn as_trainer() -> TestClient { signed_in("trainer@example.com") }
-
-pub fn signed_in(username: Str) -> TestClient {
-  signing_in = Server.account.sign_in(username, "a-password")
-  as_user(username).with_login(anonymous().post_call(signing_in))
-}
-
-pub fn sign_in_by_form(tab: BrowserTab, username: Str, password: Str) {
-  tab.type("Username", username)
-  tab.type("Password", password)
-  tab.click("Sign in")
-}
+import test_tabs { css, open_tab }
+import server/scenarios { anonymous, wait }
+import ./helpers { added, as_trainer, play, sign_in_by_form }
+import ./people
 
 test "signing in takes the right password, which its owner can change" with scenarios, test_tabs {
   play(() => {

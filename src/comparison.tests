@@ -1,12 +1,12 @@
 import test_tabs { BrowserTab, css }
 import server/scenarios { becomes_true, move_clock }
 import ../share/marks { Mark }
-import ./account { as_trainer }
-import ./ladders { set_ladder, three_rungs }
-import ./main { play }
-import ./people { added }
-import ./progress { good_day, heights, styles }
-import ./weighing { day, put_down, put_down_past, weighed }
+import ./helpers {
+  added, as_trainer, day, good_day, heights, play, put_down, put_down_past, set_ladder, signed_in,
+  styles, three_rungs, weighed,
+}
+import ./people
+import ./progress
 
 test "a learner is sent nothing about everyone else, unless they become a weigher" with scenarios {
   play(() => {
@@ -18,7 +18,7 @@ test "a learner is sent nothing about everyone else, unless they become a weighe
     expect asha.send(Server.progress.of(id)).others.is_empty()
 
     trainer.send(Server.people.set_role(id, :weigher))
-    expect account.signed_in("asha").send(Server.progress.mine()).others
+    expect signed_in("asha").send(Server.progress.mine()).others
       == [Others { date: day(0), whole: 600, broken: 400 }]
   })
 }
@@ -177,7 +177,7 @@ test "the legend and the scale go by the days on show" with scenarios, test_tabs
 test "a learner's own chart shows nothing of everyone else" with scenarios, test_tabs {
   play(() => {
     ids = weighed_today([weighed(850, 150), weighed(300, 700)])
-    tab = account.signed_in("asha").open_tab(each("/today", "/learners/{ids[0]}"))
+    tab = signed_in("asha").open_tab(each("/today", "/learners/{ids[0]}"))
     expect captions(tab) == ["Mar 1: 1,000 g, 85% whole. The target was 1,000 g."]
     expect not has_legend(tab) and scale(tab) == "20%" and tab.count(css(".others")) == 0
   })

@@ -1,19 +1,11 @@
 import test_tabs { css }
 import server/scenarios { anonymous, move_clock, wait }
-import ./account { as_trainer }
-import ./main { play }
-import ./people { added }
-import ./roles { Role }
-import ./weighing { day, line_of, put_down, put_down_past, weighed, widths_that_hide_grams }
-import ./spreadsheet
-
-pub const three_rungs = Ladder { targets: [1_000, 1_500, 2_000], whole_percent: 80 }
-
-pub fn set_ladder(ladder: Ladder) {
-  trainer = as_trainer()
-  seen = trainer.send(Server.ladders.current()).tomorrow
-  _ = trainer.send(Server.ladders.set(Edit.of(seen, some(copy ladder))))
+import ./helpers {
+  added, as_trainer, day, line_of, play, put_down, put_down_past, set_ladder, three_rungs, weighed,
+  widths_that_hide_grams,
 }
+import ./roles { Role }
+import ./spreadsheet
 
 test "only a trainer can set the ladder, and a visitor can't read it" with scenarios, test_tabs {
   play(() => {

@@ -1,19 +1,10 @@
-// Scenes run the real main on a simulated network, disk and clock. Each starts on Monday
-// 2027-03-01, just after 09:00 UTC.
 import calls { Edit }
 import test_tabs
 import server/scenarios
-import ./account { as_trainer, signed_in }
-import ./ladders { three_rungs }
+import ./helpers { as_trainer, day, id_of, line_of, put_down, signed_in, three_rungs, weighed }
+import ./ladders
 import ./people
 import ./spreadsheet
-import ./weighing { day, line_of, put_down, weighed }
-
-// Starts the server, with a trainer, and runs a scene.
-pub fn play(scene: fn()) {
-  settings: [Str] = ["ADMIN_EMAIL=trainer@example.com", "ADMIN_PASSWORD=a-password"]
-  scenarios.run(main, settings: settings, scene)
-}
 
 test "a server with no settings starts, and says how to add a trainer" with scenarios, test_tabs {
   scenarios.run(main, () => {
@@ -32,7 +23,7 @@ test "what was saved before there were times is read as full days of 8 hours" wi
     scenarios.start([])
     trainer = as_trainer()
     expect trainer.send(Server.ladders.current()).today == three_rungs
-    asha = people.id_of(trainer, "Asha")
+    asha = id_of(trainer, "Asha")
     put_down(trainer, asha, day(1), weighed(425, 75, minutes: 240))
     put_down(trainer, asha, day(2), :absent)
 
@@ -61,7 +52,7 @@ test "someone who was saved under a name that would now be refused carries on" w
     scenarios.start(["ADMIN_EMAIL=second@example.com", "ADMIN_PASSWORD=a-password"])
     trainer = signed_in("second@example.com")
     for i, name in ["Işık", "IŞIK", "\u{2800}"] {
-      id = people.id_of(trainer, name)
+      id = id_of(trainer, name)
       put_down(trainer, id, day(-1), weighed(1_000, 0))
       for has_left in [true, false] { trainer.send(Server.people.set_left(id, has_left)) }
       put_down(trainer, id, day(0), weighed(1_000 + i, 0))
@@ -69,7 +60,7 @@ test "someone who was saved under a name that would now be refused carries on" w
       expect trainer.send(Server.people.rename(id, Edit.of(name, name))) == name
     }
 
-    id = people.id_of(trainer, "IŞIK")
+    id = id_of(trainer, "IŞIK")
     expect trainer.send(Server.people.rename(id, Edit.of("IŞIK", "Işık Demir"))) == "Işık Demir"
   })
 }

@@ -4,16 +4,14 @@ import calls { Seen }
 import server/scenarios { TestClient, kill, move_clock, start }
 import ../share/ladder { Ladder }
 import ../share/marks { Mark }
-import ./account { as_trainer, signed_in }
-import ./ladders { set_ladder }
-import ./main { play }
+import ./helpers { added, as_trainer, day, play, set_ladder, set_zone, signed_in, weighed }
+import ./ladders
 import ./overview
-import ./people { added }
+import ./people
 import ./progress
 import ./roles { Role }
 import ./spreadsheet
-import ./time_zone { set_zone }
-import ./weighing { day, Slot, weighed }
+import ./weighing { Slot }
 
 table Sheller | label: Str {
   asha        | "Asha"

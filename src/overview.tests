@@ -1,12 +1,11 @@
 import test_tabs { css }
 import server/scenarios
 import ../share/marks { Mark }
-import ./account { as_trainer }
-import ./ladders { set_ladder, three_rungs }
-import ./main { play }
-import ./people { added }
-import ./progress { broken_day, good_day }
-import ./weighing { day, put_down, put_down_past, weighed }
+import ./helpers {
+  added, as_trainer, broken_day, day, good_day, play, put_down, put_down_past, set_ladder,
+  three_rungs, weighed,
+}
+import ./people
 
 test "a new trainer is shown what's left to set up" with scenarios, test_tabs {
   play(() => {

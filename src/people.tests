@@ -1,22 +1,9 @@
 import tasks
 import test_tabs { BrowserTab, css }
-import server/scenarios { TestClient, anonymous, start, wait }
-import ./account { as_trainer, signed_in }
-import ./main { play }
+import server/scenarios { anonymous, start, wait }
+import ./account
+import ./helpers { added, as_trainer, id_of, play, signed_in }
 import ./progress
-
-// Returns someone whom the trainer has added and who has used their slip, and their account's id.
-pub fn added(name: Str, role: Role = :learner) -> (TestClient, Text) {
-  (trainer, username) = (as_trainer(), name.lower_ascii())
-  code = trainer.send(Server.people.add(name, username, role))
-  anonymous().send(Server.account.use_slip(code, "a-password"))
-  (signed_in(username), id_of(trainer, name))
-}
-
-pub fn id_of(trainer: TestClient, name: Str) -> Text {
-  everyone = trainer.send(Server.people.list())
-  copy (everyone.first_where(it => it.name == name) else panic("not listed")).id
-}
 
 test "a username that's taken is refused, even if its slip hasn't been used" with scenarios {
   play(() => {

@@ -1,17 +1,12 @@
 import test_tabs { BrowserTab, css }
 import server/scenarios { becomes_true, wait }
 import ../share/ladder { Target }
-import ./account { as_trainer }
-import ./ladders { set_ladder, three_rungs }
-import ./main { play }
-import ./people { added }
-import ./weighing { day, put_down, put_down_past, weighed }
+import ./helpers {
+  added, as_trainer, broken_day, day, good_day, heights, id_of, line_of, play, put_down,
+  put_down_past, set_ladder, styles, three_rungs, weighed,
+}
 import ./overview
 import ./spreadsheet
-
-// These are good and broken on every rung of `three_rungs`.
-pub fn good_day() -> Mark { weighed(1_800, 200) }
-pub fn broken_day() -> Mark { weighed(1_500, 500) }
 
 // Opens the page of a new learner who has these days behind her.
 fn after_days(marks: [Mark]) -> BrowserTab {
@@ -65,7 +60,7 @@ test "a weighing shows at once, and the target moves at midnight" with scenarios
     wait(14h + 55m)
     tab = after_days([good_day(), good_day()])
     trainer = as_trainer()
-    put_down(trainer, people.id_of(trainer, "Asha"), day(0), weighed(1_001, 99))
+    put_down(trainer, id_of(trainer, "Asha"), day(0), weighed(1_001, 99))
     expect becomes_true(3s, () => tab.is_visible("Up to rung 2"))
     expect target_shown(tab) == "1,000 g with at least 80% whole"
     expect tab.texts(css(".result p"))
@@ -115,7 +110,7 @@ test "the top that's reached tomorrow is that of tomorrow's ladder" with scenari
     (good_days, targets, advice) = cases[each(0..3)]
     (tab, trainer) = (after_days(List.filled(good_days, good_day())), as_trainer())
     set_ladder(Ladder { targets, whole_percent: 80 })
-    put_down(trainer, people.id_of(trainer, "Asha"), day(0), good_day())
+    put_down(trainer, id_of(trainer, "Asha"), day(0), good_day())
     tab.reload()
     expect tab.texts(css(".run p")) == [advice]
   })
@@ -173,7 +168,7 @@ test "a day that's too short is shown and totaled, and leaves the run as it was"
     with scenarios, test_tabs {
   play(() => {
     (tab, trainer) = (after_days([weighed(850, 150), weighed(850, 150)]), as_trainer())
-    asha = people.id_of(trainer, "Asha")
+    asha = id_of(trainer, "Asha")
     put_down(trainer, asha, day(0), weighed(900, 100, minutes: 225))
     expect becomes_true(3s, () => tab.texts(css(".result .badge")) == ["Too short to count"])
     expect target_shown(tab) == "1,000 g with at least 80% whole"
@@ -206,7 +201,7 @@ test "a day that's too short doesn't clear a warning, and breakage counts howeve
       == ["Go gently. One more day with too many broken eases the target to 1,000 g."]
     expect trainer.send(Server.overview.everyone()).learners[0].note == :breaking
 
-    put_down(trainer, people.id_of(trainer, "Asha"), day(0), weighed(30, 10, minutes: 15))
+    put_down(trainer, id_of(trainer, "Asha"), day(0), weighed(30, 10, minutes: 15))
     expect becomes_true(
       3s,
       () => tab.texts(css(".result .badge")) == ["Too many broken", "Down to rung 1"],
@@ -218,7 +213,7 @@ test "a day that's too short doesn't clear a warning, and breakage counts howeve
 test "a learner sees that today is marked absent, until that's cleared" with scenarios, test_tabs {
   play(() => {
     (tab, trainer) = (after_days([]), as_trainer())
-    asha = people.id_of(trainer, "Asha")
+    asha = id_of(trainer, "Asha")
     put_down(trainer, asha, day(0), :absent)
     expect becomes_true(3s, () => tab.texts(css(".result .badge")) == ["Absent"])
     put_down(trainer, asha, day(0), :blank)
@@ -248,7 +243,7 @@ test "on the day that the ladder is changed, a learner is shown each day's own t
     expect target_shown(tab) == "1,000 g with at least 80% whole"
     expect tab.texts(css(".run p")) == ["2 more good days to move up to 1,700 g."]
 
-    put_down(trainer, people.id_of(trainer, "Asha"), day(0), weighed(850, 150))
+    put_down(trainer, id_of(trainer, "Asha"), day(0), weighed(850, 150))
     expect becomes_true(3s, () => tab.is_visible("Tomorrow's target: 1,200 g, 90% whole"))
     expect target_shown(tab) == "1,000 g with at least 80% whole"
     expect tab.texts(css(".run p")) == ["1 more good day to move up to 1,700 g."]
@@ -359,7 +354,7 @@ test "a fall to a rung that's gone tomorrow is announced as far as it will go"
   play(() => {
     (tab, trainer) = (after_days(past_days(6, true)), as_trainer())
     set_ladder(Ladder { targets: [2_000], whole_percent: 80 })
-    put_down(trainer, people.id_of(trainer, "Asha"), day(0), broken_day())
+    put_down(trainer, id_of(trainer, "Asha"), day(0), broken_day())
     tab.reload()
     expect tab.texts(css(".target .badge")) == ["Too many broken", "Down to rung 1"]
     expect tab.texts(css("tbody tr:first-child .badge")) == ["Too many broken", "Down to rung 2"]
@@ -386,17 +381,6 @@ test "a learner can't open another's page, though a weigher can" with scenarios,
     expect not bo.open_tab("/learners/{asha_id}").screen().contains("Asha")
     expect wen.open_tab("/learners/{asha_id}").texts(css("h1")) == ["Asha"]
   })
-}
-
-// Returns the style of each of the chart's marks of this kind, from left to right.
-pub fn styles(tab: BrowserTab, panel: Str, mark: Str) -> List<Text> {
-  List.filled_by(tab.count(css(".{panel} .day")), i => {
-    tab.attribute(css(".{panel} .day:nth-of-type({i + 1}) .{mark}"), "style") else ""
-  })
-}
-
-pub fn heights(property: Str, percents: [Str]) -> List<Text> {
-  percents.map(percent => "{property}: {percent}%;")
 }
 
 test "the chart draws each weighed day against that day's targets" with scenarios, test_tabs {
@@ -478,12 +462,7 @@ test "the chart starts with the latest 14 days, and can show them all" with scen
 test "a learner reads each day, and what a correction replaced" with scenarios, test_tabs {
   play(() => {
     tab = after_days([weighed(700, 300), :absent, weighed(90, 100)])
-    put_down(
-      added("Wen", :weigher).0,
-      people.id_of(as_trainer(), "Asha"),
-      day(-1),
-      weighed(900, 100),
-    )
+    put_down(added("Wen", :weigher).0, id_of(as_trainer(), "Asha"), day(-1), weighed(900, 100))
     expect becomes_true(3s, () => tab.is_visible("Corrected"))
     expect tab.texts(css("tbody tr")) == [
       "Sun, Feb 28, 2027 8 h 1,000 g 900 g 100 g 90% Met both Wen Corrected",
@@ -525,7 +504,7 @@ test "a trainer goes from a day in the log to that day's sheet, however old it i
     tab.click("Sat, Feb 20, 2027")
     tab.click("Change Asha")
     tab.click("Mark absent")
-    expect weighing.line_of(trainer, id, day(-9)).slot.mark is :absent
+    expect line_of(trainer, id, day(-9)).slot.mark is :absent
 
     tab.type("Day", "{day(1)}")
     expect tab.is_visible("That day hasn't come yet.") and not tab.is_visible("Weigh Asha")

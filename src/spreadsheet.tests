@@ -1,12 +1,12 @@
 import test_tabs
 import server/scenarios
 import ../share/ladder { Ladder }
-import ./account { as_trainer }
-import ./ladders { set_ladder, three_rungs }
-import ./main { play }
-import ./people { added }
-import ./progress { good_day }
-import ./weighing { day, put_down, put_down_past, weighed }
+import ./helpers {
+  added, as_trainer, day, good_day, id_of, play, put_down, put_down_past, set_ladder, three_rungs,
+  weighed,
+}
+import ./people
+import ./progress
 import ./overview
 
 test "the spreadsheet has each day as it stands, even after a learner leaves"
@@ -67,7 +67,7 @@ test "a name can't run as a formula in the spreadsheet" with scenarios {
     set_ladder(three_rungs)
     trainer = as_trainer()
     _ = trainer.send(Server.people.add("=1+1", "asha", :learner))
-    put_down(trainer, people.id_of(trainer, "=1+1"), day(0), :absent)
+    put_down(trainer, id_of(trainer, "=1+1"), day(0), :absent)
     expect trainer.send(Server.spreadsheet.all_days()).lines()[1].replace(`"`, "")
       == "'=1+1,2027-03-01,Absent,,,,,,,Trainer,,"
   })

@@ -1,16 +1,7 @@
 import test_tabs
 import server/scenarios { wait }
-import ./account { as_trainer }
-import ./ladders { set_ladder, three_rungs }
-import ./main { play }
-import ./people { added }
-import ./weighing { day, first_entry }
-
-pub fn set_zone(name: Str) {
-  trainer = as_trainer()
-  seen = trainer.send(Server.time_zone.current())
-  _ = trainer.send(Server.time_zone.set(Edit.of(some(seen), some(Text(name)))))
-}
+import ./helpers { added, as_trainer, day, first_entry, play, set_ladder, set_zone, three_rungs }
+import ./weighing
 
 test "the day turns at midnight in the zone that the trainer picks" with scenarios, test_tabs {
   play(() => {

@@ -1,44 +1,16 @@
-import calls { ExportCall }
+import calls
 import tasks
 import test_tabs { BrowserTab, css }
-import server/scenarios { TestClient, anonymous, becomes_true, kill, move_clock, start, wait }
-import ../share/climb { Weights }
-import ./account { as_trainer, sign_in_by_form }
-import ./ladders { set_ladder, three_rungs }
-import ./main { play }
-import ./people { added }
+import server/scenarios { anonymous, becomes_true, kill, move_clock, start, wait }
+import ../share/climb
+import ./helpers {
+  added, as_trainer, day, first_entry, id_of, line_of, play, preview, put_down, put_down_past,
+  revisions, set_ladder, sign_in_by_form, three_rungs, type_weights, weigh_by_form, weighed,
+  widths_that_hide_grams,
+}
+import ./people
 import ./progress
 import ./roles { Role }
-
-// The day that's `offset` days after the one on which a scene starts.
-pub fn day(offset: Int) -> Date {
-  Date { year: 2027, month: 3, day: 1 }.plus_days(offset) else panic("that's a date")
-}
-
-pub fn weighed(whole: Int, broken: Int, minutes: Int = 480) -> Mark {
-  :weighed(Weights { whole, broken, minutes })
-}
-
-pub fn line_of(staff: TestClient, learner_id: Str, date: Date) -> Line {
-  lines = staff.send(Server.weighing.sheet(date)).lines
-  copy (lines.first_where(it => it.slot.learner_id == learner_id) else panic("not on the sheet"))
-}
-
-// Records or corrects a day, having looked at it first.
-pub fn put_down(staff: TestClient, learner_id: Str, date: Date, mark: Mark) {
-  staff.send(Server.weighing.record(Seen.of(line_of(staff, learner_id, date).slot), mark))
-}
-
-// Records the days that lead up to the scene's first, the last of them on the day before it.
-pub fn put_down_past(learner_id: Str, marks: [Mark]) {
-  trainer = as_trainer()
-  for i, mark in marks { put_down(trainer, learner_id, day(i - marks.size), mark) }
-}
-
-// The call that makes a day's first entry.
-pub fn first_entry(learner_id: Str, date: Date, mark: Mark) -> ExportCall<()> {
-  Server.weighing.record(Seen.of(Slot { learner_id, date }), mark)
-}
 
 test "a correction or a late record works out the later days again" with scenarios {
   play(() => {
@@ -184,11 +156,6 @@ test "a time is judged and limited by the full day of its own date" with scenari
 
 // ## Several people, and bad luck
 
-// How many entries the learner's day has.
-fn revisions(learner_id: Str, date: Date) -> Int {
-  line_of(as_trainer(), learner_id, date).slot.revision
-}
-
 test "of three weighers who record the same day at once, one succeeds" with scenarios {
   play(() => {
     set_ladder(three_rungs)
@@ -210,7 +177,7 @@ test "of two corrections that are sent at once, one is saved" with scenarios {
     set_ladder(three_rungs)
     trainer = as_trainer()
     _ = trainer.send(Server.people.add("Asha", "asha", :learner))
-    asha = people.id_of(trainer, "Asha")
+    asha = id_of(trainer, "Asha")
     trainer.send(first_entry(asha, day(0), :absent))
     seen = Seen.of(line_of(trainer, asha, day(0)).slot)
     simulate(only: [], () => {
@@ -264,13 +231,6 @@ test "the server refuses weights that the form wouldn't send" with scenarios {
 }
 
 // ## Through the page
-
-pub fn weigh_by_form(tab: BrowserTab, name: Str, whole: Str, broken: Str) {
-  tab.click("Weigh {name}")
-  tab.type("Whole grams", whole)
-  tab.type("Broken grams", broken)
-  tab.click("Save")
-}
 
 test "a weigher fills in the sheet, which shows how each day went" with scenarios, test_tabs {
   play(() => {
@@ -332,33 +292,13 @@ test "a phone shows both weights in full once they've been typed" with scenarios
     for width in [320, 360, 390] {
       tab.resize(width, 800)
       for (whole, broken) in [("1850", "1200"), ("100000", "18500")] {
-        tab.type("Whole grams", whole)
-        tab.type("Broken grams", broken)
+        type_weights(tab, whole, broken)
         tab.focus("Time worked")
         expect not tab.overflows_horizontally("Whole grams")
         expect not tab.overflows_horizontally("Broken grams")
       }
     }
   })
-}
-
-// Types the largest weight into each of the form's boxes for grams, in each way that it can be
-// written. Returns the widths of window at which any of it is hidden.
-pub fn widths_that_hide_grams(tab: BrowserTab, boxes: [Str]) -> List<Int> {
-  var found = Set<Int>()
-  for typed in ["100000", "100,000", "1,00,000"] {
-    for box in boxes { tab.type(box, typed) }
-    tab.press("tab")
-    for width in [320, 340, 360, 375, 390, 412, 430, 450, 470, 480, 600, 768, 1_280] {
-      tab.resize(width, 800)
-      if boxes.any(box => tab.overflows_horizontally(box))
-          or tab.overflows_horizontally(css("form:has([inputmode=numeric])")) {
-        found.add(width)
-      }
-    }
-  }
-
-  found.into_list().sorted()
 }
 
 test "the dialog shows any weight in full, at any width" with scenarios, test_tabs {
@@ -379,8 +319,7 @@ test "a weigher is told of a mistake before it's saved" with scenarios, test_tab
     tab = wen.open_tab("/weigh")
     weigh_by_form(tab, "Asha", "0", "0")
     expect tab.is_visible("That's 0 g in all. If they didn't work, mark them absent.")
-    tab.type("Whole grams", each("-5", "1.2", "100001"))
-    tab.type("Broken grams", "100")
+    type_weights(tab, each("-5", "1.2", "100001"), "100")
     tab.click("Save")
     expect tab.attribute("Whole grams", "aria-invalid") == "true"
 
@@ -392,13 +331,6 @@ test "a weigher is told of a mistake before it's saved" with scenarios, test_tab
     tab.click("Yes, save it")
     expect line_of(wen, asha, day(0)).slot.mark == weighed(9_000, 100)
   })
-}
-
-// Types a learner's weights, and returns what the dialog says they'll mean.
-fn preview(tab: BrowserTab, whole: Str, broken: Str) -> Text {
-  tab.type("Whole grams", whole)
-  tab.type("Broken grams", broken)
-  tab.texts(css(".preview")).join("")
 }
 
 test "the preview counts the learner's run, so it shows a move before it's saved"
@@ -565,8 +497,7 @@ test "a weigher who is overtaken sees the other's weights before replacing them"
     ((wen, _), (xi, _), (_, asha)) = (added("Wen", :weigher), added("Xi", :weigher), added("Asha"))
     tab = wen.open_tab("/weigh")
     tab.click("Weigh Asha")
-    tab.type("Whole grams", "900")
-    tab.type("Broken grams", "100")
+    type_weights(tab, "900", "100")
     put_down(xi, asha, day(0), weighed(500, 50))
     wait(each(0s, 5s))
     tab.click("Save")
@@ -591,8 +522,7 @@ test "a dialog that's opened from a stale sheet doesn't replace an unseen entry"
     tab.set_network(:offline)
     put_down(as_trainer(), asha, day(0), weighed(500, 50))
     tab.click("Weigh Asha")
-    tab.type("Whole grams", "900")
-    tab.type("Broken grams", "100")
+    type_weights(tab, "900", "100")
     if each(false, true) { move_clock(24h) }
     wait(each(1s, 40s))
     tab.set_network(:ok)
@@ -617,8 +547,7 @@ test "weights that are typed just before midnight are saved on their own day"
     ((wen, _), (_, asha)) = (added("Wen", :weigher), added("Asha"))
     tab = wen.open_tab("/weigh")
     tab.click("Weigh Asha")
-    tab.type("Whole grams", "900")
-    tab.type("Broken grams", "100")
+    type_weights(tab, "900", "100")
     wait(3m)
     tab.click("Save")
     expect revisions(asha, day(0)) == 1 and revisions(asha, day(1)) == 0
@@ -633,8 +562,7 @@ test "Back doesn't move the weights that are being typed to another day" with sc
     tab = wen.open_tab("/weigh?date={day(-1)}")
     tab.click("Weigh")
     tab.click("Weigh Asha")
-    tab.type("Whole grams", "900")
-    tab.type("Broken grams", "100")
+    type_weights(tab, "900", "100")
     tab.back()
     wait(1s)
     tab.click("Save")
@@ -829,7 +757,7 @@ test "the sheet's time outlasts a reload, so a good short day still counts"
     tab.click("Weigh Asha")
     expect tab.value("Time worked") == "300"
     expect tab.is_visible("Rung 1: 625 g in 5 h, at least 80% whole")
-    _ = preview(tab, "650", "50")
+    type_weights(tab, "650", "50")
     tab.click("Save")
     expect tab.texts(css("tbody .badge")) == ["Met both", "Up to rung 2"]
   })
