@@ -3,21 +3,20 @@ import server/scenarios { becomes_true, move_clock }
 import ../share/marks { Mark }
 import ./helpers {
   added, as_trainer, day, good_day, heights, play, put_down, put_down_past, set_ladder, signed_in,
-  styles, three_rungs, weighed,
+  styles, three_rungs, usual_workshop, weighed, Workshop,
 }
 import ./people
 import ./progress
 
 test "a learner is sent nothing about everyone else, unless they become a weigher" with scenarios {
   play(() => {
-    set_ladder(three_rungs)
-    (trainer, (asha, id)) = (as_trainer(), added("Asha"))
-    put_down(trainer, id, day(0), weighed(700, 300))
+    Workshop { trainer, asha, asha_id, .. } = usual_workshop()
+    put_down(trainer, asha_id, day(0), weighed(700, 300))
     put_down(trainer, added("Bindu").1, day(0), weighed(600, 400))
     expect asha.send(Server.progress.mine()).others.is_empty()
-    expect asha.send(Server.progress.of(id)).others.is_empty()
+    expect asha.send(Server.progress.of(asha_id)).others.is_empty()
 
-    trainer.send(Server.people.set_role(id, :weigher))
+    trainer.send(Server.people.set_role(asha_id, :weigher))
     expect signed_in("asha").send(Server.progress.mine()).others
       == [Others { date: day(0), whole: 600, broken: 400 }]
   })
@@ -144,12 +143,12 @@ test "short days count, and so do people who have left or changed role" with sce
 
 test "the scale grows to fit a bad batch, which excuses nothing" with scenarios, test_tabs {
   play(() => {
-    set_ladder(three_rungs)
-    (asha, bindu) = (added("Asha").1, added("Bindu").1)
-    put_down_past(asha, List.filled(3, good_day()) + List.filled(2, weighed(1_100, 400)))
+    past = List.filled(3, good_day()) + List.filled(2, weighed(1_100, 400))
+    asha_id = usual_workshop(past: past).asha_id
+    bindu = added("Bindu").1
     put_down_past(bindu, List.filled(2, weighed(300, 700)))
 
-    tab = as_trainer().open_tab("/learners/{asha}")
+    tab = as_trainer().open_tab("/learners/{asha_id}")
     expect figures(tab) == ["", "", "", "30% whole.", "30% whole."] and scale(tab) == "80%"
     expect [4, 5].map(i => tab.attribute(css(".day:nth-of-type({i}) .others"), "style") else "")
       == heights("bottom", ["87.5", "87.5"])  // 70%
@@ -161,12 +160,10 @@ test "the scale grows to fit a bad batch, which excuses nothing" with scenarios,
 
 test "the legend and the scale go by the days on show" with scenarios, test_tabs {
   play(() => {
-    set_ladder(three_rungs)
-    (trainer, asha) = (as_trainer(), added("Asha").1)
-    put_down_past(asha, List.filled(15, good_day()))
+    Workshop { trainer, asha_id, .. } = usual_workshop(past: List.filled(15, good_day()))
     put_down(trainer, added("Bindu").1, day(-15), weighed(0, 500))
 
-    tab = trainer.open_tab("/learners/{asha}")
+    tab = trainer.open_tab("/learners/{asha_id}")
     expect not has_legend(tab) and scale(tab) == "20%" and tab.count(css(".others")) == 0
     tab.click("All")
     expect has_legend(tab) and scale(tab) == "100%" and figures(tab)[0] == "0% whole."

@@ -21,6 +21,17 @@ pub fn play(scene: fn()) {
   scenarios.run(main.main, settings: settings, scene)
 }
 
+// The people of the usual workshop, each signed in. Wen is a weigher, and Asha is a learner.
+pub data Workshop { trainer: TestClient, wen: TestClient, asha: TestClient, asha_id: Text }
+
+// Sets the ladder and adds Wen and Asha, as most scenes begin. `past` is her days up to yesterday.
+pub fn usual_workshop(past: [Mark] = [], ladder: Ladder = three_rungs) -> Workshop {
+  set_ladder(ladder)
+  ((wen, _), (asha, asha_id)) = (added("Wen", :weigher), added("Asha"))
+  put_down_past(asha_id, past)
+  Workshop { trainer: as_trainer(), wen, asha, asha_id }
+}
+
 // ## People
 
 pub fn as_trainer() -> TestClient { signed_in("trainer@example.com") }

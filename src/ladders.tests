@@ -1,8 +1,8 @@
 import test_tabs { css }
 import server/scenarios { anonymous, move_clock, wait }
 import ./helpers {
-  added, as_trainer, day, line_of, play, put_down, put_down_past, set_ladder, three_rungs, weighed,
-  widths_that_hide_grams,
+  added, as_trainer, day, line_of, play, put_down, set_ladder, three_rungs, usual_workshop, weighed,
+  widths_that_hide_grams, Workshop,
 }
 import ./roles { Role }
 import ./spreadsheet
@@ -101,9 +101,8 @@ test "a mistake in the ladder can be mended at once, until someone is weighed" w
 
 test "a later change starts tomorrow, and leaves earlier days alone" with scenarios, test_tabs {
   play(() => {
-    set_ladder(three_rungs)
-    (trainer, (_, asha), good_day) = (as_trainer(), added("Asha"), weighed(850, 150))
-    put_down_past(asha, [good_day, good_day])
+    good = weighed(850, 150)
+    Workshop { trainer, asha_id, .. } = usual_workshop(past: [good, good])
 
     tab = trainer.open_tab("/ladder")
     tab.click("Change the ladder")
@@ -115,10 +114,10 @@ test "a later change starts tomorrow, and leaves earlier days alone" with scenar
 
     // This is recorded a day late, and is still judged by the old ladder.
     wait(24h)
-    put_down(trainer, asha, day(0), good_day)
-    put_down(trainer, asha, day(1), weighed(1_700, 300))
-    expect line_of(trainer, asha, day(1)).start.rung == 2
-    expect line_of(trainer, asha, day(2)).start.broken_run == 1
+    put_down(trainer, asha_id, day(0), good)
+    put_down(trainer, asha_id, day(1), weighed(1_700, 300))
+    expect line_of(trainer, asha_id, day(1)).start.rung == 2
+    expect line_of(trainer, asha_id, day(2)).start.broken_run == 1
     expect trainer.open_tab("/ladder").texts(css(".card > .row")) == ["Today At least 90% whole"]
   })
 }
@@ -126,12 +125,12 @@ test "a later change starts tomorrow, and leaves earlier days alone" with scenar
 test "an earlier day's sheet, log and spreadsheet keep that day's ladder"
     with scenarios, test_tabs {
   play(() => {
-    set_ladder(three_rungs)
-    (trainer, (asha, id), same_weights) = (as_trainer(), added("Asha"), weighed(850, 150))
-    put_down(trainer, id, day(0), same_weights)
+    Workshop { trainer, asha, asha_id, .. } = usual_workshop()
+    same_weights = weighed(850, 150)
+    put_down(trainer, asha_id, day(0), same_weights)
     set_ladder(Ladder { targets: [1_200, 1_600], whole_percent: 90 })
     wait(24h)
-    put_down(trainer, id, day(1), same_weights)
+    put_down(trainer, asha_id, day(1), same_weights)
 
     tab = trainer.open_tab("/weigh")
     expect tab.texts(css("tbody tr"))
@@ -155,9 +154,7 @@ test "an earlier day's sheet, log and spreadsheet keep that day's ladder"
 
 test "a second change on one day starts from the first, and replaces it" with scenarios, test_tabs {
   play(() => {
-    set_ladder(three_rungs)
-    (trainer, (_, asha)) = (as_trainer(), added("Asha"))
-    put_down_past(asha, List.filled(6, weighed(2_000, 0)))
+    trainer = usual_workshop(past: List.filled(6, weighed(2_000, 0))).trainer
     set_ladder(Ladder { targets: [1_100, 1_600], whole_percent: 90 })
 
     tab = trainer.open_tab("/ladder")
@@ -177,9 +174,8 @@ test "a second change on one day starts from the first, and replaces it" with sc
 
 test "a recorded day keeps its ladder, even if the server's clock is set back" with scenarios {
   play(() => {
-    set_ladder(three_rungs)
-    (trainer, (_, asha)) = (as_trainer(), added("Asha"))
-    for offset in -2..=0 { put_down(trainer, asha, day(offset), weighed(900, 100)) }
+    Workshop { trainer, asha_id, .. } = usual_workshop()
+    for offset in -2..=0 { put_down(trainer, asha_id, day(offset), weighed(900, 100)) }
     move_clock(-24h)
     stricter = Ladder { ..three_rungs, whole_percent: 95 }
     reply = trainer.post_call(Server.ladders.set(Edit.of(some(three_rungs), some(stricter))))
@@ -190,14 +186,14 @@ test "a recorded day keeps its ladder, even if the server's clock is set back" w
 
     move_clock(24h)
     set_ladder(stricter)
-    expect line_of(trainer, asha, day(1)).start.rung == 2
+    expect line_of(trainer, asha_id, day(1)).start.rung == 2
   })
 }
 
 test "the latest change stands, even if an earlier one was made by a fast clock" with scenarios {
   play(() => {
-    set_ladder(three_rungs)
-    put_down(as_trainer(), added("Asha").1, day(0), :absent)
+    Workshop { trainer, asha_id, .. } = usual_workshop()
+    put_down(trainer, asha_id, day(0), :absent)
     move_clock(240h)
     set_ladder(Ladder { targets: [5_000], whole_percent: 95 })
     move_clock(-240h)

@@ -3,7 +3,7 @@ import server/scenarios
 import ../share/marks { Mark }
 import ./helpers {
   added, as_trainer, broken_day, day, good_day, play, put_down, put_down_past, set_ladder,
-  three_rungs, weighed,
+  three_rungs, usual_workshop, weighed, Workshop,
 }
 import ./people
 
@@ -17,12 +17,11 @@ test "a new trainer is shown what's left to set up" with scenarios, test_tabs {
 
 test "the overview adds up the last seven days of those in training" with scenarios, test_tabs {
   play(() => {
-    set_ladder(three_rungs)
-    (trainer, asha, bo, cy, di) =
-      (as_trainer(), added("Asha").1, added("Bo").1, added("Cy").1, added("Di").1)
+    Workshop { trainer, asha_id, .. } = usual_workshop()
+    (bo, cy, di) = (added("Bo").1, added("Cy").1, added("Di").1)
 
     // Asha's first day is just outside the week, and today's raises her from tomorrow.
-    for offset in [-7, -6, 0] { put_down(trainer, asha, day(offset), good_day()) }
+    for offset in [-7, -6, 0] { put_down(trainer, asha_id, day(offset), good_day()) }
     put_down_past(bo, [good_day(), good_day(), good_day(), weighed(300, 200)])
     put_down(trainer, cy, day(0), :absent)
     for mark in [good_day(), :blank] { put_down(trainer, bo, day(0), mark) }
@@ -62,16 +61,14 @@ test "the overview says who is worth a word, and why" with scenarios, test_tabs 
 
 test "a note about breakage speaks of the last day that counted" with scenarios, test_tabs {
   play(() => {
-    set_ladder(three_rungs)
-    put_down_past(added("Asha").1, [weighed(700, 300), weighed(200, 0, minutes: 60)])
-    expect as_trainer().open_tab("/").texts(css("ul.list li > div"))
+    trainer = usual_workshop(past: [weighed(700, 300), weighed(200, 0, minutes: 60)]).trainer
+    expect trainer.open_tab("/").texts(css("ul.list li > div"))
       == ["Asha Too many broke on their last day that counted."]
   })
 }
 
 test "a note passes over days that are too short to count" with scenarios {
   play(() => {
-    set_ladder(three_rungs)
     (good, broken, slow, short) =
       (good_day(), broken_day(), weighed(500, 0), weighed(9, 0, minutes: 60))
     cases: List<(List<Mark>, Note?)> = [
@@ -84,21 +81,20 @@ test "a note passes over days that are too short to count" with scenarios {
     ]
 
     (marks, expected) = cases[each(0..6)]
-    put_down_past(added("Asha").1, marks)
-    expect as_trainer().send(Server.overview.everyone()).learners[0].note == expected
+    trainer = usual_workshop(past: marks).trainer
+    expect trainer.send(Server.overview.everyone()).learners[0].note == expected
   })
 }
 
 test "a note goes by the latest weighed days, including today" with scenarios {
   play(() => {
-    set_ladder(three_rungs)
-    (trainer, (_, asha), slow) = (as_trainer(), added("Asha"), weighed(500, 0))
-    put_down_past(asha, [slow, good_day(), slow, slow, slow, slow])
+    (good, slow) = (good_day(), weighed(500, 0))
+    Workshop { trainer, asha_id, .. } = usual_workshop(past: [slow, good, slow, slow, slow, slow])
     before = trainer.send(Server.overview.everyone()).learners[0]
     expect before.note is none
     expect before.recent.map(it => it.date) == [day(-5), day(-4), day(-3), day(-2), day(-1)]
 
-    put_down(trainer, asha, day(0), slow)
+    put_down(trainer, asha_id, day(0), slow)
     expect trainer.send(Server.overview.everyone()).learners[0].note == :stuck
   })
 }
@@ -113,9 +109,7 @@ test "a learner isn't offered the overview, and is refused it" with scenarios, t
 
 test "the note about the top rung goes once there's a rung above it" with scenarios, test_tabs {
   play(() => {
-    set_ladder(three_rungs)
-    (trainer, (asha, id)) = (as_trainer(), added("Asha"))
-    put_down_past(id, List.filled(9, weighed(2_000, 0)))
+    Workshop { trainer, asha, .. } = usual_workshop(past: List.filled(9, weighed(2_000, 0)))
     set_ladder(Ladder { targets: [1_000, 1_500, 2_000, 2_500], whole_percent: 80 })
     expect trainer.open_tab("/").texts(css("ul.list li > div"))
       == ["Asha Has three good days in a row on the top rung."]

@@ -2,19 +2,11 @@ import test_tabs { BrowserTab, css }
 import server/scenarios { becomes_true, wait }
 import ../share/ladder { Target }
 import ./helpers {
-  added, as_trainer, broken_day, day, good_day, heights, id_of, line_of, play, put_down,
-  put_down_past, set_ladder, styles, three_rungs, weighed,
+  added, as_trainer, broken_day, day, good_day, heights, line_of, play, put_down, put_down_past,
+  set_ladder, styles, three_rungs, usual_workshop, weighed, Workshop,
 }
 import ./overview
 import ./spreadsheet
-
-// Opens the page of a new learner who has these days behind her.
-fn after_days(marks: [Mark]) -> BrowserTab {
-  set_ladder(three_rungs)
-  (asha, id) = added("Asha")
-  put_down_past(id, marks)
-  asha.open_tab("/")
-}
 
 fn target_shown(tab: BrowserTab) -> Text { tab.texts(css(".figure, .care")).join(" ") }
 
@@ -47,7 +39,7 @@ test "a learner sees today's target, and how near the next one is" with scenario
     ]
 
     (marks, target, good_run, advice) = cases[each(0..7)]
-    tab = after_days(marks)
+    tab = usual_workshop(past: marks).asha.open_tab("/")
     expect target_shown(tab) == "{target} with at least 80% whole"
     expect tab.texts(css(".rungs [aria-current] b")) == [target]
     expect tab.count(css(".run .kernel:not(.hollow)")) == good_run
@@ -58,9 +50,9 @@ test "a learner sees today's target, and how near the next one is" with scenario
 test "a weighing shows at once, and the target moves at midnight" with scenarios, test_tabs {
   play(() => {
     wait(14h + 55m)
-    tab = after_days([good_day(), good_day()])
-    trainer = as_trainer()
-    put_down(trainer, id_of(trainer, "Asha"), day(0), weighed(1_001, 99))
+    Workshop { trainer, asha, asha_id, .. } = usual_workshop(past: [good_day(), good_day()])
+    tab = asha.open_tab("/")
+    put_down(trainer, asha_id, day(0), weighed(1_001, 99))
     expect becomes_true(3s, () => tab.is_visible("Up to rung 2"))
     expect target_shown(tab) == "1,000 g with at least 80% whole"
     expect tab.texts(css(".result p"))
@@ -82,10 +74,9 @@ const goes_no_higher = "Tomorrow's ladder goes no higher. Keep those kernels who
 test "on the evening that the top rung is earned, the card says that it's reached tomorrow"
     with scenarios, test_tabs {
   play(() => {
-    set_ladder(three_rungs)
-    (trainer, (_, asha)) = (as_trainer(), added("Asha"))
-    for offset in -5..=0 { put_down(trainer, asha, day(offset), weighed(2_000, 0)) }
-    tab = trainer.open_tab("/learners/{asha}")
+    Workshop { trainer, asha_id, .. } = usual_workshop()
+    for offset in -5..=0 { put_down(trainer, asha_id, day(offset), weighed(2_000, 0)) }
+    tab = trainer.open_tab("/learners/{asha_id}")
     expect tab.is_visible("Rung 2 of 3") and tab.texts(css(".run p")) == [reaches_the_top]
     expect tab.count(css(".speed .day")) == 6 and not tab.screen().contains("Everyone else")
 
@@ -93,7 +84,7 @@ test "on the evening that the top rung is earned, the card says that it's reache
     expect becomes_true(3s, () => tab.is_visible("Rung 3 of 3"))
     expect tab.texts(css(".run p")) == [is_on_the_top]
 
-    put_down(trainer, asha, day(1), weighed(2_000, 0))
+    put_down(trainer, asha_id, day(1), weighed(2_000, 0))
     expect becomes_true(3s, () => tab.texts(css(".result .badge")) == ["Met both"])
     expect tab.texts(css(".run p")) == [is_on_the_top]
   })
@@ -108,9 +99,11 @@ test "the top that's reached tomorrow is that of tomorrow's ladder" with scenari
     ]
 
     (good_days, targets, advice) = cases[each(0..3)]
-    (tab, trainer) = (after_days(List.filled(good_days, good_day())), as_trainer())
+    past = List.filled(good_days, good_day())
+    Workshop { trainer, asha, asha_id, .. } = usual_workshop(past: past)
+    tab = asha.open_tab("/")
     set_ladder(Ladder { targets, whole_percent: 80 })
-    put_down(trainer, id_of(trainer, "Asha"), day(0), good_day())
+    put_down(trainer, asha_id, day(0), good_day())
     tab.reload()
     expect tab.texts(css(".run p")) == [advice]
   })
@@ -119,9 +112,9 @@ test "the top that's reached tomorrow is that of tomorrow's ladder" with scenari
 test "a card announces no rise to a rung that's gone tomorrow, though the day keeps it"
     with scenarios, test_tabs {
   play(() => {
-    set_ladder(three_rungs)
-    (trainer, (asha, asha_id), (bindu, bindu_id)) = (as_trainer(), added("Asha"), added("Bindu"))
-    put_down_past(asha_id, List.filled(3, weighed(2_000, 0)))
+    past = List.filled(3, weighed(2_000, 0))
+    Workshop { trainer, asha, asha_id, .. } = usual_workshop(past: past)
+    (bindu, bindu_id) = added("Bindu")
     put_down_past(bindu_id, List.filled(5, weighed(2_000, 0)))
     set_ladder(Ladder { targets: [1_000, 1_500], whole_percent: 80 })
     for id in [asha_id, bindu_id] { put_down(trainer, id, day(0), weighed(2_000, 0)) }
@@ -147,9 +140,8 @@ test "a card announces no rise to a rung that's gone tomorrow, though the day ke
 
 test "a card names the rung if a move's weight would go the other way" with scenarios, test_tabs {
   play(() => {
-    set_ladder(three_rungs)
-    ((asha, asha_id), (bindu, bindu_id)) = (added("Asha"), added("Bindu"))
-    put_down_past(asha_id, List.filled(3, weighed(2_000, 0)) + [weighed(1_000, 500)])
+    asha = usual_workshop(past: List.filled(3, weighed(2_000, 0)) + [weighed(1_000, 500)]).asha
+    (bindu, bindu_id) = added("Bindu")
     put_down_past(bindu_id, List.filled(4, weighed(2_000, 0)))
     cases: List<(List<Target>, Text, Text)> = [
       ([2_000, 2_500, 3_000], "moves you down to rung 1.", "3,000 g."),
@@ -167,9 +159,10 @@ test "a card names the rung if a move's weight would go the other way" with scen
 test "a day that's too short is shown and totaled, and leaves the run as it was"
     with scenarios, test_tabs {
   play(() => {
-    (tab, trainer) = (after_days([weighed(850, 150), weighed(850, 150)]), as_trainer())
-    asha = id_of(trainer, "Asha")
-    put_down(trainer, asha, day(0), weighed(900, 100, minutes: 225))
+    past = [weighed(850, 150), weighed(850, 150)]
+    Workshop { trainer, asha, asha_id, .. } = usual_workshop(past: past)
+    tab = asha.open_tab("/")
+    put_down(trainer, asha_id, day(0), weighed(900, 100, minutes: 225))
     expect becomes_true(3s, () => tab.texts(css(".result .badge")) == ["Too short to count"])
     expect target_shown(tab) == "1,000 g with at least 80% whole"
     expect tab.texts(css(".result p")) == [
@@ -182,7 +175,7 @@ test "a day that's too short is shown and totaled, and leaves the run as it was"
       == "Mon, Mar 1, 2027 3 h 45 min 469 g 900 g 100 g 90% Too short to count Trainer"
 
     scenarios.move_clock(24h)
-    put_down(trainer, asha, day(1), weighed(850, 150))
+    put_down(trainer, asha_id, day(1), weighed(850, 150))
     expect becomes_true(3s, () => tab.texts(css(".result .badge")) == ["Met both", "Up to rung 2"])
     everyone = trainer.open_tab("/learners")
     expect everyone.texts(css("tbody tr")) == ["A Asha 1 1,000 g 4,000 g 86.2%"]
@@ -193,15 +186,14 @@ test "a day that's too short is shown and totaled, and leaves the run as it was"
 test "a day that's too short doesn't clear a warning, and breakage counts however short the day"
     with scenarios, test_tabs {
   play(() => {
-    tab = after_days(
-      List.filled(3, good_day()) + [weighed(1_100, 400), weighed(200, 0, minutes: 60)]
-    )
-    trainer = as_trainer()
+    past = List.filled(3, good_day()) + [weighed(1_100, 400), weighed(200, 0, minutes: 60)]
+    Workshop { trainer, asha, asha_id, .. } = usual_workshop(past: past)
+    tab = asha.open_tab("/")
     expect tab.texts(css(".run p"))
       == ["Go gently. One more day with too many broken eases the target to 1,000 g."]
     expect trainer.send(Server.overview.everyone()).learners[0].note == :breaking
 
-    put_down(trainer, id_of(trainer, "Asha"), day(0), weighed(30, 10, minutes: 15))
+    put_down(trainer, asha_id, day(0), weighed(30, 10, minutes: 15))
     expect becomes_true(
       3s,
       () => tab.texts(css(".result .badge")) == ["Too many broken", "Down to rung 1"],
@@ -212,20 +204,18 @@ test "a day that's too short doesn't clear a warning, and breakage counts howeve
 
 test "a learner sees that today is marked absent, until that's cleared" with scenarios, test_tabs {
   play(() => {
-    (tab, trainer) = (after_days([]), as_trainer())
-    asha = id_of(trainer, "Asha")
-    put_down(trainer, asha, day(0), :absent)
+    Workshop { trainer, asha, asha_id, .. } = usual_workshop()
+    tab = asha.open_tab("/")
+    put_down(trainer, asha_id, day(0), :absent)
     expect becomes_true(3s, () => tab.texts(css(".result .badge")) == ["Absent"])
-    put_down(trainer, asha, day(0), :blank)
+    put_down(trainer, asha_id, day(0), :blank)
     expect becomes_true(3s, () => tab.count(css(".result")) == 0)
   })
 }
 
 test "a learner whose rung is taken off the ladder is on its top from tomorrow" with scenarios {
   play(() => {
-    set_ladder(three_rungs)
-    (asha, id) = added("Asha")
-    put_down_past(id, List.filled(6, good_day()))
+    asha = usual_workshop(past: List.filled(6, good_day())).asha
     set_ladder(Ladder { targets: [1_000, 1_200], whole_percent: 80 })
     mine = asha.send(Server.progress.mine())
     expect mine.today?.standing.rung == 3 and mine.tomorrow?.standing.rung == 2
@@ -237,13 +227,14 @@ test "a learner whose rung is taken off the ladder is on its top from tomorrow" 
 test "on the day that the ladder is changed, a learner is shown each day's own targets"
     with scenarios, test_tabs {
   play(() => {
-    (tab, trainer) = (after_days([good_day()]), as_trainer())
+    Workshop { trainer, asha, asha_id, .. } = usual_workshop(past: [good_day()])
+    tab = asha.open_tab("/")
     set_ladder(Ladder { targets: [1_200, 1_700], whole_percent: 90 })
     tab.reload()
     expect target_shown(tab) == "1,000 g with at least 80% whole"
     expect tab.texts(css(".run p")) == ["2 more good days to move up to 1,700 g."]
 
-    put_down(trainer, id_of(trainer, "Asha"), day(0), weighed(850, 150))
+    put_down(trainer, asha_id, day(0), weighed(850, 150))
     expect becomes_true(3s, () => tab.is_visible("Tomorrow's target: 1,200 g, 90% whole"))
     expect target_shown(tab) == "1,000 g with at least 80% whole"
     expect tab.texts(css(".run p")) == ["1 more good day to move up to 1,700 g."]
@@ -274,11 +265,10 @@ fn weight_at(place: Place) -> Int { place.ladder.targets[place.standing.rung - 1
 
 // Reads a learner's card, and then does the work that it speaks of, to see what really happens.
 fn check_card(past: [Mark], tomorrows_targets: [Target], todays_mark: Mark) {
-  set_ladder(three_rungs)
-  ((asha, id), is_recorded) = (added("Asha"), todays_mark is not :blank)
-  put_down_past(id, past)
+  Workshop { asha, asha_id, .. } = usual_workshop(past: past)
+  is_recorded = todays_mark is not :blank
   set_ladder(Ladder { targets: tomorrows_targets, whole_percent: 80 })
-  put_down(as_trainer(), id, day(0), todays_mark)
+  put_down(as_trainer(), asha_id, day(0), todays_mark)
   tab = asha.open_tab("/")
   advice = tab.texts(css(".run p")).join("")
   announced = tab.texts(css(".target .badge + .badge")).join("")
@@ -301,7 +291,7 @@ fn check_card(past: [Mark], tomorrows_targets: [Target], todays_mark: Mark) {
   is_on_top = today.standing.rung == today.ladder.targets.size
   if is_recorded { scenarios.move_clock(24h) }
   work = if is_at_risk { broken_day() } else { weighed(5_000, 0) }
-  match work_until_moved(id, if is_recorded { 1 } else { 0 }, work) {
+  match work_until_moved(asha_id, if is_recorded { 1 } else { 0 }, work) {
     _ if is_on_top and not is_recorded and not is_at_risk => expect advice == is_on_the_top
     some((days, place)) => {
       gain = weight_at(place) - weight_at(today)
@@ -352,9 +342,10 @@ test "what a learner is told once today is recorded comes true too" with scenari
 test "a fall to a rung that's gone tomorrow is announced as far as it will go"
     with scenarios, test_tabs {
   play(() => {
-    (tab, trainer) = (after_days(past_days(6, true)), as_trainer())
+    Workshop { trainer, asha, asha_id, .. } = usual_workshop(past: past_days(6, true))
+    tab = asha.open_tab("/")
     set_ladder(Ladder { targets: [2_000], whole_percent: 80 })
-    put_down(trainer, id_of(trainer, "Asha"), day(0), broken_day())
+    put_down(trainer, asha_id, day(0), broken_day())
     tab.reload()
     expect tab.texts(css(".target .badge")) == ["Too many broken", "Down to rung 1"]
     expect tab.texts(css("tbody tr:first-child .badge")) == ["Too many broken", "Down to rung 2"]
@@ -364,9 +355,8 @@ test "a fall to a rung that's gone tomorrow is announced as far as it will go"
 test "after a run on the top rung, one more good day reaches a rung that's added"
     with scenarios, test_tabs {
   play(() => {
-    set_ladder(Ladder { targets: [1_000], whole_percent: 80 })
-    (asha, id) = added("Asha")
-    put_down_past(id, List.filled(4, good_day()))
+    one_rung = Ladder { targets: [1_000], whole_percent: 80 }
+    asha = usual_workshop(past: List.filled(4, good_day()), ladder: one_rung).asha
     set_ladder(three_rungs)
     wait(24h)
     expect asha.open_tab("/").texts(css(".run p")) == ["1 more good day to move up to 1,500 g."]
@@ -385,9 +375,10 @@ test "a learner can't open another's page, though a weigher can" with scenarios,
 
 test "the chart draws each weighed day against that day's targets" with scenarios, test_tabs {
   play(() => {
-    tab = after_days([
+    past: List<Mark> = [
       weighed(900, 100), weighed(1_000, 0), :absent, weighed(1_200, 300), weighed(450, 150),
-    ])
+    ]
+    tab = usual_workshop(past: past).asha.open_tab("/")
     expect tab.texts(css(".axis span")) == ["2,000 g", "1,000 g", "0", "40%", "20%", "0"]
     expect tab.texts(css(".dates span")) == ["Feb 24", "Feb 25", "Feb 27", "Feb 28"]
     expect styles(tab, "speed", "whole") == heights("height", ["45", "50", "60", "22.5"])
@@ -407,13 +398,14 @@ test "the chart marks short days up to their rung, and draws their own targets"
     with scenarios, test_tabs {
   play(() => {
     full = weighed(850, 150)
-    tab = after_days([
+    past: List<Mark> = [
       full,
       full,
       weighed(900, 100, minutes: 225),
       full,
       weighed(700, 50, minutes: 240),
-    ])
+    ]
+    tab = usual_workshop(past: past).asha.open_tab("/")
     expect tab.texts(css(".legend .short")) == ["Short day"]
     expect [1, 2, 3, 4, 5].map(i => tab.count(css(".speed .day:nth-of-type({i}) .short")))
       == [0, 0, 1, 0, 1]
@@ -431,12 +423,11 @@ test "the chart marks short days up to their rung, and draws their own targets"
 test "the chart marks each move, and follows a change to the whole share"
     with scenarios, test_tabs {
   play(() => {
-    set_ladder(three_rungs)
-    (asha, id) = added("Asha")
-    put_down_past(id, [good_day(), good_day(), good_day(), broken_day()])
+    past = [good_day(), good_day(), good_day(), broken_day()]
+    Workshop { asha, asha_id, .. } = usual_workshop(past: past)
     set_ladder(Ladder { ..three_rungs, whole_percent: 90 })
     wait(24h)
-    put_down(as_trainer(), id, day(1), weighed(1_700, 300))
+    put_down(as_trainer(), asha_id, day(1), weighed(1_700, 300))
 
     tab = asha.open_tab("/")
     expect styles(tab, "breakage", "limit") == heights("bottom", ["50", "50", "50", "50", "25"])
@@ -449,7 +440,7 @@ test "the chart marks each move, and follows a change to the whole share"
 
 test "the chart starts with the latest 14 days, and can show them all" with scenarios, test_tabs {
   play(() => {
-    tab = after_days(List.filled(31, good_day()))
+    tab = usual_workshop(past: List.filled(31, good_day())).asha.open_tab("/")
     expect tab.count(css(".speed .day")) == 14
     expect tab.texts(css(".dates span")) == ["Feb 16", "Feb 20", "Feb 24", "Feb 28"]
     tab.click("30 days")
@@ -461,8 +452,10 @@ test "the chart starts with the latest 14 days, and can show them all" with scen
 
 test "a learner reads each day, and what a correction replaced" with scenarios, test_tabs {
   play(() => {
-    tab = after_days([weighed(700, 300), :absent, weighed(90, 100)])
-    put_down(added("Wen", :weigher).0, id_of(as_trainer(), "Asha"), day(-1), weighed(900, 100))
+    past = [weighed(700, 300), :absent, weighed(90, 100)]
+    Workshop { wen, asha, asha_id, .. } = usual_workshop(past: past)
+    tab = asha.open_tab("/")
+    put_down(wen, asha_id, day(-1), weighed(900, 100))
     expect becomes_true(3s, () => tab.is_visible("Corrected"))
     expect tab.texts(css("tbody tr")) == [
       "Sun, Feb 28, 2027 8 h 1,000 g 900 g 100 g 90% Met both Wen Corrected",
@@ -481,10 +474,9 @@ test "a learner reads each day, and what a correction replaced" with scenarios, 
 
 test "each of a day's entries keeps the time that it was made" with scenarios {
   play(() => {
-    set_ladder(three_rungs)
-    (trainer, (asha, id)) = (as_trainer(), added("Asha"))
+    Workshop { trainer, asha, asha_id, .. } = usual_workshop()
     for mark in [good_day(), :blank, :absent] {
-      put_down(trainer, id, day(0), mark)
+      put_down(trainer, asha_id, day(0), mark)
       scenarios.move_clock(2h)
     }
 
@@ -497,14 +489,13 @@ test "each of a day's entries keeps the time that it was made" with scenarios {
 test "a trainer goes from a day in the log to that day's sheet, however old it is"
     with scenarios, test_tabs {
   play(() => {
-    set_ladder(three_rungs)
-    (trainer, (_, id)) = (as_trainer(), added("Asha"))
-    put_down(trainer, id, day(-9), good_day())
-    tab = trainer.open_tab("/learners/{id}")
+    Workshop { trainer, asha_id, .. } = usual_workshop()
+    put_down(trainer, asha_id, day(-9), good_day())
+    tab = trainer.open_tab("/learners/{asha_id}")
     tab.click("Sat, Feb 20, 2027")
     tab.click("Change Asha")
     tab.click("Mark absent")
-    expect line_of(trainer, id, day(-9)).slot.mark is :absent
+    expect line_of(trainer, asha_id, day(-9)).slot.mark is :absent
 
     tab.type("Day", "{day(1)}")
     expect tab.is_visible("That day hasn't come yet.") and not tab.is_visible("Weigh Asha")

@@ -2,8 +2,8 @@ import test_tabs
 import server/scenarios
 import ../share/ladder { Ladder }
 import ./helpers {
-  added, as_trainer, day, good_day, id_of, play, put_down, put_down_past, set_ladder, three_rungs,
-  weighed,
+  added, as_trainer, day, good_day, id_of, play, put_down, set_ladder, three_rungs, usual_workshop,
+  weighed, Workshop,
 }
 import ./people
 import ./progress
@@ -12,12 +12,11 @@ import ./overview
 test "the spreadsheet has each day as it stands, even after a learner leaves"
     with scenarios, test_tabs {
   play(() => {
-    set_ladder(three_rungs)
-    (trainer, (_, asha)) = (as_trainer(), added("Asha"))
-    put_down_past(asha, [good_day(), :absent, good_day(), weighed(1, 1), weighed(1, 1)])
-    put_down(trainer, asha, day(-2), :blank)
-    put_down(trainer, asha, day(-1), weighed(950, 50))
-    trainer.send(Server.people.set_left(asha, true))
+    past = [good_day(), :absent, good_day(), weighed(1, 1), weighed(1, 1)]
+    Workshop { trainer, asha_id, .. } = usual_workshop(past: past)
+    put_down(trainer, asha_id, day(-2), :blank)
+    put_down(trainer, asha_id, day(-1), weighed(950, 50))
+    trainer.send(Server.people.set_left(asha_id, true))
 
     tab = trainer.open_tab("/learners")
     tab.click("Download the log")
@@ -34,10 +33,8 @@ test "the spreadsheet has each day as it stands, even after a learner leaves"
 
 test "a weighed day isn't listed as absent after the server's clock is set back" with scenarios {
   play(() => {
-    set_ladder(three_rungs)
-    (trainer, (asha, id)) = (as_trainer(), added("Asha"))
-    put_down_past(id, [good_day(), good_day()])
-    put_down(trainer, id, day(0), good_day())
+    Workshop { trainer, asha, asha_id, .. } = usual_workshop(past: [good_day(), good_day()])
+    put_down(trainer, asha_id, day(0), good_day())
     scenarios.move_clock(-24h)
     expect trainer.send(Server.spreadsheet.all_days()).lines().last()
       == "Asha,2027-03-01,Met both,1800,200,1,1000,80,2,Trainer,480,480"
@@ -51,12 +48,10 @@ test "a weighed day isn't listed as absent after the server's clock is set back"
 
 test "a day that's too short has its own target, and stays on its rung" with scenarios {
   play(() => {
-    set_ladder(three_rungs)
-    (trainer, (_, asha)) = (as_trainer(), added("Asha"))
-    put_down_past(asha, List.filled(6, good_day()))
+    Workshop { trainer, asha_id, .. } = usual_workshop(past: List.filled(6, good_day()))
     set_ladder(Ladder { targets: [1_000, 1_200], whole_percent: 80, full_day: 360 })
     scenarios.move_clock(24h)
-    put_down(trainer, asha, day(1), weighed(450, 50, minutes: 60))
+    put_down(trainer, asha_id, day(1), weighed(450, 50, minutes: 60))
     expect trainer.send(Server.spreadsheet.all_days()).lines().last()
       == "Asha,2027-03-02,Too short to count,450,50,2,200,80,2,Trainer,60,360"
   })

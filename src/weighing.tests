@@ -5,8 +5,8 @@ import server/scenarios { anonymous, becomes_true, kill, move_clock, start, wait
 import ../share/climb
 import ./helpers {
   added, as_trainer, day, first_entry, id_of, line_of, play, preview, put_down, put_down_past,
-  revisions, set_ladder, sign_in_by_form, three_rungs, type_weights, weigh_by_form, weighed,
-  widths_that_hide_grams,
+  revisions, set_ladder, sign_in_by_form, three_rungs, type_weights, usual_workshop, weigh_by_form,
+  weighed, widths_that_hide_grams, Workshop,
 }
 import ./people
 import ./progress
@@ -14,36 +14,34 @@ import ./roles { Role }
 
 test "a correction or a late record works out the later days again" with scenarios {
   play(() => {
-    set_ladder(three_rungs)
-    ((wen, _), (_, asha)) = (added("Wen", :weigher), added("Asha"))
-    put_down_past(asha, [weighed(900, 100), :blank, :absent, weighed(900, 100)])
-    expect line_of(wen, asha, day(0)).start == Standing { rung: 1, good_run: 2 }
+    past = [weighed(900, 100), :blank, :absent, weighed(900, 100)]
+    Workshop { wen, asha_id, .. } = usual_workshop(past: past)
+    expect line_of(wen, asha_id, day(0)).start == Standing { rung: 1, good_run: 2 }
 
-    put_down(wen, asha, day(-3), weighed(900, 100))
-    expect line_of(wen, asha, day(0)).start == Standing { rung: 2 }
-    expect line_of(wen, asha, day(-1)).start == Standing { rung: 1, good_run: 2 }
+    put_down(wen, asha_id, day(-3), weighed(900, 100))
+    expect line_of(wen, asha_id, day(0)).start == Standing { rung: 2 }
+    expect line_of(wen, asha_id, day(-1)).start == Standing { rung: 1, good_run: 2 }
 
-    put_down(wen, asha, day(-3), weighed(100, 900))
-    expect line_of(wen, asha, day(0)).start == Standing { rung: 1, good_run: 1 }
+    put_down(wen, asha_id, day(-3), weighed(100, 900))
+    expect line_of(wen, asha_id, day(0)).start == Standing { rung: 1, good_run: 1 }
 
-    put_down(wen, asha, day(-3), :blank)
-    expect line_of(wen, asha, day(0)).start == Standing { rung: 1, good_run: 2 }
+    put_down(wen, asha_id, day(-3), :blank)
+    expect line_of(wen, asha_id, day(0)).start == Standing { rung: 1, good_run: 2 }
   })
 }
 
 test "a day that's saved three times counts once" with scenarios {
   play(() => {
-    set_ladder(three_rungs)
-    (trainer, (_, asha)) = (as_trainer(), added("Asha"))
-    for whole in [1_100, 1_200, 1_300] { put_down(trainer, asha, day(-1), weighed(whole, 0)) }
-    expect line_of(trainer, asha, day(0)).start == Standing { rung: 1, good_run: 1 }
+    Workshop { trainer, asha_id, .. } = usual_workshop()
+    for whole in [1_100, 1_200, 1_300] { put_down(trainer, asha_id, day(-1), weighed(whole, 0)) }
+    expect line_of(trainer, asha_id, day(0)).start == Standing { rung: 1, good_run: 1 }
   })
 }
 
 test "a learner or a visitor can't see the sheet, or record anyone's day" with scenarios {
   play(() => {
-    set_ladder(three_rungs)
-    ((asha, asha_id), (_, bo_id)) = (added("Asha"), added("Bo"))
+    Workshop { asha, asha_id, .. } = usual_workshop()
+    (_, bo_id) = added("Bo")
     recording = first_entry(each(copy asha_id, copy bo_id), day(0), weighed(5_000, 0))
     expect asha.send(recording) fails e
       and e.message == "Only a weigher or a trainer can record weights."
@@ -54,13 +52,12 @@ test "a learner or a visitor can't see the sheet, or record anyone's day" with s
 
 test "a weigher can go back a week, a trainer further, and nobody forward" with scenarios {
   play(() => {
-    set_ladder(three_rungs)
-    ((wen, _), (_, asha)) = (added("Wen", :weigher), added("Asha"))
-    wen.send(first_entry(asha, day(-7), :absent))
-    expect wen.send(first_entry(asha, day(-8), :absent)) fails e
+    Workshop { wen, asha_id, .. } = usual_workshop()
+    wen.send(first_entry(asha_id, day(-7), :absent))
+    expect wen.send(first_entry(asha_id, day(-8), :absent)) fails e
       and e.message == "That day is more than a week ago, so only a trainer can change it."
-    as_trainer().send(first_entry(asha, day(-8), :absent))
-    expect as_trainer().send(first_entry(asha, day(1), :absent)) fails e
+    as_trainer().send(first_entry(asha_id, day(-8), :absent))
+    expect as_trainer().send(first_entry(asha_id, day(1), :absent)) fails e
       and e.message == "That day hasn't come yet."
   })
 }
@@ -75,8 +72,8 @@ test "nobody is weighed before there's a ladder" with scenarios {
 test "only those in training are weighed, and a new weigher can't mend their own days"
     with scenarios {
   play(() => {
-    set_ladder(three_rungs)
-    (trainer, (asha, asha_id), (_, bo_id)) = (as_trainer(), added("Asha"), added("Bo"))
+    Workshop { trainer, asha, asha_id, .. } = usual_workshop()
+    (_, bo_id) = added("Bo")
     trainer.send(Server.people.set_role(asha_id, :weigher))
     trainer.send(Server.people.set_left(bo_id, true))
     trainer.send(Server.people.set_role(bo_id, :learner))
@@ -111,9 +108,9 @@ test "only a learner goes back on the sheet when they're brought back" with scen
 test "a short day is judged by its own target, and carries on a run if it meets that"
     with scenarios {
   play(() => {
-    set_ladder(three_rungs)
-    ((asha, id), whole) = (added("Asha"), each(425, 424))
-    put_down_past(id, [weighed(850, 150), weighed(whole, 75, minutes: 240), weighed(850, 150)])
+    Workshop { asha, asha_id, .. } = usual_workshop()
+    whole = each(425, 424)
+    put_down_past(asha_id, [weighed(850, 150), weighed(whole, 75, minutes: 240), weighed(850, 150)])
     mine = asha.send(Server.progress.mine())
     second = mine.days[1].judged else panic("it was weighed")
     expect second.target == 500
@@ -127,25 +124,25 @@ test "a short day is judged by its own target, and carries on a run if it meets 
 
 test "a time is judged and limited by the full day of its own date" with scenarios {
   play(() => {
-    set_ladder(three_rungs)
-    ((wen, _), (_, asha), (_, bindu)) = (added("Wen", :weigher), added("Asha"), added("Bindu"))
+    Workshop { wen, asha_id, .. } = usual_workshop()
+    (_, bindu) = added("Bindu")
     (monday, tuesday) = (day(0), day(1))
     put_down(wen, bindu, monday, weighed(850, 150))
     set_ladder(Ladder { ..three_rungs, full_day: 360 })
     move_clock(24h)
-    for date in [monday, tuesday] { put_down(wen, asha, date, weighed(450, 50, minutes: 180)) }
-    judged = wen.send(Server.progress.of(asha)).days.filter_map(it => it.judged)
+    for date in [monday, tuesday] { put_down(wen, asha_id, date, weighed(450, 50, minutes: 180)) }
+    judged = wen.send(Server.progress.of(asha_id)).days.filter_map(it => it.judged)
     expect judged.map(it => (it.verdict.label(), it.target))
       == [("Too short to count", 375), ("Met both", 500)]
 
     seven_hours = weighed(450, 50, minutes: 420)
-    put_down(wen, asha, monday, seven_hours)
-    expect put_down(wen, asha, tuesday, seven_hours) fails e
+    put_down(wen, asha_id, monday, seven_hours)
+    expect put_down(wen, asha_id, tuesday, seven_hours) fails e
       and e.message == "That's longer than this day's full day of 6 h."
-    put_down(wen, asha, tuesday, weighed(450, 50, minutes: 360))
-    expect (revisions(asha, monday), revisions(asha, tuesday)) == (2, 2)
+    put_down(wen, asha_id, tuesday, weighed(450, 50, minutes: 360))
+    expect (revisions(asha_id, monday), revisions(asha_id, tuesday)) == (2, 2)
 
-    seen = Seen.of(line_of(wen, asha, each(monday, tuesday)).slot)
+    seen = Seen.of(line_of(wen, asha_id, each(monday, tuesday)).slot)
     honest = wen.new_call(Server.weighing.record(seen, weighed(450, 50, minutes: 345)))
     forged = honest.body.replace(`"minutes":345`, `"minutes":` + each("0", "20", "-15", "735"))
     reply = wen.post("/_calls/weighing/record", forged)
@@ -196,34 +193,31 @@ test "of two corrections that are sent at once, one is saved" with scenarios {
 
 test "a late save is refused, even if the day has been cleared since" with scenarios {
   play(() => {
-    set_ladder(three_rungs)
-    (trainer, (_, asha)) = (as_trainer(), added("Asha"))
-    put_down(trainer, asha, day(0), :absent)
-    put_down(trainer, asha, day(0), :blank)
-    expect trainer.send(first_entry(asha, day(0), :absent)) fails e
+    Workshop { trainer, asha_id, .. } = usual_workshop()
+    put_down(trainer, asha_id, day(0), :absent)
+    put_down(trainer, asha_id, day(0), :blank)
+    expect trainer.send(first_entry(asha_id, day(0), :absent)) fails e
       and e.code == "changed_elsewhere"
   })
 }
 
 test "a weighing is saved once, even if the server crashes or its disk fails" with scenarios {
   play(() => {
-    set_ladder(three_rungs)
-    ((wen, _), (_, asha)) = (added("Wen", :weigher), added("Asha"))
+    Workshop { wen, asha_id, .. } = usual_workshop()
     same_call = wen.with_header("idempotency-key", "first-weighing")
-    _ = simulate(() => same_call.post_call(first_entry(asha, day(0), weighed(900, 100))))
-    same_call.send(first_entry(asha, day(0), weighed(900, 100)))
+    _ = simulate(() => same_call.post_call(first_entry(asha_id, day(0), weighed(900, 100))))
+    same_call.send(first_entry(asha_id, day(0), weighed(900, 100)))
     kill()
     start([])
-    expect line_of(wen, asha, day(0)).slot.mark == weighed(900, 100)
-      and revisions(asha, day(0)) == 1
+    expect line_of(wen, asha_id, day(0)).slot.mark == weighed(900, 100)
+      and revisions(asha_id, day(0)) == 1
   })
 }
 
 test "the server refuses weights that the form wouldn't send" with scenarios {
   play(() => {
-    set_ladder(three_rungs)
-    ((wen, _), (_, asha)) = (added("Wen", :weigher), added("Asha"))
-    honest = wen.new_call(first_entry(asha, day(0), weighed(9_876, 0)))
+    Workshop { wen, asha_id, .. } = usual_workshop()
+    honest = wen.new_call(first_entry(asha_id, day(0), weighed(9_876, 0)))
     forged = honest.body.replace("9876", each("0", "-5", "100001"))
     expect wen.post("/_calls/weighing/record", forged).status() == 400
     expect wen.post("/_calls/weighing/record", honest.body).status() == 200
@@ -236,9 +230,9 @@ test "a weigher fills in the sheet, which shows how each day went" with scenario
   play(() => {
     set_ladder(three_rungs)
     ids = ["Di", "Cy", "Bo", "Asha", "Ed"].map(name => added(name).1)
-    good_day = weighed(1_000, 0)
-    put_down_past(ids[3], [good_day, good_day])
-    put_down_past(ids[2], [good_day, good_day, good_day, weighed(1, 1)])
+    good = weighed(1_000, 0)
+    put_down_past(ids[3], [good, good])
+    put_down_past(ids[2], [good, good, good, weighed(1, 1)])
 
     tab = added("Wen", :weigher).0.open_tab("/weigh")
     weigh_by_form(tab, "Asha", "800", "200")
@@ -267,9 +261,8 @@ test "a weigher fills in the sheet, which shows how each day went" with scenario
 test "the sheet shows each day's time, target and grams, even on a phone"
     with scenarios, test_tabs {
   play(() => {
-    set_ladder(three_rungs)
-    wen = added("Wen", :weigher).0
-    put_down(wen, added("Asha").1, day(0), weighed(425, 75, minutes: 240))
+    Workshop { wen, asha_id, .. } = usual_workshop()
+    put_down(wen, asha_id, day(0), weighed(425, 75, minutes: 240))
     put_down(wen, added("Bo").1, day(0), weighed(900, 100, minutes: 225))
     put_down(wen, added("Cy").1, day(0), weighed(850, 149))
     tab = wen.open_tab("/weigh")
@@ -285,8 +278,7 @@ test "the sheet shows each day's time, target and grams, even on a phone"
 test "a phone shows both weights in full once they've been typed" with scenarios, test_tabs {
   set_time_limit(2m)
   play(() => {
-    set_ladder(three_rungs)
-    ((wen, _), _) = (added("Wen", :weigher), added("Asha"))
+    wen = usual_workshop().wen
     tab = wen.open_tab("/weigh")
     tab.click("Weigh Asha")
     for width in [320, 360, 390] {
@@ -304,8 +296,7 @@ test "a phone shows both weights in full once they've been typed" with scenarios
 test "the dialog shows any weight in full, at any width" with scenarios, test_tabs {
   set_time_limit(2m)
   play(() => {
-    set_ladder(three_rungs)
-    ((wen, _), _) = (added("Wen", :weigher), added("Asha"))
+    wen = usual_workshop().wen
     tab = wen.open_tab("/weigh")
     tab.click("Weigh Asha")
     expect widths_that_hide_grams(tab, ["Whole grams", "Broken grams"]) == []
@@ -314,8 +305,7 @@ test "the dialog shows any weight in full, at any width" with scenarios, test_ta
 
 test "a weigher is told of a mistake before it's saved" with scenarios, test_tabs {
   play(() => {
-    set_ladder(three_rungs)
-    ((wen, _), (_, asha)) = (added("Wen", :weigher), added("Asha"))
+    Workshop { wen, asha_id, .. } = usual_workshop()
     tab = wen.open_tab("/weigh")
     weigh_by_form(tab, "Asha", "0", "0")
     expect tab.is_visible("That's 0 g in all. If they didn't work, mark them absent.")
@@ -327,22 +317,21 @@ test "a weigher is told of a mistake before it's saved" with scenarios, test_tab
     expect tab.texts(css(".preview")) == ["9,100 g, 98.9% whole Met both"]
     tab.click("Save")
     expect tab.is_visible("Is 9,100 g right?")
-    expect line_of(wen, asha, day(0)).slot.mark is :blank
+    expect line_of(wen, asha_id, day(0)).slot.mark is :blank
     tab.click("Yes, save it")
-    expect line_of(wen, asha, day(0)).slot.mark == weighed(9_000, 100)
+    expect line_of(wen, asha_id, day(0)).slot.mark == weighed(9_000, 100)
   })
 }
 
 test "the preview counts the learner's run, so it shows a move before it's saved"
     with scenarios, test_tabs {
   play(() => {
-    set_ladder(three_rungs)
     (good, broken) = (weighed(1_500, 0), weighed(1, 1))
-    put_down_past(added("Asha").1, [good, good, good, good, good])
+    wen = usual_workshop(past: [good, good, good, good, good]).wen
     put_down_past(added("Bo").1, [good, good, good, broken])
 
     // Both are on rung 2, so the same weights differ only by the days before them.
-    tab = added("Wen", :weigher).0.open_tab("/weigh")
+    tab = wen.open_tab("/weigh")
     tab.click("Weigh Asha")
     expect preview(tab, "1200", "300") == "1,500 g, 80% whole Met both Up to rung 3"
     expect preview(tab, "1200", "299") == "1,499 g, 80% whole Careful but slow"
@@ -363,30 +352,27 @@ test "the preview counts the learner's run, so it shows a move before it's saved
 test "a weigher has to confirm three times the learner's own target, but not a gram less"
     with scenarios, test_tabs {
   play(() => {
-    set_ladder(three_rungs)
-    ((wen, _), (_, asha)) = (added("Wen", :weigher), added("Asha"))
-    put_down_past(asha, List.filled(3, weighed(1_000, 0)))
+    Workshop { wen, asha_id, .. } = usual_workshop(past: List.filled(3, weighed(1_000, 0)))
     tab = wen.open_tab("/weigh")
     weigh_by_form(tab, "Asha", "4000", "500")
     expect tab.is_visible("Is 4,500 g right?")
     expect tab.is_visible("That's far above Asha's target of 1,500 g.")
     tab.press("escape")
-    expect revisions(asha, day(0)) == 0
+    expect revisions(asha_id, day(0)) == 0
 
     tab.type("Broken grams", "499")
     tab.click("Save")
-    expect line_of(wen, asha, day(0)).slot.mark == weighed(4_000, 499)
+    expect line_of(wen, asha_id, day(0)).slot.mark == weighed(4_000, 499)
   })
 }
 
 test "the dialog starts at the full day, and its target and preview follow the time"
     with scenarios, test_tabs {
   play(() => {
-    set_ladder(Ladder { ..three_rungs, full_day: 420 })
-    ((wen, _), (_, asha)) = (added("Wen", :weigher), added("Asha"))
+    Workshop { wen, asha_id, .. } = usual_workshop(ladder: Ladder { ..three_rungs, full_day: 420 })
     tab = wen.open_tab("/weigh")
     weigh_by_form(tab, "Asha", "850", "150")
-    expect line_of(wen, asha, day(0)).slot.mark == weighed(850, 150, minutes: 420)
+    expect line_of(wen, asha_id, day(0)).slot.mark == weighed(850, 150, minutes: 420)
 
     tab.click("Change Asha")
     choices = tab.texts(css("dialog option"))
@@ -406,15 +392,14 @@ test "the dialog starts at the full day, and its target and preview follow the t
     tab.click("Change Asha")
     tab.type("Broken grams", "60")
     tab.click("Save")
-    expect line_of(wen, asha, day(0)).slot.mark == weighed(450, 60, minutes: 195)
+    expect line_of(wen, asha_id, day(0)).slot.mark == weighed(450, 60, minutes: 195)
   })
 }
 
 test "an open dialog follows a full day that's mended before the first weighing"
     with scenarios, test_tabs {
   play(() => {
-    set_ladder(three_rungs)
-    ((wen, _), (_, asha)) = (added("Wen", :weigher), added("Asha"))
+    Workshop { wen, asha_id, .. } = usual_workshop()
     tab = wen.open_tab("/weigh")
     tab.click("Weigh Asha")
     expect preview(tab, "850", "150") == "1,000 g, 85% whole Met both"
@@ -422,21 +407,21 @@ test "an open dialog follows a full day that's mended before the first weighing"
     set_ladder(Ladder { ..three_rungs, full_day })
     wait(5s)
     tab.click("Save")
-    expect line_of(wen, asha, day(0)).slot.mark == weighed(850, 150, minutes: full_day)
+    expect line_of(wen, asha_id, day(0)).slot.mark == weighed(850, 150, minutes: full_day)
   })
 }
 
 test "changing only the time is a correction, under all of their rules" with scenarios, test_tabs {
   play(() => {
-    set_ladder(three_rungs)
-    ((wen, _), (xi, _), (asha, id)) = (added("Wen", :weigher), added("Xi", :weigher), added("Asha"))
-    put_down_past(id, [weighed(850, 150), weighed(425, 75), weighed(850, 150)])
-    expect line_of(wen, id, day(0)).start.rung == 1
+    past = [weighed(850, 150), weighed(425, 75), weighed(850, 150)]
+    Workshop { wen, asha, asha_id, .. } = usual_workshop(past: past)
+    (xi, _) = added("Xi", :weigher)
+    expect line_of(wen, asha_id, day(0)).start.rung == 1
     (first, second) = (wen.open_tab("/weigh?date={day(-2)}"), xi.open_tab("/weigh?date={day(-2)}"))
     for tab in [first, second] { tab.click("Change Asha") }
     first.type("Time worked", "4 h")
     first.click("Save")
-    expect line_of(wen, id, day(0)).start.rung == 2
+    expect line_of(wen, asha_id, day(0)).start.rung == 2
 
     wait(each(0s, 5s))
     second.click("Save")
@@ -444,7 +429,7 @@ test "changing only the time is a correction, under all of their rules" with sce
       5s,
       () => second.has_text(css("dialog"), "Wen put down: 425 g whole, 75 g broken, in 4 h."),
     )
-    saved = line_of(wen, id, day(-2)).slot
+    saved = line_of(wen, asha_id, day(-2)).slot
     expect saved.mark == weighed(425, 75, minutes: 240) and saved.revision == 2
     expect asha.send(Server.weighing.record(Seen.of(saved), weighed(425, 75, minutes: 120))) fails e
       and e.kind is :forbidden
@@ -459,16 +444,14 @@ test "changing only the time is a correction, under all of their rules" with sce
 
 test "a weigher corrects an earlier day, until it's over a week old" with scenarios, test_tabs {
   play(() => {
-    set_ladder(three_rungs)
-    ((wen, _), (_, asha)) = (added("Wen", :weigher), added("Asha"))
-    put_down_past(asha, [weighed(900, 100)])
+    Workshop { wen, asha_id, .. } = usual_workshop(past: [weighed(900, 100)])
     tab = wen.open_tab("/weigh")
     expect tab.is_disabled("The day after")
     tab.click("The day before")
     tab.click("Change Asha")
     expect tab.value("Whole grams") == "900" and tab.value("Broken grams") == "100"
     tab.click("Clear")
-    expect line_of(wen, asha, day(-1)).slot.mark is :blank
+    expect line_of(wen, asha_id, day(-1)).slot.mark is :blank
 
     tab.type("Day", "{day(-8)}")
     expect tab.has_text(css(".alert"), "only a trainer") and not tab.is_visible("Weigh Asha")
@@ -477,8 +460,7 @@ test "a weigher corrects an earlier day, until it's over a week old" with scenar
 
 test "a weighing is saved once, whatever the network does" with scenarios, test_tabs {
   play(() => {
-    set_ladder(three_rungs)
-    ((wen, _), (_, asha)) = (added("Wen", :weigher), added("Asha"))
+    Workshop { wen, asha_id, .. } = usual_workshop()
     tab = wen.open_tab("/weigh")
     tab.set_network(
       each(:lost_request(1), :lost_reply(1), :repeat(5s)),
@@ -486,22 +468,22 @@ test "a weighing is saved once, whatever the network does" with scenarios, test_
     )
     weigh_by_form(tab, "Asha", "900", "100")
     wait(45s)
-    expect revisions(asha, day(0)) == 1 and tab.count(css("dialog")) == 0
+    expect revisions(asha_id, day(0)) == 1 and tab.count(css("dialog")) == 0
   })
 }
 
 test "a weigher who is overtaken sees the other's weights before replacing them"
     with scenarios, test_tabs {
   play(() => {
-    set_ladder(three_rungs)
-    ((wen, _), (xi, _), (_, asha)) = (added("Wen", :weigher), added("Xi", :weigher), added("Asha"))
+    Workshop { wen, asha_id, .. } = usual_workshop()
+    (xi, _) = added("Xi", :weigher)
     tab = wen.open_tab("/weigh")
     tab.click("Weigh Asha")
     type_weights(tab, "900", "100")
-    put_down(xi, asha, day(0), weighed(500, 50))
+    put_down(xi, asha_id, day(0), weighed(500, 50))
     wait(each(0s, 5s))
     tab.click("Save")
-    expect line_of(wen, asha, day(0)).slot.mark == weighed(500, 50)
+    expect line_of(wen, asha_id, day(0)).slot.mark == weighed(500, 50)
     expect becomes_true(
       5s,
       () => tab.has_text(css("dialog"), "Xi put down: 500 g whole, 50 g broken, in 8 h."),
@@ -509,18 +491,17 @@ test "a weigher who is overtaken sees the other's weights before replacing them"
 
     wait(1s)
     tab.click("Save")
-    expect line_of(wen, asha, day(0)).slot.mark == weighed(900, 100)
+    expect line_of(wen, asha_id, day(0)).slot.mark == weighed(900, 100)
   })
 }
 
 test "a dialog that's opened from a stale sheet doesn't replace an unseen entry"
     with scenarios, test_tabs {
   play(() => {
-    set_ladder(three_rungs)
-    ((wen, _), (_, asha)) = (added("Wen", :weigher), added("Asha"))
+    Workshop { wen, asha_id, .. } = usual_workshop()
     tab = wen.open_tab("/weigh")
     tab.set_network(:offline)
-    put_down(as_trainer(), asha, day(0), weighed(500, 50))
+    put_down(as_trainer(), asha_id, day(0), weighed(500, 50))
     tab.click("Weigh Asha")
     type_weights(tab, "900", "100")
     if each(false, true) { move_clock(24h) }
@@ -529,12 +510,12 @@ test "a dialog that's opened from a stale sheet doesn't replace an unseen entry"
     wait(each(0s, 20s))
     button = each("Save", "Mark absent")
     tab.click(button)
-    expect line_of(wen, asha, day(0)).slot.mark == weighed(500, 50)
+    expect line_of(wen, asha_id, day(0)).slot.mark == weighed(500, 50)
     expect becomes_true(5s, () => tab.has_text(css("dialog"), "Trainer put down: 500 g whole"))
 
     wait(1s)
     tab.click(button)
-    expect line_of(wen, asha, day(0)).slot.mark
+    expect line_of(wen, asha_id, day(0)).slot.mark
       == if button == "Save" { weighed(900, 100) } else { :absent }
   })
 }
@@ -543,22 +524,20 @@ test "weights that are typed just before midnight are saved on their own day"
     with scenarios, test_tabs {
   play(() => {
     wait(14h + 58m)
-    set_ladder(three_rungs)
-    ((wen, _), (_, asha)) = (added("Wen", :weigher), added("Asha"))
+    Workshop { wen, asha_id, .. } = usual_workshop()
     tab = wen.open_tab("/weigh")
     tab.click("Weigh Asha")
     type_weights(tab, "900", "100")
     wait(3m)
     tab.click("Save")
-    expect revisions(asha, day(0)) == 1 and revisions(asha, day(1)) == 0
+    expect revisions(asha_id, day(0)) == 1 and revisions(asha_id, day(1)) == 0
     expect tab.is_visible("Tuesday, March 2, 2027") and tab.is_visible("Weigh Asha")
   })
 }
 
 test "Back doesn't move the weights that are being typed to another day" with scenarios, test_tabs {
   play(() => {
-    set_ladder(three_rungs)
-    ((wen, _), (_, asha)) = (added("Wen", :weigher), added("Asha"))
+    Workshop { wen, asha_id, .. } = usual_workshop()
     tab = wen.open_tab("/weigh?date={day(-1)}")
     tab.click("Weigh")
     tab.click("Weigh Asha")
@@ -566,35 +545,34 @@ test "Back doesn't move the weights that are being typed to another day" with sc
     tab.back()
     wait(1s)
     tab.click("Save")
-    expect (revisions(asha, day(-1)), revisions(asha, day(0))) == (0, 1)
+    expect (revisions(asha_id, day(-1)), revisions(asha_id, day(0))) == (0, 1)
   })
 }
 
 test "a sheet that was reloaded during a weighing still turns with the day"
     with scenarios, test_tabs {
   play(() => {
-    set_ladder(three_rungs)
-    ((wen, _), (_, asha)) = (added("Wen", :weigher), added("Asha"))
+    Workshop { wen, asha_id, .. } = usual_workshop()
     tab = wen.open_tab("/weigh")
     tab.click("Weigh Asha")
     tab.reload()
     move_clock(24h)
     wait(5s)
     weigh_by_form(tab, "Asha", "900", "100")
-    expect (revisions(asha, day(0)), revisions(asha, day(1))) == (0, 1)
+    expect (revisions(asha_id, day(0)), revisions(asha_id, day(1))) == (0, 1)
   })
 }
 
 test "a slow save doesn't close the next learner's dialog" with scenarios, test_tabs {
   play(() => {
-    set_ladder(three_rungs)
-    ((wen, _), (_, asha), _) = (added("Wen", :weigher), added("Asha"), added("Bo"))
+    Workshop { wen, asha_id, .. } = usual_workshop()
+    _ = added("Bo")
     tab = wen.open_tab("/weigh")
     mark_absent_without_waiting(tab, "Asha")
     tab.click("Weigh Bo")
     tab.type("Whole grams", "777")
     wait(10s)
-    expect revisions(asha, day(0)) == 1
+    expect revisions(asha_id, day(0)) == 1
     expect tab.texts(css("dialog h2")) == ["Bo"] and tab.value("Whole grams") == "777"
   })
 }
@@ -638,18 +616,18 @@ test "whatever happens behind a dialog, its weights are saved for its own learne
 ) with scenarios, test_tabs {
   set_time_limit(2m)
   play(() => {
-    set_ladder(three_rungs)
-    ((wen, _), (_, asha), (_, bo)) = (added("Wen", :weigher), added("Asha"), added("Bo"))
+    Workshop { wen, asha_id, .. } = usual_workshop()
+    (_, bo) = added("Bo")
     tab = wen.open_tab("/weigh?date={day(-1)}")
     tab.click("Weigh")
     if follows_slow_save { mark_absent_without_waiting(tab, "Bo") }
     tab.click("Weigh Asha")
     tab.type("Whole grams", "900")
     wait(6s)
-    for interruption in interruptions { interrupt(tab, asha, bo, interruption) }
+    for interruption in interruptions { interrupt(tab, asha_id, bo, interruption) }
     tab.type("Broken grams", "100")
     tab.click("Save")
-    expect wen.send(Server.progress.of(asha)).days.map(it => (it.date, it.entry.mark))
+    expect wen.send(Server.progress.of(asha_id)).days.map(it => (it.date, it.entry.mark))
       == [(day(0), weighed(900, 100))]
     expect tab.count(css("dialog")) == 0
   })
@@ -663,8 +641,7 @@ test "however today's sheet was reached, it turns with the day" (detours: Detour
     with scenarios, test_tabs {
   set_time_limit(2m)
   play(() => {
-    set_ladder(three_rungs)
-    ((wen, _), (_, asha)) = (added("Wen", :weigher), added("Asha"))
+    Workshop { wen, asha_id, .. } = usual_workshop()
     tab = wen.open_tab("/weigh")
     for detour in detours {
       match detour {
@@ -675,7 +652,7 @@ test "however today's sheet was reached, it turns with the day" (detours: Detour
         }
         :learner_leaves_in_dialog => {
           tab.click("Weigh Asha")
-          leave_and_return(asha)
+          leave_and_return(asha_id)
           tab.press("escape")
         }
         :yesterday_and_back => for button in ["The day before", "The day after"] {
@@ -703,17 +680,16 @@ fn starting_time(tab: BrowserTab, button: Str) -> Text {
 test "the sheet's time starts the dialogs of those who aren't recorded, and saves nothing"
     with scenarios, test_tabs {
   play(() => {
-    set_ladder(three_rungs)
-    ((wen, _), (_, asha), (_, bindu), (_, cy)) =
-      (added("Wen", :weigher), added("Asha"), added("Bindu"), added("Cy"))
-    put_down(wen, asha, day(0), weighed(850, 150))
+    Workshop { wen, asha_id, .. } = usual_workshop()
+    ((_, bindu), (_, cy)) = (added("Bindu"), added("Cy"))
+    put_down(wen, asha_id, day(0), weighed(850, 150))
     put_down(wen, cy, day(0), :absent)
     tab = wen.open_tab("/weigh")
     tab.type("Everyone worked", "5 h")
     expect ["Change Asha", "Weigh Bindu", "Change Cy"].map(it => starting_time(tab, it))
       == ["480", "300", "480"]
-    expect line_of(wen, asha, day(0)).slot.mark == weighed(850, 150)
-    expect [asha, copy bindu, cy].map(id => revisions(id, day(0))) == [1, 0, 1]
+    expect line_of(wen, asha_id, day(0)).slot.mark == weighed(850, 150)
+    expect [asha_id, copy bindu, cy].map(id => revisions(id, day(0))) == [1, 0, 1]
 
     weigh_by_form(tab, "Bindu", "1,875", "0")
     expect tab.is_visible("That's far above Bindu's target of 625 g in 5 h.")
@@ -731,25 +707,23 @@ test "the sheet's time starts the dialogs of those who aren't recorded, and save
 
 test "the sheet's time stays with its own day and its own weigher" with scenarios, test_tabs {
   play(() => {
-    set_ladder(three_rungs)
-    ((wen, _), (xi, _), _) = (added("Wen", :weigher), added("Xi", :weigher), added("Bindu"))
+    wen = usual_workshop().wen
+    (xi, _) = added("Xi", :weigher)
     (tab, other) = (wen.open_tab("/weigh"), xi.open_tab("/weigh"))
     tab.type("Everyone worked", "5 h")
     wait(5s)
-    expect starting_time(other, "Weigh Bindu") == "480"
+    expect starting_time(other, "Weigh Asha") == "480"
     tab.click("The day before")
-    expect starting_time(tab, "Weigh Bindu") == "480" and tab.value("Everyone worked") == "480"
+    expect starting_time(tab, "Weigh Asha") == "480" and tab.value("Everyone worked") == "480"
     for button in ["The day after", "Ladder", "Weigh"] { tab.click(button) }
-    expect starting_time(tab, "Weigh Bindu") == "300"
+    expect starting_time(tab, "Weigh Asha") == "300"
   })
 }
 
 test "the sheet's time outlasts a reload, so a good short day still counts"
     with scenarios, test_tabs {
   play(() => {
-    set_ladder(three_rungs)
-    ((wen, _), (_, asha)) = (added("Wen", :weigher), added("Asha"))
-    put_down_past(asha, [weighed(1_000, 0), weighed(1_000, 0)])
+    wen = usual_workshop(past: [weighed(1_000, 0), weighed(1_000, 0)]).wen
     tab = wen.open_tab("/weigh")
     tab.type("Everyone worked", "5 h")
     tab.reload()
@@ -765,8 +739,7 @@ test "the sheet's time outlasts a reload, so a good short day still counts"
 
 test "after a reload, the sheet's time is still just that day's" with scenarios, test_tabs {
   play(() => {
-    set_ladder(three_rungs)
-    ((wen, _), _) = (added("Wen", :weigher), added("Asha"))
+    wen = usual_workshop().wen
     tab = wen.open_tab("/weigh")
     tab.type("Everyone worked", "5 h")
     tab.reload()
@@ -784,8 +757,8 @@ test "after a reload, the sheet's time is still just that day's" with scenarios,
 
 test "the next weigher to use a tab doesn't get its sheet's time" with scenarios, test_tabs {
   play(() => {
-    set_ladder(three_rungs)
-    ((wen, wen_id), _, _) = (added("Wen", :weigher), added("Xi", :weigher), added("Asha"))
+    Workshop { trainer, wen, .. } = usual_workshop()
+    _ = added("Xi", :weigher)
     tab = wen.open_tab("/weigh")
     tab.type("Everyone worked", "5 h")
     tab.reload()
@@ -795,7 +768,7 @@ test "the next weigher to use a tab doesn't get its sheet's time" with scenarios
     if each(false, true) {
       tab.click("Sign out")
     } else {
-      as_trainer().send(Server.people.set_left(wen_id, true))
+      trainer.send(Server.people.set_left(id_of(trainer, "Wen"), true))
       tab.reload()
     }
 
@@ -811,8 +784,7 @@ type Overnight = left_open | reloaded | back | link
 test "the sheet's time doesn't carry over midnight, however the sheet is reached"
     with scenarios, test_tabs {
   play(() => {
-    set_ladder(three_rungs)
-    ((wen, _), _) = (added("Wen", :weigher), added("Bindu"))
+    wen = usual_workshop().wen
     (tab, way) = (wen.open_tab("/weigh"), Overnight.all[each(0..4)])
     tab.type("Everyone worked", "5 h")
     if way is :back | :link { tab.click("Ladder") }
@@ -826,36 +798,34 @@ test "the sheet's time doesn't carry over midnight, however the sheet is reached
 
     wait(5s)
     expect tab.is_visible("Tuesday, March 2, 2027") and tab.value("Everyone worked") == "480"
-    expect starting_time(tab, "Weigh Bindu") == "480"
+    expect starting_time(tab, "Weigh Asha") == "480"
   })
 }
 
 test "a dialog that's open at midnight keeps its own sheet's time" with scenarios, test_tabs {
   play(() => {
-    set_ladder(three_rungs)
-    ((wen, _), (_, bindu)) = (added("Wen", :weigher), added("Bindu"))
+    Workshop { wen, asha_id, .. } = usual_workshop()
     tab = wen.open_tab("/weigh")
     tab.type("Everyone worked", "5 h")
-    tab.click("Weigh Bindu")
+    tab.click("Weigh Asha")
     move_clock(24h)
     wait(5s)
     expect preview(tab, "600", "25") == "625 g, 96% whole Met both"
     tab.click("Save")
-    expect line_of(wen, bindu, day(0)).slot.mark == weighed(600, 25, minutes: 300)
-    expect starting_time(tab, "Weigh Bindu") == "480"
+    expect line_of(wen, asha_id, day(0)).slot.mark == weighed(600, 25, minutes: 300)
+    expect starting_time(tab, "Weigh Asha") == "480"
   })
 }
 
 test "a sheet's time is dropped if the full day is mended to be shorter" with scenarios, test_tabs {
   play(() => {
-    set_ladder(three_rungs)
-    ((wen, _), _) = (added("Wen", :weigher), added("Bindu"))
+    wen = usual_workshop().wen
     tab = wen.open_tab("/weigh")
     tab.type("Everyone worked", "7 h")
     tab.focus("Find a learner")
     set_ladder(Ladder { ..three_rungs, full_day: 360 })
     wait(5s)
-    expect tab.value("Everyone worked") == "360" and starting_time(tab, "Weigh Bindu") == "360"
+    expect tab.value("Everyone worked") == "360" and starting_time(tab, "Weigh Asha") == "360"
   })
 }
 
@@ -866,8 +836,8 @@ type SheetSteps = List<SheetStep> where it.size <= 6
 // signed in, or else the full day.
 fn check_sheet_time_after_each(steps: [SheetStep]) {
   play(() => {
-    set_ladder(three_rungs)
-    ((wen, _), _, _) = (added("Wen", :weigher), added("Xi", :weigher), added("Asha"))
+    wen = usual_workshop().wen
+    _ = added("Xi", :weigher)
     tab = wen.open_tab("/weigh")
     var times = Map<Int, Text>(), today = 0, shown = 0, is_wen = true
     for step in steps {
@@ -919,8 +889,7 @@ test "each day's sheet keeps its own time, until its weigher signs out" with sce
 
 test "the sheet's time stays in its own tab" with scenarios, test_tabs {
   play(() => {
-    set_ladder(three_rungs)
-    ((wen, _), _) = (added("Wen", :weigher), added("Asha"))
+    wen = usual_workshop().wen
     wen.open_tab("/weigh").type("Everyone worked", "5 h")
     expect wen.open_tab("/weigh").value("Everyone worked") == "480"
   })
