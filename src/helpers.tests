@@ -3,7 +3,7 @@
 import calls { Edit, ExportCall, Seen }
 import test_tabs { BrowserTab, css }
 import time { Date }
-import server/scenarios { TestClient, anonymous, as_user }
+import server/scenarios { TestClient, anonymous, as_user, wait }
 import ../share/climb { Weights }
 import ../share/ladder { Ladder }
 import ../share/marks { Mark }
@@ -52,6 +52,14 @@ pub fn added(name: Str, role: Role = :learner) -> (TestClient, Text) {
 pub fn id_of(trainer: TestClient, name: Str) -> Text {
   everyone = trainer.send(Server.people.list())
   copy (everyone.first_where(it => it.name == name) else panic("not listed")).id
+}
+
+// Each change is given time to reach any page that's open.
+pub fn leave_and_return(learner_id: Str) {
+  for has_left in [true, false] {
+    as_trainer().send(Server.people.set_left(learner_id, has_left))
+    wait(3s)
+  }
 }
 
 // ## The ladder and the time zone
