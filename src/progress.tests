@@ -1,217 +1,11 @@
-import test_tabs { BrowserTab, css }
-import server/scenarios { becomes_true, wait }
-import ../share/ladder { Target }
+// A learner's page as a whole, and what the server sends for it. Its parts are in
+// target_card.tests, chart.tests and days_table.tests.
+import test_tabs { css }
+import server/scenarios { wait }
 import ./helpers {
-  added, as_trainer, broken_day, day, good_day, heights, line_of, play, put_down, put_down_past,
-  set_ladder, styles, three_rungs, usual_workshop, weighed, Workshop,
+  added, as_trainer, day, good_day, play, put_down, set_ladder, usual_workshop, Workshop,
 }
 import ./overview
-import ./spreadsheet
-
-fn target_shown(tab: BrowserTab) -> Text { tab.texts(css(".figure, .care")).join(" ") }
-
-test "a learner sees today's target, and how near the next one is" with scenarios, test_tabs {
-  play(() => {
-    (good, broken) = (good_day(), broken_day())
-    cases: List<(List<Mark>, Text, Int, Text)> = [
-      ([], "1,000 g", 0, "3 good days in a row to move up to 1,500 g."),
-      ([broken, broken], "1,000 g", 0, "Go gently. Whole kernels matter more than the weight."),
-      ([good, :absent, good], "1,000 g", 2, "1 more good day to move up to 1,500 g."),
-      ([good, good, good, good], "1,500 g", 1, "2 more good days to move up to 2,000 g."),
-      (
-        [good, good, good, broken],
-        "1,500 g",
-        0,
-        "Go gently. One more day with too many broken eases the target to 1,000 g.",
-      ),
-      (
-        List.filled(6, good) + [broken],
-        "2,000 g",
-        0,
-        "Go gently. One more day with too many broken eases the target to 1,500 g.",
-      ),
-      (
-        List.filled(6, good),
-        "2,000 g",
-        0,
-        "This is the top of the ladder. Keep those kernels whole!",
-      ),
-    ]
-
-    (marks, target, good_run, advice) = cases[each(0..7)]
-    tab = usual_workshop(past: marks).asha.open_tab("/")
-    expect target_shown(tab) == "{target} with at least 80% whole"
-    expect tab.texts(css(".rungs [aria-current] b")) == [target]
-    expect tab.count(css(".run .kernel:not(.hollow)")) == good_run
-    expect tab.texts(css(".run p")) == [advice]
-  })
-}
-
-test "a weighing shows at once, and the target moves at midnight" with scenarios, test_tabs {
-  play(() => {
-    wait(14h + 55m)
-    Workshop { trainer, asha, asha_id, .. } = usual_workshop(past: [good_day(), good_day()])
-    tab = asha.open_tab("/")
-    put_down(trainer, asha_id, day(0), weighed(1_001, 99))
-    expect becomes_true(3s, () => tab.is_visible("Up to rung 2"))
-    expect target_shown(tab) == "1,000 g with at least 80% whole"
-    expect tab.texts(css(".result p"))
-      == ["Weighed today: 1,100 g, 91% whole", "Tomorrow's target: 1,500 g, 80% whole"]
-    expect tab.texts(css(".run p")) == ["3 good days in a row to move up to 2,000 g."]
-    expect tab.is_visible("Rung 1 of 3")
-
-    // The page asks again every two seconds.
-    wait(5m + 3s)
-    expect target_shown(tab) == "1,500 g with at least 80% whole" and tab.is_visible("Rung 2 of 3")
-    expect tab.count(css(".result")) == 0
-  })
-}
-
-const reaches_the_top = "You reach the top of the ladder tomorrow. Keep those kernels whole!"
-const is_on_the_top = "This is the top of the ladder. Keep those kernels whole!"
-const goes_no_higher = "Tomorrow's ladder goes no higher. Keep those kernels whole!"
-
-test "on the evening that the top rung is earned, the card says that it's reached tomorrow"
-    with scenarios, test_tabs {
-  play(() => {
-    Workshop { trainer, asha_id, .. } = usual_workshop()
-    for offset in -5..=0 { put_down(trainer, asha_id, day(offset), weighed(2_000, 0)) }
-    tab = trainer.open_tab("/learners/{asha_id}")
-    expect tab.is_visible("Rung 2 of 3") and tab.texts(css(".run p")) == [reaches_the_top]
-    expect tab.count(css(".speed .day")) == 6 and not tab.screen().contains("Everyone else")
-
-    scenarios.move_clock(24h)
-    expect becomes_true(3s, () => tab.is_visible("Rung 3 of 3"))
-    expect tab.texts(css(".run p")) == [is_on_the_top]
-
-    put_down(trainer, asha_id, day(1), weighed(2_000, 0))
-    expect becomes_true(3s, () => tab.texts(css(".result .badge")) == ["Met both"])
-    expect tab.texts(css(".run p")) == [is_on_the_top]
-  })
-}
-
-test "the top that's reached tomorrow is that of tomorrow's ladder" with scenarios, test_tabs {
-  play(() => {
-    cases: List<(Int, List<Target>, Text)> = [
-      (2, [1_000, 1_500], reaches_the_top),
-      (5, [1_000, 1_500], goes_no_higher),
-      (5, [1_000, 1_500, 2_000, 2_500], "3 good days in a row to move up to 2,500 g."),
-    ]
-
-    (good_days, targets, advice) = cases[each(0..3)]
-    past = List.filled(good_days, good_day())
-    Workshop { trainer, asha, asha_id, .. } = usual_workshop(past: past)
-    tab = asha.open_tab("/")
-    set_ladder(Ladder { targets, whole_percent: 80 })
-    put_down(trainer, asha_id, day(0), good_day())
-    tab.reload()
-    expect tab.texts(css(".run p")) == [advice]
-  })
-}
-
-test "a card announces no rise to a rung that's gone tomorrow, though the day keeps it"
-    with scenarios, test_tabs {
-  play(() => {
-    past = List.filled(3, weighed(2_000, 0))
-    Workshop { trainer, asha, asha_id, .. } = usual_workshop(past: past)
-    (bindu, bindu_id) = added("Bindu")
-    put_down_past(bindu_id, List.filled(5, weighed(2_000, 0)))
-    set_ladder(Ladder { targets: [1_000, 1_500], whole_percent: 80 })
-    for id in [asha_id, bindu_id] { put_down(trainer, id, day(0), weighed(2_000, 0)) }
-
-    tabs = [asha.open_tab("/"), bindu.open_tab("/")]
-    for tab in tabs {
-      expect tab.is_visible("Rung 2 of 3") and tab.texts(css(".run p")) == [goes_no_higher]
-      expect tab.is_visible("Tomorrow's target: 1,500 g, 80% whole")
-      expect tab.texts(css(".target .badge")) == ["Met both"]
-    }
-
-    expect tabs[1].texts(css("tbody tr:first-child .badge")) == ["Met both", "Up to rung 3"]
-    expect trainer.send(Server.spreadsheet.all_days()).lines().last()
-      == "Bindu,2027-03-01,Met both,2000,0,2,1500,80,3,Trainer,480,480"
-
-    scenarios.move_clock(24h)
-    for tab in tabs {
-      expect becomes_true(3s, () => tab.is_visible("Rung 2 of 2"))
-      expect tab.texts(css(".run p")) == [is_on_the_top]
-    }
-  })
-}
-
-test "a card names the rung if a move's weight would go the other way" with scenarios, test_tabs {
-  play(() => {
-    asha = usual_workshop(past: List.filled(3, weighed(2_000, 0)) + [weighed(1_000, 500)]).asha
-    (bindu, bindu_id) = added("Bindu")
-    put_down_past(bindu_id, List.filled(4, weighed(2_000, 0)))
-    cases: List<(List<Target>, Text, Text)> = [
-      ([2_000, 2_500, 3_000], "moves you down to rung 1.", "3,000 g."),
-      ([500, 800, 1_200], "eases the target to 500 g.", "rung 3."),
-    ]
-
-    (targets, down, up) = cases[each(0..2)]
-    set_ladder(Ladder { targets, whole_percent: 80 })
-    expect asha.open_tab("/").texts(css(".run p"))
-      == ["Go gently. One more day with too many broken {down}"]
-    expect bindu.open_tab("/").texts(css(".run p")) == ["2 more good days to move up to {up}"]
-  })
-}
-
-test "a day that's too short is shown and totaled, and leaves the run as it was"
-    with scenarios, test_tabs {
-  play(() => {
-    past = [weighed(850, 150), weighed(850, 150)]
-    Workshop { trainer, asha, asha_id, .. } = usual_workshop(past: past)
-    tab = asha.open_tab("/")
-    put_down(trainer, asha_id, day(0), weighed(900, 100, minutes: 225))
-    expect becomes_true(3s, () => tab.texts(css(".result .badge")) == ["Too short to count"])
-    expect target_shown(tab) == "1,000 g with at least 80% whole"
-    expect tab.texts(css(".result p")) == [
-      "Weighed today: 1,000 g, 90% whole",
-      "A short day of 3 h 45 min, so the target was 469 g",
-      "Tomorrow's target: 1,000 g, 80% whole",
-    ]
-    expect tab.count(css(".run .kernel:not(.hollow)")) == 2
-    expect tab.texts(css("tbody tr")).first()
-      == "Mon, Mar 1, 2027 3 h 45 min 469 g 900 g 100 g 90% Too short to count Trainer"
-
-    scenarios.move_clock(24h)
-    put_down(trainer, asha_id, day(1), weighed(850, 150))
-    expect becomes_true(3s, () => tab.texts(css(".result .badge")) == ["Met both", "Up to rung 2"])
-    everyone = trainer.open_tab("/learners")
-    expect everyone.texts(css("tbody tr")) == ["A Asha 1 1,000 g 4,000 g 86.2%"]
-    expect everyone.attribute(css(".recent .muted"), "aria-label") == "Mar 1: Too short to count"
-  })
-}
-
-test "a day that's too short doesn't clear a warning, and breakage counts however short the day"
-    with scenarios, test_tabs {
-  play(() => {
-    past = List.filled(3, good_day()) + [weighed(1_100, 400), weighed(200, 0, minutes: 60)]
-    Workshop { trainer, asha, asha_id, .. } = usual_workshop(past: past)
-    tab = asha.open_tab("/")
-    expect tab.texts(css(".run p"))
-      == ["Go gently. One more day with too many broken eases the target to 1,000 g."]
-    expect trainer.send(Server.overview.everyone()).learners[0].note == :breaking
-
-    put_down(trainer, asha_id, day(0), weighed(30, 10, minutes: 15))
-    expect becomes_true(
-      3s,
-      () => tab.texts(css(".result .badge")) == ["Too many broken", "Down to rung 1"],
-    )
-    expect tab.is_visible("A short day of 15 min, so the target was 47 g")
-  })
-}
-
-test "a learner sees that today is marked absent, until that's cleared" with scenarios, test_tabs {
-  play(() => {
-    Workshop { trainer, asha, asha_id, .. } = usual_workshop()
-    tab = asha.open_tab("/")
-    put_down(trainer, asha_id, day(0), :absent)
-    expect becomes_true(3s, () => tab.texts(css(".result .badge")) == ["Absent"])
-    put_down(trainer, asha_id, day(0), :blank)
-    expect becomes_true(3s, () => tab.count(css(".result")) == 0)
-  })
-}
 
 test "a learner whose rung is taken off the ladder is on its top from tomorrow" with scenarios {
   play(() => {
@@ -224,145 +18,6 @@ test "a learner whose rung is taken off the ladder is on its top from tomorrow" 
   })
 }
 
-test "on the day that the ladder is changed, a learner is shown each day's own targets"
-    with scenarios, test_tabs {
-  play(() => {
-    Workshop { trainer, asha, asha_id, .. } = usual_workshop(past: [good_day()])
-    tab = asha.open_tab("/")
-    set_ladder(Ladder { targets: [1_200, 1_700], whole_percent: 90 })
-    tab.reload()
-    expect target_shown(tab) == "1,000 g with at least 80% whole"
-    expect tab.texts(css(".run p")) == ["2 more good days to move up to 1,700 g."]
-
-    put_down(trainer, asha_id, day(0), weighed(850, 150))
-    expect becomes_true(3s, () => tab.is_visible("Tomorrow's target: 1,200 g, 90% whole"))
-    expect target_shown(tab) == "1,000 g with at least 80% whole"
-    expect tab.texts(css(".run p")) == ["1 more good day to move up to 1,700 g."]
-  })
-}
-
-// Records this mark each day from `first`, for up to three days. If that moves the learner, this
-// returns how many days it took, and their place the morning after.
-fn work_until_moved(id: Str, first: Int, mark: Mark) -> (Int, Place)? {
-  trainer = as_trainer()
-  for offset in 0..3 {
-    put_down(trainer, id, day(first + offset), mark)
-    scenarios.move_clock(24h)
-    page = trainer.send(Server.progress.of(id))
-    worked = page.days.last()?.judged else panic("it was weighed")
-    morning = page.today else panic("there's a ladder")
-
-    // A rise to a rung that has gone by the morning isn't one.
-    if worked.move() is :down or morning.standing.rung > worked.rung {
-      return (offset + 1, morning)
-    }
-  }
-
-  none
-}
-
-fn weight_at(place: Place) -> Int { place.ladder.targets[place.standing.rung - 1] }
-
-// Reads a learner's card, and then does the work that it speaks of, to see what really happens.
-fn check_card(past: [Mark], tomorrows_targets: [Target], todays_mark: Mark) {
-  Workshop { asha, asha_id, .. } = usual_workshop(past: past)
-  is_recorded = todays_mark is not :blank
-  set_ladder(Ladder { targets: tomorrows_targets, whole_percent: 80 })
-  put_down(as_trainer(), asha_id, day(0), todays_mark)
-  tab = asha.open_tab("/")
-  advice = tab.texts(css(".run p")).join("")
-  announced = tab.texts(css(".target .badge + .badge")).join("")
-  tab.close()
-
-  page = asha.send(Server.progress.mine())
-  (some(today), some(tomorrow)) = (page.today, page.tomorrow) else panic("there's a ladder")
-  rose = tomorrow.standing.rung > today.standing.rung
-  fell = is_recorded and page.days.last()?.judged?.move() == :down
-  expect announced
-    == if rose {
-      "Up to rung {tomorrow.standing.rung}"
-    } else if fell {
-      "Down to rung {tomorrow.standing.rung}"
-    } else {
-      ""
-    }
-
-  is_at_risk = (if is_recorded { tomorrow } else { today }).standing.broken_run > 0
-  is_on_top = today.standing.rung == today.ladder.targets.size
-  if is_recorded { scenarios.move_clock(24h) }
-  work = if is_at_risk { broken_day() } else { weighed(5_000, 0) }
-  match work_until_moved(asha_id, if is_recorded { 1 } else { 0 }, work) {
-    _ if is_on_top and not is_recorded and not is_at_risk => expect advice == is_on_the_top
-    some((days, place)) => {
-      gain = weight_at(place) - weight_at(today)
-      names_weight = is_recorded or if is_at_risk { gain < 0 } else { gain > 0 }
-      promise = if names_weight {
-        "{weight_at(place).with_commas()} g"
-      } else {
-        "rung {place.standing.rung}"
-      }
-
-      expect advice.ends_with(" to {promise}.")
-      expect if is_at_risk { days == 1 } else { advice.starts_with("{days} ") }
-    }
-    none if is_at_risk => expect advice == "Go gently. Whole kernels matter more than the weight."
-    none if rose => expect advice == reaches_the_top
-    none => expect advice == if is_on_top { is_on_the_top } else { goes_no_higher }
-  }
-}
-
-// On the last two, some moves lead to the very weight that the learner has today.
-const next_targets: List<List<Target>> = [
-  [900, 1_200, 1_900, 2_400],
-  [700, 1_000, 1_500, 1_800],
-  [1_500, 2_000, 2_500, 3_000],
-]
-
-// These end on each rung, some a day short of a rise, and some a day short of a fall.
-fn past_days(good_days: Int, is_at_risk: Bool) -> List<Mark> {
-  List.filled(good_days, good_day()) + List.filled(if is_at_risk { 1 } else { 0 }, broken_day())
-}
-
-test "what a learner is promised comes true, however the ladder is about to change"
-    with scenarios, test_tabs {
-  play(() => {
-    past = past_days(each(2, 3, 5, 6), each(false, true))
-    check_card(past, next_targets[each(0..3)][..each(1..=4)], :blank)
-  })
-}
-
-test "what a learner is told once today is recorded comes true too" with scenarios, test_tabs {
-  play(() => {
-    past = past_days(each(2, 3, 5, 6), each(false, true))
-    todays_mark = each(Mark.absent, good_day(), broken_day())
-    check_card(past, next_targets[each(1, 2)][..each(1..=4)], todays_mark)
-  })
-}
-
-test "a fall to a rung that's gone tomorrow is announced as far as it will go"
-    with scenarios, test_tabs {
-  play(() => {
-    Workshop { trainer, asha, asha_id, .. } = usual_workshop(past: past_days(6, true))
-    tab = asha.open_tab("/")
-    set_ladder(Ladder { targets: [2_000], whole_percent: 80 })
-    put_down(trainer, asha_id, day(0), broken_day())
-    tab.reload()
-    expect tab.texts(css(".target .badge")) == ["Too many broken", "Down to rung 1"]
-    expect tab.texts(css("tbody tr:first-child .badge")) == ["Too many broken", "Down to rung 2"]
-  })
-}
-
-test "after a run on the top rung, one more good day reaches a rung that's added"
-    with scenarios, test_tabs {
-  play(() => {
-    one_rung = Ladder { targets: [1_000], whole_percent: 80 }
-    asha = usual_workshop(past: List.filled(4, good_day()), ladder: one_rung).asha
-    set_ladder(three_rungs)
-    wait(24h)
-    expect asha.open_tab("/").texts(css(".run p")) == ["1 more good day to move up to 1,500 g."]
-  })
-}
-
 test "a learner can't open another's page, though a weigher can" with scenarios, test_tabs {
   play(() => {
     ((_, asha_id), (bo, _), (wen, _)) = (added("Asha"), added("Bo"), added("Wen", :weigher))
@@ -370,105 +25,6 @@ test "a learner can't open another's page, though a weigher can" with scenarios,
       and e.kind is :not_found
     expect not bo.open_tab("/learners/{asha_id}").screen().contains("Asha")
     expect wen.open_tab("/learners/{asha_id}").texts(css("h1")) == ["Asha"]
-  })
-}
-
-test "the chart draws each weighed day against that day's targets" with scenarios, test_tabs {
-  play(() => {
-    past: List<Mark> = [
-      weighed(900, 100), weighed(1_000, 0), :absent, weighed(1_200, 300), weighed(450, 150),
-    ]
-    tab = usual_workshop(past: past).asha.open_tab("/")
-    expect tab.texts(css(".axis span")) == ["2,000 g", "1,000 g", "0", "40%", "20%", "0"]
-    expect tab.texts(css(".dates span")) == ["Feb 24", "Feb 25", "Feb 27", "Feb 28"]
-    expect styles(tab, "speed", "whole") == heights("height", ["45", "50", "60", "22.5"])
-    expect styles(tab, "speed", "broken") == heights("height", ["5", "0", "15", "7.5"])
-    expect styles(tab, "speed", "target") == heights("bottom", ["50", "50", "50", "75"])
-    expect styles(tab, "breakage", "dot") == heights("bottom", ["25", "0", "50", "62.5"])
-    expect styles(tab, "breakage", "limit") == heights("bottom", ["50", "50", "50", "50"])
-    expect tab.attribute(css(".breakage line:last-child"), "y2") == "37.5"
-    expect tab.attribute(css(".day:has(.over)"), "data-tip")
-      == "Feb 28: 600 g, 75% whole. The target was 1,500 g."
-    expect tab.attribute(css(".day:has(.success)"), "data-tip")
-      == "Feb 27: 1,500 g, 80% whole. The target was 1,000 g."
-  })
-}
-
-test "the chart marks short days up to their rung, and draws their own targets"
-    with scenarios, test_tabs {
-  play(() => {
-    full = weighed(850, 150)
-    past: List<Mark> = [
-      full,
-      full,
-      weighed(900, 100, minutes: 225),
-      full,
-      weighed(700, 50, minutes: 240),
-    ]
-    tab = usual_workshop(past: past).asha.open_tab("/")
-    expect tab.texts(css(".legend .short")) == ["Short day"]
-    expect [1, 2, 3, 4, 5].map(i => tab.count(css(".speed .day:nth-of-type({i}) .short")))
-      == [0, 0, 1, 0, 1]
-    expect tab.attribute(css(".day:last-child .short"), "style") == "height: 75%;"
-    expect styles(tab, "speed", "whole") == heights("height", ["42.5", "42.5", "45", "42.5", "35"])
-    expect styles(tab, "speed", "target") == heights("bottom", ["50", "50", "23.4", "50", "37.5"])
-    expect tab.count(css(".speed .day :is(.success, .danger)")) == 1
-    expect tab.attribute(css(".speed .day:nth-of-type(3)"), "aria-label")
-      == "Feb 26: 1,000 g, 90% whole. The target was 469 g in 3 h 45 min. Too short to count."
-    expect tab.attribute(css(".speed .day:last-child"), "aria-label")
-      == "Feb 28: 750 g, 93.3% whole. The target was 750 g in 4 h."
-  })
-}
-
-test "the chart marks each move, and follows a change to the whole share"
-    with scenarios, test_tabs {
-  play(() => {
-    past = [good_day(), good_day(), good_day(), broken_day()]
-    Workshop { asha, asha_id, .. } = usual_workshop(past: past)
-    set_ladder(Ladder { ..three_rungs, whole_percent: 90 })
-    wait(24h)
-    put_down(as_trainer(), asha_id, day(1), weighed(1_700, 300))
-
-    tab = asha.open_tab("/")
-    expect styles(tab, "breakage", "limit") == heights("bottom", ["50", "50", "50", "50", "25"])
-    expect tab.attribute(css(".day:has(.success)"), "data-tip")
-      == "Feb 27: 2,000 g, 90% whole. The target was 1,000 g."
-    expect tab.attribute(css(".day:has(.danger)"), "data-tip")
-      == "Mar 2: 2,000 g, 85% whole. The target was 1,500 g."
-  })
-}
-
-test "the chart starts with the latest 14 days, and can show them all" with scenarios, test_tabs {
-  play(() => {
-    tab = usual_workshop(past: List.filled(31, good_day())).asha.open_tab("/")
-    expect tab.count(css(".speed .day")) == 14
-    expect tab.texts(css(".dates span")) == ["Feb 16", "Feb 20", "Feb 24", "Feb 28"]
-    tab.click("30 days")
-    expect tab.count(css(".speed .day")) == 30
-    tab.click("All")
-    expect tab.count(css(".speed .day")) == 31
-  })
-}
-
-test "a learner reads each day, and what a correction replaced" with scenarios, test_tabs {
-  play(() => {
-    past = [weighed(700, 300), :absent, weighed(90, 100)]
-    Workshop { wen, asha, asha_id, .. } = usual_workshop(past: past)
-    tab = asha.open_tab("/")
-    put_down(wen, asha_id, day(-1), weighed(900, 100))
-    expect becomes_true(3s, () => tab.is_visible("Corrected"))
-    expect tab.texts(css("tbody tr")) == [
-      "Sun, Feb 28, 2027 8 h 1,000 g 900 g 100 g 90% Met both Wen Corrected",
-      "Sat, Feb 27, 2027 – – – – – Absent Trainer",
-      "Fri, Feb 26, 2027 8 h 1,000 g 700 g 300 g 70% Too many broken Trainer",
-    ]
-    expect tab.count(css("main :is(a, input)")) == 0
-
-    wait(1s)
-    tab.click("Corrected")
-    [first, second] = tab.texts(css("ol.list li")) else panic("there are two entries")
-    expect first.starts_with("90 g whole, 100 g broken, in 8 h Trainer, Mar 1")
-    expect second.starts_with("900 g whole, 100 g broken, in 8 h Wen, Mar 1")
   })
 }
 
@@ -483,21 +39,5 @@ test "each of a day's entries keeps the time that it was made" with scenarios {
     logged = asha.send(Server.progress.mine()).days[0]
     minutes = (logged.replaced + [copy logged.entry]).map(it => Text("{it.at}".first_bytes(16)))
     expect minutes == ["2027-03-01T09:00", "2027-03-01T11:00", "2027-03-01T13:00"]
-  })
-}
-
-test "a trainer goes from a day in the log to that day's sheet, however old it is"
-    with scenarios, test_tabs {
-  play(() => {
-    Workshop { trainer, asha_id, .. } = usual_workshop()
-    put_down(trainer, asha_id, day(-9), good_day())
-    tab = trainer.open_tab("/learners/{asha_id}")
-    tab.click("Sat, Feb 20, 2027")
-    tab.click("Change Asha")
-    tab.click("Mark absent")
-    expect line_of(trainer, asha_id, day(-9)).slot.mark is :absent
-
-    tab.type("Day", "{day(1)}")
-    expect tab.is_visible("That day hasn't come yet.") and not tab.is_visible("Weigh Asha")
   })
 }
