@@ -1,7 +1,9 @@
 // "Day by day": the log on a learner's page.
-import test_tabs { css }
+import test_tabs { BrowserTab, css }
 import server/scenarios { becomes_true, wait }
-import ./helpers { day, good_day, line_of, play, put_down, usual_workshop, weighed, Workshop }
+import ./helpers {
+  day, good_day, line_of, play, put_down, sort_by, usual_workshop, weighed, Workshop,
+}
 
 test "a learner reads each day, and what a correction replaced" with scenarios, test_tabs {
   play(() => {
@@ -38,5 +40,27 @@ test "a trainer goes from a day in the log to that day's sheet, however old it i
 
     tab.type("Day", "{day(1)}")
     expect tab.is_visible("That day hasn't come yet.") and not tab.is_visible("Weigh Asha")
+  })
+}
+
+// The cells in this column, counting from 1.
+fn column(tab: BrowserTab, number: Int) -> List<Text> {
+  tab.texts(css("tbody tr > :nth-child({number})"))
+}
+
+test "the log sorts by whole share and by time, with an absent day last" with scenarios, test_tabs {
+  play(() => {
+    past = [
+      weighed(900, 100),
+      :absent,
+      weighed(450, 150, minutes: 240),
+      weighed(950, 50, minutes: 360),
+    ]
+    tab = usual_workshop(past: past).asha.open_tab("/")
+    sort_by(tab, "Whole share")
+    expect column(tab, 6) == ["75%", "90%", "95%", "–"] and column(tab, 7).last() == "Absent"
+    sort_by(tab, "Time")
+    expect column(tab, 2) == ["4 h", "6 h", "8 h", "–"] and column(tab, 7).last() == "Absent"
+    expect column(tab, 3) == ["500 g", "750 g", "1,000 g", "–"]
   })
 }

@@ -144,6 +144,9 @@ pub fn preview(tab: BrowserTab, whole: Str, broken: Str) -> Text {
   tab.texts(css(".preview")).join("")
 }
 
+// Presses the heading of a table's column.
+pub fn sort_by(tab: BrowserTab, heading: Str) { tab.click(css("th button", text: heading)) }
+
 // Types the largest weight into each of the form's boxes for grams, in each way that it can be
 // written. Returns the widths of window at which any of it is hidden.
 pub fn widths_that_hide_grams(tab: BrowserTab, boxes: [Str]) -> List<Int> {

@@ -213,3 +213,25 @@ test "the ladder's form shows any target in full, at any width" with scenarios, 
     expect widths_that_hide_grams(tab, ["Rung 3"]) == []
   })
 }
+
+test "a ladder's only rung can't be removed, and one that's added is no more than the largest weight"
+    with scenarios, test_tabs {
+  play(() => {
+    set_ladder(Ladder { ..three_rungs, targets: [99_800] })
+    tab = as_trainer().open_tab("/ladder")
+    tab.click("Change the ladder")
+    expect tab.is_disabled("Remove the top rung")
+    tab.click("Add a rung")
+    expect tab.value("Rung 2") == "100000"
+  })
+}
+
+test "a rung is added 500 g above the top, until there are 30" with scenarios, test_tabs {
+  play(() => {
+    set_ladder(Ladder { ..three_rungs, targets: List.filled_by(29, i => 1_000 + 100 * i) })
+    tab = as_trainer().open_tab("/ladder")
+    tab.click("Change the ladder")
+    tab.click("Add a rung")
+    expect tab.value("Rung 30") == "4300" and tab.is_disabled("Add a rung")
+  })
+}

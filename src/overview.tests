@@ -39,6 +39,18 @@ test "the overview adds up the last seven days of those in training" with scenar
   })
 }
 
+test "a week with no weighing has no whole share, though an earlier day is among the latest"
+    with scenarios, test_tabs {
+  play(() => {
+    Workshop { trainer, asha_id, .. } = usual_workshop()
+    put_down(trainer, asha_id, day(-7), weighed(900, 100))
+    tab = trainer.open_tab("/")
+    expect tab.texts(css(".stats dd")) == ["0 of 1", "0 kg", "–"]
+    expect tab.texts(css("tbody tr")) == ["A Asha 1 1,000 g 0 g –"]
+    expect tab.attribute(css(".recent .badge"), "aria-label") == "Feb 22: Met both"
+  })
+}
+
 test "the overview says who is worth a word, and why" with scenarios, test_tabs {
   play(() => {
     set_ladder(three_rungs)

@@ -1,9 +1,9 @@
 // The weigh sheet, and its table of learners.
-import test_tabs { css }
+import test_tabs { BrowserTab, css }
 import server/scenarios { becomes_true }
 import ./helpers {
-  added, day, line_of, play, put_down, put_down_past, set_ladder, three_rungs, usual_workshop,
-  weigh_by_form, weighed, Workshop,
+  added, day, line_of, play, put_down, put_down_past, set_ladder, sort_by, three_rungs,
+  usual_workshop, weigh_by_form, weighed, Workshop,
 }
 
 test "a weigher fills in the sheet, which shows how each day went" with scenarios, test_tabs {
@@ -68,5 +68,64 @@ test "a weigher corrects an earlier day, until it's over a week old" with scenar
 
     tab.type("Day", "{day(-8)}")
     expect tab.has_text(css(".alert"), "only a trainer") and not tab.is_visible("Weigh Asha")
+  })
+}
+
+test "before there's a ladder, a weigher is told what they're waiting for"
+    with scenarios, test_tabs {
+  play(() => {
+    ((wen, _), _) = (added("Wen", :weigher), added("Asha"))
+    tab = wen.open_tab("/")
+    expect tab.address() == "/weigh"
+    expect tab.is_visible("Weighing can begin once a trainer has set the ladder.")
+    expect tab.texts(css("header nav a")) == ["Learners", "Weigh", "Ladder"]
+    tab.click("Learners")
+    expect tab.is_visible(
+      "Learners are listed here once a trainer has added them and set the ladder."
+    )
+  })
+}
+
+// ## Sorting and filtering
+
+// Opens a sheet on which each of six learners has a different result.
+fn sheet_with_every_result() -> BrowserTab {
+  Workshop { wen, asha_id, .. } = usual_workshop()
+  put_down(wen, asha_id, day(0), weighed(850, 150))
+  put_down(wen, added("Bindu").1, day(0), weighed(900, 0))
+  put_down(wen, added("Chitra").1, day(0), weighed(700, 300))
+  put_down(wen, added("Devi").1, day(0), weighed(95, 5, minutes: 60))
+  put_down(wen, added("Esha").1, day(0), :absent)
+  _ = added("Fatima")
+  wen.open_tab("/weigh")
+}
+
+// Each link begins with the initial in its avatar.
+fn names(tab: BrowserTab) -> List<Text> { tab.texts(css("tbody .person")).map(it => Text(it[2..])) }
+
+test "the sheet sorts by result, and by whole share with the blanks last"
+    with scenarios, test_tabs {
+  play(() => {
+    tab = sheet_with_every_result()
+    sort_by(tab, "Result")
+    expect names(tab) == ["Fatima", "Esha", "Devi", "Chitra", "Bindu", "Asha"]
+    sort_by(tab, "Whole share")
+    expect names(tab) == ["Chitra", "Asha", "Devi", "Bindu", "Esha", "Fatima"]
+    sort_by(tab, "Whole share")
+    expect names(tab) == ["Bindu", "Devi", "Asha", "Chitra", "Esha", "Fatima"]
+  })
+}
+
+test "the sheet filters by result, and its tally still counts everyone" with scenarios, test_tabs {
+  play(() => {
+    tab = sheet_with_every_result()
+    tab.click(css(".finder button", showing: "Result"))
+    expect tab.texts(css(".finder label:has([type=checkbox])")) == [
+      "Not recorded 1", "Absent 1", "Too short 1", "Too many broken 1", "Careful but slow 1",
+      "Met both 1",
+    ]
+    tab.click(css(".finder label", showing: "Not recorded"))
+    expect names(tab) == ["Fatima"]
+    expect tab.texts(css(".tally p")) == ["4 weighed, 1 absent, 1 to go"]
   })
 }

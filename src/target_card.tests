@@ -233,6 +233,20 @@ test "on the day that the ladder is changed, a learner is shown each day's own t
   })
 }
 
+test "on the day of a fall, the card keeps today's target, and its advice starts from tomorrow's"
+    with scenarios, test_tabs {
+  play(() => {
+    past = List.filled(6, weighed(2_000, 0)) + [weighed(1_000, 500)]
+    Workshop { trainer, asha, asha_id, .. } = usual_workshop(past: past)
+    put_down(trainer, asha_id, day(0), weighed(1_000, 500))
+    tab = asha.open_tab("/")
+    expect target_shown(tab) == "2,000 g with at least 80% whole" and tab.is_visible("Rung 3 of 3")
+    expect tab.texts(css(".target .badge")) == ["Too many broken", "Down to rung 2"]
+    expect tab.is_visible("Tomorrow's target: 1,500 g, 80% whole")
+    expect tab.texts(css(".run p")) == ["3 good days in a row to move up to 2,000 g."]
+  })
+}
+
 test "a fall to a rung that's gone tomorrow is announced as far as it will go"
     with scenarios, test_tabs {
   play(() => {
