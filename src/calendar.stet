@@ -9,7 +9,7 @@ import ./state { State }
 pub const beginning = Date { year: 0, month: 1, day: 1 }
 
 // Each version of the ladder, by the day that it starts.
-pub type Ladders = store.Table<Date, Ladder>
+pub type LadderVersions = store.Table<Date, Ladder>
 
 pub fn today(db: State, now: Moment) -> Date {
   zone = tzdata.load(db.time_zone) else panic("only a known time zone is saved")
@@ -19,13 +19,13 @@ pub fn today(db: State, now: Moment) -> Date {
 pub fn day_after(date: Date) -> Date { date.plus_days(1) else panic("the calendar has run out") }
 
 // This is none only until a trainer has set the first one.
-pub fn ladder_on(ladders: Ladders, date: Date) -> Ladder? {
+pub fn ladder_on(ladders: LadderVersions, date: Date) -> Ladder? {
   claim is_ladder_on(result, ladders, date)
 
   ladders.get(try latest_start(ladders, date))
 }
 
-fn latest_start(ladders: Ladders, date: Date) -> Date? {
+fn latest_start(ladders: LadderVersions, date: Date) -> Date? {
   claim if result is some(start) {
     is_latest_start(ladders, start, date)
   } else {
@@ -40,7 +40,7 @@ fn latest_start(ladders: Ladders, date: Date) -> Date? {
 }
 
 // A version can only be waiting beyond `start` if it was saved while the clock was fast.
-pub fn replace_from(edit ladders: Ladders, start: Date, ladder: Ladder) {
+pub fn replace_from(edit ladders: LadderVersions, start: Date, ladder: Ladder) {
   claim ladders.row(start) == ladder
   claim every date: Date {
     if date < start { identical(ladders.row(date), (old ladders).row(date)) }
@@ -59,7 +59,7 @@ pub fn replace_from(edit ladders: Ladders, start: Date, ladder: Ladder) {
 
 // ## A ladder stands from the day that it starts until the next one does
 
-pub spec fn is_ladder_on(found: Ladder?, ladders: Ladders, date: Date) -> Bool {
+pub spec fn is_ladder_on(found: Ladder?, ladders: LadderVersions, date: Date) -> Bool {
   if found is some(ladder) {
     stands_on(ladders, ladder, date)
   } else {
@@ -67,19 +67,19 @@ pub spec fn is_ladder_on(found: Ladder?, ladders: Ladders, date: Date) -> Bool {
   }
 }
 
-pub spec fn stands_on(ladders: Ladders, ladder: Ladder, date: Date) -> Bool {
+pub spec fn stands_on(ladders: LadderVersions, ladder: Ladder, date: Date) -> Bool {
   any start: Date {
     is_latest_start(ladders, start, date) and ladders.row(start) == ladder
   }
 }
 
-pub spec fn has_no_ladder(ladders: Ladders, date: Date) -> Bool {
+pub spec fn has_no_ladder(ladders: LadderVersions, date: Date) -> Bool {
   every start: Date {
     if start <= date { ladders.row(start) is none }
   }
 }
 
-spec fn is_latest_start(ladders: Ladders, start: Date, date: Date) -> Bool {
+spec fn is_latest_start(ladders: LadderVersions, start: Date, date: Date) -> Bool {
   start <= date and ladders.row(start) is not none and every later: Date {
     if start < later <= date { ladders.row(later) is none }
   }

@@ -50,7 +50,7 @@ fn latest_weights(db: State, user: User, id: Str, date: Date) -> Weights? {
   claim if succeeds { result == weights_on(db, id, date) }
   claim if succeeds {
     every weights: Weights {
-      (result == weights) == logbook.counts(db, id, date, :weighed(weights))
+      (result == weights) == logbook.is_latest_mark(db, id, date, :weighed(weights))
     }
   }
 

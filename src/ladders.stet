@@ -7,11 +7,11 @@ import ./calendar
 import ./state { State }
 
 // The two differ only on a day when a trainer has changed the ladder.
-pub data Ladders { today: Ladder?, tomorrow: Ladder? }
+pub data CurrentLadders { today: Ladder?, tomorrow: Ladder? }
 
-export query current(_user: User, db: State, now: Now) -> Ladders {
+export query current(_user: User, db: State, now: Now) -> CurrentLadders {
   today = calendar.today(db, now)
-  Ladders {
+  CurrentLadders {
     today: calendar.ladder_on(db.ladders, today),
     tomorrow: calendar.ladder_on(db.ladders, calendar.day_after(today)),
   }

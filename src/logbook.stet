@@ -6,10 +6,10 @@ import ../share/climb { Climb, is_judged_by, JudgedDay, Standing }
 import ../share/ladder { Ladder }
 import ../share/marks { Mark }
 import ./access
-import ./calendar { Ladders }
+import ./calendar { LadderVersions }
 import ./state { Entry, EntryKey, State }
 
-// `entry` is the one that counts, and `replaced` has any that it corrects, oldest first.
+// `entry` is the latest, and `replaced` has any that it corrects, oldest first.
 pub data Day { date: Date, entry: Entry, replaced: List<Entry> = [] }
 
 // `days` has each day that has an entry, oldest first, and `climb` has those that were weighed.
@@ -74,7 +74,7 @@ fn days_in(rows: [Row], user: User) -> List<Day> {
 }
 
 // This judges every day, even one that's in the future because the clock has been set back.
-fn climb_of(days: [Day], ladders: Ladders) -> Climb {
+fn climb_of(days: [Day], ladders: LadderVersions) -> Climb {
   proved require is_in_order(days)
   claim judges_each(result, days, ladders)
 
@@ -104,7 +104,7 @@ pub spec fn is_latest(db: State, key: EntryKey) -> Bool {
 }
 
 // Whether `mark` is the last that was put down for this learner's day.
-pub spec fn counts(db: State, learner_id: Str, date: Date, mark: Mark) -> Bool {
+pub spec fn is_latest_mark(db: State, learner_id: Str, date: Date, mark: Mark) -> Bool {
   any key: EntryKey {
     key.0 == learner_id
       and key.1 == date
@@ -116,7 +116,7 @@ pub spec fn counts(db: State, learner_id: Str, date: Date, mark: Mark) -> Bool {
 // Each day that has an entry is there once, in order, with its latest mark, and no other day is.
 pub spec fn is_log_of(days: [Day], db: State, learner_id: Str) -> Bool {
   is_in_order(days)
-    and every day in days { counts(db, learner_id, day.date, day.entry.mark) }
+    and every day in days { is_latest_mark(db, learner_id, day.date, day.entry.mark) }
     and every key: EntryKey {
       if key.0 == learner_id and db.entries.row(key) is not none {
         any day in days { day.date == key.1 }
@@ -128,7 +128,8 @@ pub spec fn is_log_of(days: [Day], db: State, learner_id: Str) -> Bool {
 // no other day is. A Climb's own claims put its days in order, and say how they move the learner.
 pub spec fn is_climb_of(climb: Climb, db: State, learner_id: Str) -> Bool {
   every day in climb.days {
-    counts(db, learner_id, day.date, :weighed(day.weights)) and has_its_days_ladder(day, db.ladders)
+    is_latest_mark(db, learner_id, day.date, :weighed(day.weights))
+      and has_its_days_ladder(day, db.ladders)
   }
     and every key: EntryKey {
       if key.0 == learner_id
@@ -146,7 +147,7 @@ pub spec fn stood_at(db: State, learner_id: Str, date: Date, standing: Standing)
   }
 }
 
-spec fn has_its_days_ladder(day: JudgedDay, ladders: Ladders) -> Bool {
+spec fn has_its_days_ladder(day: JudgedDay, ladders: LadderVersions) -> Bool {
   any ladder: Ladder {
     calendar.stands_on(ladders, ladder, day.date) and is_judged_by(day, day.weights, ladder)
   }
@@ -193,7 +194,7 @@ spec fn is_in_order(days: [Day]) -> Bool {
   }
 }
 
-spec fn judges_each(climb: Climb, days: [Day], ladders: Ladders) -> Bool {
+spec fn judges_each(climb: Climb, days: [Day], ladders: LadderVersions) -> Bool {
   every judged in climb.days {
     has_its_days_ladder(judged, ladders) and any day in days {
       day.date == judged.date and day.entry.mark == :weighed(judged.weights)

@@ -30,7 +30,7 @@ pub type Query =
 type Reply =
   | me(account.Me)
   | has_accounts(Bool)
-  | ladders(ladders.Ladders)
+  | ladders(ladders.CurrentLadders)
   | progress(progress.Progress)
   | sheet(weighing.Sheet)
   | overview(overview.Overview)

@@ -22,7 +22,7 @@ pub data Person { name: PersonName, is_learning: Bool }
 // What was put down for a learner's day, by whom and when.
 pub data Entry { mark: Mark, by: Text, at: Moment }
 
-// The learner's id, the day, and how many entries that day already had. The last one counts.
+// The learner's id, the day, and how many entries that day already had. A day goes by its latest.
 pub type EntryKey = (Text, Date, Int)
 
 pub const weigher_days_back = 7
@@ -198,7 +198,7 @@ pub State is saved_state.Stored {
     kept_is_only_added_to = tx.keeps_rule("an entry is never changed or erased", is_only_added_to)
     proved require kept_is_only_added_to
 
-    // Otherwise a correction could be saved, and yet not be the entry that counts.
+    // Otherwise a correction could be saved, and yet not be the day's latest entry.
     is_added_last = entries.all_changes(
       before.entries,
       (key, _, _) => key.2 == before.next_revision(key.0, key.1),

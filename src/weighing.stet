@@ -93,9 +93,9 @@ export mutation record(user: User, edit db: State, edit tx: Tx, seen: Seen<Slot>
     succeeds
   }
 
-  // What the weigher put down is now what counts for that day, and no other row has changed.
+  // What the weigher put down is now that day's latest mark, and no other row has changed.
   claim if succeeds and mark != shown.mark {
-    logbook.counts(db, shown.learner_id, shown.date, mark)
+    logbook.is_latest_mark(db, shown.learner_id, shown.date, mark)
   }
 
   claim if succeeds and mark != shown.mark {

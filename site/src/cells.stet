@@ -25,8 +25,8 @@ view MoveBadge(day: JudgedDay, to: Rung) {
   }
 }
 
-pub view Grams(amount: Int?) {
-  if amount is some(known) { {words.grams(known)} } else { <Missing/> }
+pub view Amount(grams: Int?) {
+  if grams is some(known) { {words.grams(known)} } else { <Missing/> }
 }
 
 pub view TimeWorked(minutes: Int?) {

@@ -17,10 +17,11 @@ table Span   | label: Str | days: Int {
 type Shares = Map<Date, Int>
 
 // The days are oldest first, and there's at least one.
-pub view Chart(days: List<JudgedDay>, others: List<Others>) {
+pub view Chart(days: List<JudgedDay>, others_grams: List<Others>) {
   var span = Span.fortnight
   live shown: List<JudgedDay> = days[max(days.size - @span.days, 0)..]
-  live shares = Map.of(others, it => (it.date, words.whole_tenths(it.whole, it.broken)))
+  live others_shares =
+    Map.of(others_grams, it => (it.date, words.whole_tenths(it.whole, it.broken)))
 
   <section class="card chart" aria-label="Speed and breakage">
     <header class="row">
@@ -33,13 +34,13 @@ pub view Chart(days: List<JudgedDay>, others: List<Others>) {
         </div>
       }
     </header>
-    <SpeedPanel days={@shown} others={@shares}/>
-    <BreakagePanel days={@shown} others={@shares}/>
+    <SpeedPanel days={@shown} others_shares={@others_shares}/>
+    <BreakagePanel days={@shown} others_shares={@others_shares}/>
     <Dates days={@shown}/>
   </section>
 }
 
-view SpeedPanel(days: List<JudgedDay>, others: Shares) {
+view SpeedPanel(days: List<JudgedDay>, others_shares: Shares) {
   live top = axis_top(days.map(day => max(day.weights.total(), day.full_target)), step: 1_000)
 
   <div class="legend">
@@ -56,8 +57,8 @@ view SpeedPanel(days: List<JudgedDay>, others: Shares) {
         <div
           class="day"
           role="img"
-          aria-label={caption(day, others)}
-          data-tip={caption(day, others)}
+          aria-label={caption(day, others_shares)}
+          data-tip={caption(day, others_shares)}
         >
           // This reaches up to the rung's weight, to show that a lower target isn't a lower rung.
           if day.is_short() {
@@ -77,8 +78,8 @@ view SpeedPanel(days: List<JudgedDay>, others: Shares) {
   </div>
 }
 
-view BreakagePanel(days: List<JudgedDay>, others: Shares) {
-  live rings = days.filter_map(day => others_breakage(day, others))
+view BreakagePanel(days: List<JudgedDay>, others_shares: Shares) {
+  live rings = days.filter_map(day => others_breakage(day, others_shares))
   live top = axis_top(days.map(day => max(breakage(day), limit(day))) + @rings, step: 200)
   live points =
     List.filled_by(days.size, i => (F64(i) + 0.5, 100.0 - height(breakage(days[i]), @top)))
@@ -97,9 +98,9 @@ view BreakagePanel(days: List<JudgedDay>, others: Shares) {
         }
       </svg>
       for day in days {
-        <div class="day" data-tip={caption(day, others)}>
+        <div class="day" data-tip={caption(day, others_shares)}>
           <i class="limit" style.bottom="{height(limit(day), @top)}%"></i>
-          if others_breakage(day, others) is some(tenths) {
+          if others_breakage(day, others_shares) is some(tenths) {
             <i class="others" style.bottom="{height(tenths, @top)}%"></i>
           }
           <i
@@ -132,12 +133,12 @@ view Dates(days: List<JudgedDay>) {
   </div>
 }
 
-fn caption(day: JudgedDay, others: Shares) -> Text {
+fn caption(day: JudgedDay, others_shares: Shares) -> Text {
   date = locale.date(day.date, :month_and_day)
   target = words.target_in(day.target, day.weights.minutes, day.full_day)
   note = if day.verdict is :too_short { " {day.verdict.label()}." } else { "" }
   own = "{date}: {words.total_and_share(day.weights)}. The target was {target}.{note}"
-  share = others.get(day.date) else return own
+  share = others_shares.get(day.date) else return own
   "{own} Everyone else: {words.percent(share)} whole."
 }
 
@@ -146,7 +147,9 @@ fn breakage(day: JudgedDay) -> Int {
   1_000 - words.whole_tenths(day.weights.whole, day.weights.broken)
 }
 
-fn others_breakage(day: JudgedDay, others: Shares) -> Int? { 1_000 - (try others.get(day.date)) }
+fn others_breakage(day: JudgedDay, others_shares: Shares) -> Int? {
+  1_000 - (try others_shares.get(day.date))
+}
 
 fn limit(day: JudgedDay) -> Int { 10 * (100 - day.whole_percent) }
 

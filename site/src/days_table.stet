@@ -6,7 +6,7 @@ import time { Date }
 import extra/data_table
 import widgets/menus
 import ../../src/progress { LoggedDay }
-import ./cells { Grams, OutcomeBadges, Share, TimeWorked }
+import ./cells { Amount, OutcomeBadges, Share, TimeWorked }
 import ./words
 
 // A day, with the values that its columns sort by.
@@ -55,9 +55,9 @@ pub view DaysTable(days: List<LoggedDay>, links_to_sheets: Bool) {
       match field {
         "date" => <DayName date={row.date} is_link={links_to_sheets}/>
         "minutes" => <TimeWorked minutes={row.minutes}/>
-        "target" => <Grams amount={row.target}/>
-        "whole" => <Grams amount={row.whole}/>
-        "broken" => <Grams amount={row.broken}/>
+        "target" => <Amount grams={row.target}/>
+        "whole" => <Amount grams={row.whole}/>
+        "broken" => <Amount grams={row.broken}/>
         "share" => <Share tenths={row.share}/>
         "result" => <OutcomeBadges
           outcome={words.outcome(day.entry.mark, day.judged?.verdict)}

@@ -7,7 +7,7 @@ import extra/data_table
 import ../../share/climb { JudgedDay }
 import ../../share/ladder { Ladder }
 import ../../src/overview { Summary }
-import ./cells { Grams, Share }
+import ./cells { Amount, Share }
 import ./words
 
 // A learner, with the values that the columns sort by.
@@ -42,8 +42,8 @@ pub view LearnersTable(learners: List<Summary>, ladder: Ladder) {
           <Avatar name={row.name}/>{row.name}
         </a>
         "rung" => "{row.rung}"
-        "target" => <Grams amount={row.target}/>
-        "shelled" => <Grams amount={row.shelled}/>
+        "target" => <Amount grams={row.target}/>
+        "shelled" => <Amount grams={row.shelled}/>
         "share" => <Share tenths={row.share}/>
         else => <Recent days={learners.first_where(it => it.id == row.id)?.recent else []}/>
       }

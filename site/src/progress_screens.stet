@@ -45,7 +45,7 @@ view Report(title: Str, shown: Progress, may_correct: Bool) {
     if @weighed.is_empty() {
       <p class="empty">"A chart of speed and breakage starts with the first weighing."</p>
     } else {
-      <Chart days={@weighed} others={shown.others}/>
+      <Chart days={@weighed} others_grams={shown.others}/>
     }
     if not shown.days.is_empty() {
       <section>

@@ -5,7 +5,7 @@ import extra/data_table
 import ../../share/climb { JudgedDay }
 import ../../share/ladder { Ladder }
 import ../../src/weighing { Line }
-import ./cells { Grams, OutcomeBadges, Share, TimeWorked }
+import ./cells { Amount, OutcomeBadges, Share, TimeWorked }
 import ./words { Outcome }
 
 // A line of the sheet, with the values that its columns sort by.
@@ -85,9 +85,9 @@ pub view SheetTable(lines: List<Line>, ladder: Ladder, may_record: Bool, on.pick
           <Avatar name={row.name}/>{row.name}
         </a>
         "minutes" => <TimeWorked minutes={row.minutes}/>
-        "target" => <Grams amount={row.target}/>
-        "whole" => <Grams amount={row.whole}/>
-        "broken" => <Grams amount={row.broken}/>
+        "target" => <Amount grams={row.target}/>
+        "whole" => <Amount grams={row.whole}/>
+        "broken" => <Amount grams={row.broken}/>
         "share" => <Share tenths={row.share}/>
         "outcome" => {
           line = lines.first_where(it => it.slot.learner_id == row.id) else return
