@@ -124,119 +124,143 @@ pub State is saved_state.Stored {
   staff_role = Role.trainer.rank()
 
   // This runs after every change, whichever mutation made it. If a rule is broken, nothing is
-  // saved.
+  // saved, whether it's written with `keeps_rule` or with `guard_rule`. The difference is that
+  // `stet prove` shows that no mutation ever tries to break a `keeps_rule`, which is what the
+  // `proved require` after each one asks for. A `guard_rule` has no such proof.
   fn rules(before: State, after: State, edit tx: saved_state.Tx) {
-    State { people, slip_makers, ladders, entries, time_zone } = after
-    (is_trainer, today) = (tx.role >= Role.trainer.rank(), calendar.today(before, tx.now))
-
+    // A new field won't compile until it's listed here.
+    State { people, slip_makers, ladders, entries: _, time_zone } = after
     is_set_up_alike = people.all_changes(before.people, (_, _, _) => false)
       and slip_makers.all_changes(before.slip_makers, (_, _, _) => false)
       and ladders.all_changes(before.ladders, (_, _, _) => false)
       and time_zone == before.time_zone
-    kept_set_up = tx.keeps_rule(
+    kept = tx.keeps_rule(
       "only a trainer changes the people, the ladder or the time zone",
-      is_set_up_alike or is_trainer,
+      is_set_up_alike or tx.role >= Role.trainer.rank(),
     )
-    proved require kept_set_up
 
-    // Every screen finds a learner's days, and the name of whoever recorded one, through this list.
-    is_nobody_removed = people.all_changes(before.people, (_, _, person) => person is not none)
-    kept_is_nobody_removed =
-      tx.keeps_rule("nobody is taken off the list of people", is_nobody_removed)
-    proved require kept_is_nobody_removed
+    // Without one of these here, those in the functions below aren't passed on to the mutations.
+    proved require kept
 
-    has_own_name = people.all_new_values(
-      before.people,
-      person => person.name,
-      name => after.people_named(name).size == 1,
-    )
-    tx.guard_rule("no two people have the same name", has_own_name)
-
-    // This isn't in PersonName's `where`, since names that are already saved have to open.
-    has_visible_name = people.all_new_values(
-      before.people,
-      person => person.name,
-      name => not as_read(name).is_empty(),
-    )
-    tx.guard_rule("a new name isn't blank", has_visible_name)
-
-    // The accounts are the library's, so this looks at each one that a change may have affected.
-    is_in_step = people.all_changes(before.people, (id, _, _) => after.agrees_with(tx.members, id))
-      and tx.members.new_roles().all(given => after.agrees_with(tx.members, given.id))
-      and entries.all_changes(before.entries, (key, _, _) => after.agrees_with(tx.members, key.0))
-    tx.guard_rule("just the learners who haven't left are in training", is_in_step)
-
-    starts_later = not before.has_begun_weighing()
-      or ladders.all_changes(before.ladders, (start, _, _) => start > today)
-    kept_starts_later =
-      tx.keeps_rule("once weighing has begun, a new ladder waits for tomorrow", starts_later)
-    proved require kept_starts_later
-
-    // The rule above goes by the clock, which may be wrong. This one goes by what's saved.
-    spares_recorded_days = ladders.all_changes(before.ladders, (start, _, _) => {
-      last = before.last_recorded_day() else return true
-      start > last
-    })
-
-    kept_spares_recorded_days =
-      tx.keeps_rule("a day that has been recorded keeps its ladder", spares_recorded_days)
-    proved require kept_spares_recorded_days
-
-    goes_forward = not before.has_begun_weighing() or calendar.today(after, tx.now) >= today
-    kept_goes_forward = tx.keeps_rule("a new time zone doesn't bring back yesterday", goes_forward)
-    proved require kept_goes_forward
-
-    is_by_staff = entries.all_changes(before.entries, (key, _, _) => {
-      tx.role >= Role.weigher.rank() and key.0 != tx.user_id
-    })
-
-    kept_is_by_staff =
-      tx.keeps_rule("only a weigher or a trainer records a day, and never their own", is_by_staff)
-    proved require kept_is_by_staff
-
-    is_only_added_to = entries.all_old_rows(before.entries, _ => false)
-    kept_is_only_added_to = tx.keeps_rule("an entry is never changed or erased", is_only_added_to)
-    proved require kept_is_only_added_to
-
-    // Otherwise a correction could be saved, and yet not be the day's latest entry.
-    is_added_last = entries.all_changes(
-      before.entries,
-      (key, _, _) => key.2 == before.next_revision(key.0, key.1),
-    )
-    kept_is_added_last = tx.keeps_rule("an entry goes after those that it corrects", is_added_last)
-    proved require kept_is_added_last
-
-    is_for_learner = entries.all_changes(before.entries, (key, _, stored) => {
-      before.is_learning(key.0)
-        and stored?.owner == key.0
-        and calendar.ladder_on(before.ladders, key.1) is not none
-    })
-
-    kept_is_for_learner =
-      tx.keeps_rule("an entry belongs to a learner who has a ladder to climb", is_for_learner)
-    proved require kept_is_for_learner
-
-    is_in_time = entries.all_changes(before.entries, (key, _, _) => {
-      key.1 <= today and (is_trainer or time.days_between(key.1, today) <= weigher_days_back)
-    })
-
-    kept_is_in_time =
-      tx.keeps_rule("no day is recorded early, or over a week late but by a trainer", is_in_time)
-    proved require kept_is_in_time
-
-    fits_its_day = entries.all_changes(before.entries, (key, _, stored) => {
-      entry = stored?.read(private_rows.read_as(key.0)) else return false
-      calendar.ladder_on(before.ladders, key.1) is some(ladder) and entry.mark.fits(ladder)
-    })
-
-    kept_fits_its_day = tx.keeps_rule("no time is longer than its day's full day", fits_its_day)
-    proved require kept_fits_its_day
-
-    is_signed = entries.all_changes(before.entries, (key, _, stored) => {
-      entry = stored?.read(private_rows.read_as(key.0)) else return false
-      entry.by == tx.user_id and entry.at == tx.now
-    })
-
-    tx.guard_rule("an entry says who made it, and when", is_signed)
+    today = calendar.today(before, tx.now)
+    rules_about_people(before, after, edit tx)
+    rules_about_the_ladder_and_the_time_zone(before, after, edit tx, today)
+    rules_about_recording(before, after, edit tx, today)
+    rules_about_entries(before, after, edit tx)
   }
+}
+
+fn rules_about_people(before: State, after: State, edit tx: saved_state.Tx) {
+  State { people, entries, .. } = after
+
+  // Every screen finds a learner's days, and the name of whoever recorded one, through this list.
+  everyone_stays = people.all_changes(before.people, (_, _, person) => person is not none)
+  kept = tx.keeps_rule("nobody is taken off the list of people", everyone_stays)
+  proved require kept
+
+  // The two rules about names have no proof, which would have to follow all that `as_read` does.
+  has_own_name = people.all_new_values(
+    before.people,
+    person => person.name,
+    name => after.people_named(name).size == 1,
+  )
+  tx.guard_rule("no two people have the same name", has_own_name)
+
+  // This isn't in PersonName's `where`, since names that are already saved have to open.
+  has_visible_name = people.all_new_values(
+    before.people,
+    person => person.name,
+    name => not as_read(name).is_empty(),
+  )
+  tx.guard_rule("a new name isn't blank", has_visible_name)
+
+  // The accounts are the library's, so this has no proof either. It looks at each one that a
+  // change may have affected.
+  is_in_step = people.all_changes(before.people, (id, _, _) => after.agrees_with(tx.members, id))
+    and tx.members.new_roles().all(given => after.agrees_with(tx.members, given.id))
+    and entries.all_changes(before.entries, (key, _, _) => after.agrees_with(tx.members, key.0))
+  tx.guard_rule("just the learners who haven't left are in training", is_in_step)
+}
+
+fn rules_about_the_ladder_and_the_time_zone(
+  before: State,
+  after: State,
+  edit tx: saved_state.Tx,
+  today: Date,
+) {
+  starts_later = not before.has_begun_weighing()
+    or after.ladders.all_changes(before.ladders, (start, _, _) => start > today)
+  var kept = tx.keeps_rule("once weighing has begun, a new ladder waits for tomorrow", starts_later)
+  proved require kept
+
+  // The rule above goes by the clock, which may be wrong. This one goes by what's saved.
+  spares_recorded_days = after.ladders.all_changes(before.ladders, (start, _, _) => {
+    last = before.last_recorded_day() else return true
+    start > last
+  })
+
+  kept = tx.keeps_rule("a day that has been recorded keeps its ladder", spares_recorded_days)
+  proved require kept
+
+  goes_forward = not before.has_begun_weighing() or calendar.today(after, tx.now) >= today
+  kept = tx.keeps_rule("a new time zone doesn't bring back yesterday", goes_forward)
+  proved require kept
+}
+
+// Who may record a day, for whom, and when.
+fn rules_about_recording(before: State, after: State, edit tx: saved_state.Tx, today: Date) {
+  is_by_staff = after.entries.all_changes(before.entries, (key, _, _) => {
+    tx.role >= Role.weigher.rank() and key.0 != tx.user_id
+  })
+
+  var kept =
+    tx.keeps_rule("only a weigher or a trainer records a day, and never their own", is_by_staff)
+  proved require kept
+
+  is_for_learner = after.entries.all_changes(before.entries, (key, _, stored) => {
+    before.is_learning(key.0)
+      and stored?.owner == key.0
+      and calendar.ladder_on(before.ladders, key.1) is not none
+  })
+
+  kept = tx.keeps_rule("an entry belongs to a learner who has a ladder to climb", is_for_learner)
+  proved require kept
+
+  is_trainer = tx.role >= Role.trainer.rank()
+  is_in_time = after.entries.all_changes(before.entries, (key, _, _) => {
+    key.1 <= today and (is_trainer or time.days_between(key.1, today) <= weigher_days_back)
+  })
+
+  kept = tx.keeps_rule("no day is recorded early, or over a week late but by a trainer", is_in_time)
+  proved require kept
+}
+
+// Where an entry goes, and what's in it.
+fn rules_about_entries(before: State, after: State, edit tx: saved_state.Tx) {
+  is_only_added_to = after.entries.all_old_rows(before.entries, _ => false)
+  var kept = tx.keeps_rule("an entry is never changed or erased", is_only_added_to)
+  proved require kept
+
+  // Otherwise a correction could be saved, and yet not be the day's latest entry.
+  is_added_last = after.entries.all_changes(
+    before.entries,
+    (key, _, _) => key.2 == before.next_revision(key.0, key.1),
+  )
+  kept = tx.keeps_rule("an entry goes after those that it corrects", is_added_last)
+  proved require kept
+
+  fits_its_day = after.entries.all_changes(before.entries, (key, _, stored) => {
+    entry = stored?.read(private_rows.read_as(key.0)) else return false
+    calendar.ladder_on(before.ladders, key.1) is some(ladder) and entry.mark.fits(ladder)
+  })
+
+  kept = tx.keeps_rule("no time is longer than its day's full day", fits_its_day)
+  proved require kept
+
+  is_signed = after.entries.all_changes(before.entries, (key, _, stored) => {
+    entry = stored?.read(private_rows.read_as(key.0)) else return false
+    entry.by == tx.user_id and entry.at == tx.now
+  })
+
+  tx.guard_rule("an entry says who made it, and when", is_signed)
 }
