@@ -69,6 +69,7 @@ Turning those totals into the chart's rings, figures, legend and scale is only t
 **What's saved,** for every mutation (src/state.stet):
 - Only a weigher or a trainer records a day, never their own, and only for someone listed as in training, on a day that has a ladder.
 - No weighing is given a longer time than its own day's full day.
+- An entry names its true author and time.
 - An entry is never changed or erased, and a correction goes after the entries that it corrects.
 - No day is recorded early, and only a trainer records one that's over a week old.
 - Only a trainer changes the list of people, the ladder or the time zone, and nobody is ever taken off that list. That list holds just names and who is in training. Who may give roles and slips is only tested.
@@ -86,7 +87,6 @@ That doesn't cover how long a reply takes, or what a learner could work out from
 
 ## What's checked on every save
 A change that breaks one of these is refused, but nothing proves that no mutation tries:
-- An entry names its true author and time.
 - A new name isn't blank, or one that someone else has.
 - Someone is listed as in training exactly while their account is a learner's and they haven't left. That's checked when their row or their role changes, and when they're weighed.
 

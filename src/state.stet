@@ -262,5 +262,6 @@ fn rules_about_entries(before: State, after: State, edit tx: saved_state.Tx) {
     entry.by == tx.user_id and entry.at == tx.now
   })
 
-  tx.guard_rule("an entry says who made it, and when", is_signed)
+  kept = tx.keeps_rule("an entry says who made it, and when", is_signed)
+  proved require kept
 }
