@@ -54,8 +54,7 @@ fn latest_weights(db: State, user: User, id: Str, date: Date) -> Weights? {
     }
   }
 
-  latest = try db.entries.get((id, date, db.next_revision(id, date) - 1))
-  access.open(user, latest).mark.weights()
+  logbook.latest_entry(db, user, id, date)?.entry.mark.weights()
 }
 
 // ## The rules, as NOTES.md gives them

@@ -1,4 +1,5 @@
-// A learner's entries, gathered into days and judged. Every screen gets them from `of`.
+// Reads a learner's entries for every screen. `of` gathers all of them into days and judges those,
+// and `latest_entry` looks up a single day.
 import time { Date }
 import server/backend { User }
 import server/private_rows { Private }
@@ -7,6 +8,7 @@ import ../share/ladder { Ladder }
 import ../share/marks { Mark }
 import ./access
 import ./calendar { LadderVersions }
+import ./roles { Role }
 import ./state { Entry, EntryKey, State }
 
 // `entry` is the latest, and `replaced` has any that it corrects, oldest first.
@@ -21,6 +23,26 @@ pub fn of(db: State, user: User, learner_id: Str) -> Logbook {
 
   days = days_in(rows_of(db, learner_id), user)
   Logbook { climb: climb_of(days, db.ladders), days }
+}
+
+// A day's latest entry, and how many entries that day has.
+pub data LatestEntry { entry: Entry, entry_count: Int }
+
+// This is none if the day has no entry. It doesn't go through the learner's other days.
+pub fn latest_entry(db: State, user: User, learner_id: Str, date: Date) -> LatestEntry? {
+  claim if user.role >= Role.weigher.rank() { succeeds }
+  claim if succeeds {
+    (result is none) == every number: Int { db.entries.row((learner_id, date, number)) is none }
+  }
+
+  claim if succeeds and result is some(found) {
+    key = (learner_id, date, found.entry_count - 1)
+    is_latest(db, key) and mark_in(db.entries.row(key)) == found.entry.mark
+  }
+
+  entry_count = db.next_revision(learner_id, date)
+  stored = try db.entries.get((learner_id, date, entry_count - 1))
+  LatestEntry { entry: access.open(user, stored), entry_count }
 }
 
 type Row = (EntryKey, Private<Entry>)

@@ -55,26 +55,18 @@ fn line(db: State, user: User, learner_id: Str, date: Date) -> Line {
     result.slot.learner_id == learner_id and is_line_on(result, db, date)
   }
 
-  log = logbook.of(db, user, learner_id)
-  day = log.days.first_where(it => it.date == date)
+  latest = logbook.latest_entry(db, user, learner_id, date)
   Line {
     name: db.name_of(learner_id),
-    slot: slot(db, user, learner_id, date),
-    start: log.climb.standing_before(date),
-    recorded_by: day.map(it => db.name_of(it.entry.by)),
+    slot: slot(learner_id, date, latest),
+    start: logbook.of(db, user, learner_id).climb.standing_before(date),
+    recorded_by: latest.map(it => db.name_of(it.entry.by)),
   }
 }
 
-fn slot(db: State, user: User, learner_id: Str, date: Date) -> Slot {
-  claim if succeeds {
-    result.learner_id == learner_id and result.date == date and is_current(result, db)
-  }
-
-  claim if user.role >= Role.weigher.rank() { succeeds }
-
-  revision = db.next_revision(learner_id, date)
-  latest = db.entries.get((learner_id, date, revision - 1)) else return Slot { learner_id, date }
-  Slot { learner_id, date, mark: access.open(user, latest).mark, revision }
+fn slot(learner_id: Str, date: Date, latest: logbook.LatestEntry?) -> Slot {
+  found = latest else return Slot { learner_id, date }
+  Slot { learner_id, date, mark: found.entry.mark, revision: found.entry_count }
 }
 
 // This makes a day's first entry, and each correction to it.
@@ -111,7 +103,7 @@ export mutation record(user: User, edit db: State, edit tx: Tx, seen: Seen<Slot>
     fail calls.invalid("That's longer than this day's full day of {time_text(ladder.full_day)}.")
   }
 
-  saved = slot(db, user, learner_id, date)
+  saved = slot(learner_id, date, logbook.latest_entry(db, user, learner_id, date))
   seen.check_unchanged(saved, message: "Someone else has just recorded this day. Check it first.")
   if mark == saved.mark { return }
 
