@@ -4,6 +4,7 @@ import json { Json }
 import time { Date }
 import ./ladder { eight_hours, FullDay, Ladder, max_grams, Minutes, Percent, Rung, Target }
 
+pub const first_rung = 1
 pub const days_to_rise = 3
 pub const days_to_ease = 2
 
@@ -44,13 +45,19 @@ pub fn judge(weights: Weights, rung: Rung, ladder: Ladder) -> Verdict {
 
 // A learner's rung, and how many of their latest days on it were in a row of each kind. The runs
 // only reach their limits at the ends of the ladder, where there's nowhere to move to.
-pub data Standing { rung: Rung = 1, good_run: Int = 0, broken_run: Int = 0 }
+pub data Standing { rung: Rung = first_rung, good_run: Int = 0, broken_run: Int = 0 }
   where 0 <= good_run <= days_to_rise and 0 <= broken_run <= days_to_ease
 
 // Someone whose rung has been taken off the ladder stands on the top one.
 pub fn Standing.on(self, ladder: Ladder) -> Standing {
   Standing { ..self, rung: min(@rung, ladder.top()) }
 }
+
+// Where a learner stands on a day's ladder, before that day is weighed. Its standing has been put
+// `on` that ladder, so it's the rung to show, and is never above the top.
+pub data Place { ladder: Ladder, standing: Standing }
+
+pub fn Place.is_on_top(self) -> Bool { @standing.rung == @ladder.top() }
 
 fn Standing.after(self, verdict: Verdict, top: Rung) -> Standing {
   good_run = if verdict is :met { min(@good_run + 1, days_to_rise) } else { 0 }
@@ -134,7 +141,8 @@ pub fn Climb.new() -> Climb {
 
 pub fn Climb.standing(self) -> Standing { @days.last()?.after else Standing {} }
 
-// Where the learner stood on the morning of `date`.
+// Where the learner's earlier days left them on the morning of `date`. That can be above the top of
+// a ladder that has been shortened, since they keep their rung until their next day that counts.
 pub fn Climb.standing_before(self, date: Date) -> Standing {
   claim if @days.all(day => day.date >= date) { result == Standing { rung: 1 } }
   claim every i in 0..@days.size {

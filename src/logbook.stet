@@ -3,7 +3,7 @@
 import time { Date }
 import server/backend { User }
 import server/private_rows { Private }
-import ../share/climb { Climb, is_judged_by, JudgedDay, Standing }
+import ../share/climb { Climb, is_judged_by, JudgedDay, Place, Standing }
 import ../share/ladder { Ladder }
 import ../share/marks { Mark }
 import ./access
@@ -23,6 +23,12 @@ pub fn of(db: State, user: User, learner_id: Str) -> Logbook {
 
   days = days_in(rows_of(db, learner_id), user)
   Logbook { climb: climb_of(days, db.ladders), days }
+}
+
+// Which rung the learner is on that morning, and of which ladder. It's none until there's a ladder.
+pub fn place_on(db: State, so_far: Climb, date: Date) -> Place? {
+  ladder = try calendar.ladder_on(db.ladders, date)
+  Place { standing: so_far.standing_before(date).on(ladder), ladder }
 }
 
 // A day's latest entry, and how many entries that day has.

@@ -1,7 +1,7 @@
 // Every learner at a glance, for a trainer who is deciding whom to sit with.
 import time { Date }
 import server/backend { Now, User }
-import ../share/climb { days_to_rise, JudgedDay, Standing }
+import ../share/climb { days_to_rise, first_rung, JudgedDay, Standing }
 import ../share/ladder { Ladder, Rung }
 import ./access
 import ./calendar
@@ -18,7 +18,8 @@ pub type Note = breaking | eased_down | stuck | finished
 // What was shelled today and in the six days before.
 pub data Week { whole: Int = 0, broken: Int = 0 }
 
-// `rung` is today's. `recent` has the latest weighed days, oldest first.
+// `rung` is today's, or the first until there's a ladder. `recent` has the latest weighed days,
+// oldest first.
 pub data Summary {
   key id: Text,
   name: Text,
@@ -68,21 +69,21 @@ fn summary(db: State, user: User, id: Str, today: Date) -> Summary {
 
   Logbook { days, climb: so_far } = logbook.of(db, user, id)
   weighed = so_far.days[..so_far.days.partition_point(day => day.date <= today)]
-  this_week = weighed.filter(day => time.days_between(day.date, today) < week_days)
-  top = calendar.ladder_on(db.ladders, today)?.top() else 1
-  rung = min(so_far.standing_before(today).rung, top)
+  place = logbook.place_on(db, so_far, today)
   Summary {
     id,
     name: db.name_of(id),
-    rung,
+    rung: place?.standing.rung else first_rung,
     is_recorded_today: days.any(day => day.date == today and day.entry.mark is not :blank),
-    week: Week {
-      whole: this_week.sum(day => day.weights.whole),
-      broken: this_week.sum(day => day.weights.broken),
-    },
+    week: week_up_to(today, weighed),
     recent: latest(weighed, recent_days),
-    note: note(weighed, rung == top),
+    note: note(weighed, place?.is_on_top() == true),
   }
+}
+
+fn week_up_to(today: Date, weighed: [JudgedDay]) -> Week {
+  days = weighed.filter(day => time.days_between(day.date, today) < week_days)
+  Week { whole: days.sum(day => day.weights.whole), broken: days.sum(day => day.weights.broken) }
 }
 
 fn latest(days: [JudgedDay], count: Size) -> List<JudgedDay> { days[max(days.size - count, 0)..] }

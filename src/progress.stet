@@ -1,17 +1,13 @@
 // All that's shown about one learner, whether to them or to a weigher or a trainer.
 import time { Date }
 import server/backend { Now, User }
-import ../share/climb { Climb, JudgedDay, Standing }
-import ../share/ladder { Ladder }
+import ../share/climb { Climb, JudgedDay, Place, Standing }
 import ../share/marks { Mark }
 import ./access
 import ./calendar
 import ./comparison { Others }
 import ./logbook { Logbook }
 import ./state { Entry, State }
-
-// Where a learner stands on a day's ladder, before that day is weighed.
-pub data Place { ladder: Ladder, standing: Standing }
 
 pub data SignedMark { mark: Mark, by: Text, at: Moment }
 
@@ -67,8 +63,8 @@ export query of(user: User, db: State, now: Now, id: Text) -> Progress {
     name: person.name,
     is_learning: person.is_learning,
     date: today,
-    today: place(db, log.climb, today),
-    tomorrow: place(db, log.climb, tomorrow),
+    today: logbook.place_on(db, log.climb, today),
+    tomorrow: logbook.place_on(db, log.climb, tomorrow),
     days: logged_days(db, log),
     others: comparison.everyone_else(db, user, id, log.climb.days),
   }
@@ -84,11 +80,6 @@ pub fn logged_days(db: State, log: Logbook) -> List<LoggedDay> {
     entry: signed(db, day.entry),
     replaced: day.replaced.map(entry => signed(db, entry)),
   })
-}
-
-fn place(db: State, so_far: Climb, date: Date) -> Place? {
-  ladder = try calendar.ladder_on(db.ladders, date)
-  Place { standing: so_far.standing_before(date).on(ladder), ladder }
 }
 
 fn signed(db: State, entry: Entry) -> SignedMark {

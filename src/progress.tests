@@ -8,6 +8,7 @@ import ./helpers {
 }
 import ./overview
 import ./people
+import ../share/ladder { Ladder }
 
 test "a learner whose rung is taken off the ladder is on its top from tomorrow" with scenarios {
   play(() => {

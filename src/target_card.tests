@@ -1,6 +1,7 @@
 // The card with a learner's target for today, and its advice.
 import test_tabs { BrowserTab, css }
 import server/scenarios { becomes_true, wait }
+import ../share/climb { Place }
 import ../share/ladder { Ladder, Target }
 import ../share/marks { Mark }
 import ./helpers {
@@ -8,7 +9,7 @@ import ./helpers {
   three_rungs, usual_workshop, weighed, Workshop,
 }
 import ./overview
-import ./progress { Place }
+import ./progress
 import ./spreadsheet
 
 fn target_shown(tab: BrowserTab) -> Text { tab.texts(css(".figure, .care")).join(" ") }

@@ -16,7 +16,9 @@ import ./state { Entry, State }
 // refused even if the day has been changed and changed back.
 pub data Slot { learner_id: Text, date: Date, mark: Mark = :blank, revision: Int = 0 }
 
-// `start` is where the learner stood on the morning of the sheet's day.
+// `start` is where the learner's earlier days left them. Unlike a Place's standing, it can be above
+// the top of the sheet's ladder. That's because the page judges the day from it with `work_day`, as
+// the server does, and a day that's too short leaves even a rung that's off the ladder as it was.
 pub data Line { name: Text, slot: Slot, start: Standing, recorded_by: Text? }
 
 // `refusal` says why the user can't record on this sheet, if they can't.

@@ -1,7 +1,8 @@
 // A learner's own screen, and the same as a weigher or a trainer sees it.
 import locale
+import ../../share/climb { Place }
 import ../../src/account
-import ../../src/progress { Place, Progress }
+import ../../src/progress { Progress }
 import ./chart { Chart }
 import ./days_table { DaysTable }
 import ./layout { Shell }

@@ -1,7 +1,7 @@
 // Today's target, and what it would take to move from it.
-import ../../share/climb { days_to_rise }
+import ../../share/climb { days_to_rise, Place }
 import ../../share/ladder { Ladder, time_text }
-import ../../src/progress { LoggedDay, Place }
+import ../../src/progress { LoggedDay }
 import ./cells { OutcomeBadges }
 import ./kernel { Kernel }
 import ./words { grams }
