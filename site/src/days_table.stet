@@ -6,7 +6,8 @@ import time { Date }
 import extra/data_table
 import widgets/menus
 import ../../src/progress { LoggedDay }
-import ./cells { Amount, OutcomeBadges, Share, TimeWorked }
+import ./cells { Amount, Share, TimeWorked }
+import ./outcome { Outcome, OutcomeBadges }
 import ./words
 
 // A day, with the values that its columns sort by.
@@ -59,10 +60,7 @@ pub view DaysTable(days: List<LoggedDay>, links_to_sheets: Bool) {
         "whole" => <Amount grams={row.whole}/>
         "broken" => <Amount grams={row.broken}/>
         "share" => <Share tenths={row.share}/>
-        "result" => <OutcomeBadges
-          outcome={words.outcome(day.entry.mark, day.judged?.verdict)}
-          day={day.judged}
-        />
+        "result" => <OutcomeBadges outcome={Outcome(day.entry.mark, day.judged)}/>
         else => <Signature day={day}/>
       }
     }

@@ -8,6 +8,7 @@ import ../../share/climb { JudgedDay }
 import ../../share/ladder { Ladder }
 import ../../src/overview { Summary }
 import ./cells { Amount, Share }
+import ./outcome { tone }
 import ./words
 
 // A learner, with the values that the columns sort by.
@@ -55,9 +56,8 @@ pub view LearnersTable(learners: List<Summary>, ladder: Ladder) {
 view Recent(days: List<JudgedDay>) {
   <span class="recent">
     for day in days {
-      outcome = words.outcome(:weighed(day.weights), day.verdict)
-      caption = "{locale.date(day.date, :month_and_day)}: {outcome.label}"
-      <span class="badge {outcome.tone}" role="img" aria-label={caption} data-tip={caption}>
+      caption = "{locale.date(day.date, :month_and_day)}: {day.verdict.label()}"
+      <span class="badge {tone(day.verdict)}" role="img" aria-label={caption} data-tip={caption}>
         match day.verdict {
           :met => <Icon name={icons.check}/>
           :slow => <Icon name={icons.minus}/>

@@ -5,8 +5,26 @@ import extra/data_table
 import ../../share/climb { JudgedDay }
 import ../../share/ladder { Ladder }
 import ../../src/weighing { Line }
-import ./cells { Amount, OutcomeBadges, Share, TimeWorked }
-import ./words { Outcome }
+import ./cells { Amount, Share, TimeWorked }
+import ./outcome { Outcome, OutcomeBadges }
+import ./words
+
+// What the column "Result" goes by. It sorts in this order, and its filter shows these very names,
+// so renaming or moving a case changes the page.
+type ResultName = not_recorded | absent | too_short | too_many_broken | careful_but_slow | met_both
+
+fn result_name(outcome: Outcome) -> ResultName {
+  match outcome {
+    :not_recorded => :not_recorded
+    :absent => :absent
+    :weighed(day) => match day.verdict {
+      :too_short => :too_short
+      :broken => :too_many_broken
+      :slow => :careful_but_slow
+      :met => :met_both
+    }
+  }
+}
 
 // A line of the sheet, with the values that its columns sort by.
 data Row {
@@ -17,7 +35,7 @@ data Row {
   whole: Int?,
   broken: Int?,
   share: Int?,
-  outcome: Outcome,
+  result: ResultName,
 }
 
 Row is fields.Fields
@@ -36,7 +54,7 @@ fn Row.new(line: Line, ladder: Ladder) -> Row {
     whole: weights?.whole,
     broken: weights?.broken,
     share: weights.map(it => words.whole_tenths(it.whole, it.broken)),
-    outcome: words.outcome(line.slot.mark, day?.verdict),
+    result: result_name(Outcome(line.slot.mark, day)),
   }
 }
 
@@ -49,7 +67,7 @@ pub view SheetTable(lines: List<Line>, ladder: Ladder, may_record: Bool, on.pick
     data_table.column("whole", "Whole", searchable: false),
     data_table.column("broken", "Broken", searchable: false),
     data_table.column("share", "Whole share", cell_class: "wide-only", searchable: false),
-    data_table.column("outcome", "Result", filter: true, searchable: false),
+    data_table.column("result", "Result", filter: true, searchable: false),
     data_table.actions_column("Record", width: 116),
   ]
   live rows = lines.map(line => Row(line, ladder))
@@ -71,7 +89,7 @@ pub view SheetTable(lines: List<Line>, ladder: Ladder, may_record: Bool, on.pick
 
   <div class="row finder">
     <data_table.Search table={@table} label="Find a learner"/>
-    <data_table.Filter table={@table} field="outcome"/>
+    <data_table.Filter table={@table} field="result"/>
   </div>
   <data_table.Table
     table={@table}
@@ -89,9 +107,9 @@ pub view SheetTable(lines: List<Line>, ladder: Ladder, may_record: Bool, on.pick
         "whole" => <Amount grams={row.whole}/>
         "broken" => <Amount grams={row.broken}/>
         "share" => <Share tenths={row.share}/>
-        "outcome" => {
+        "result" => {
           line = lines.first_where(it => it.slot.learner_id == row.id) else return
-          <OutcomeBadges outcome={row.outcome} day={judged(line, ladder)}/>
+          <OutcomeBadges outcome={Outcome(line.slot.mark, judged(line, ladder))}/>
         }
         else => if may_record { <RecordButton row={row} on.click={pick(row.id)}/> }
       }
@@ -101,7 +119,7 @@ pub view SheetTable(lines: List<Line>, ladder: Ladder, may_record: Bool, on.pick
 }
 
 view RecordButton(row: Row, ...button) {
-  live is_new = row.outcome is :not_recorded
+  live is_new = row.result is :not_recorded
   live verb = if @is_new { "Weigh" } else { "Change" }
 
   <button class.primary={@is_new} aria-label="{@verb} {row.name}" ...>{@verb}</button>

@@ -1,9 +1,9 @@
 // Today's target, and what it would take to move from it.
-import ../../share/climb { days_to_rise, Place }
+import ../../share/climb { days_to_rise, JudgedDay, Move, Place }
 import ../../share/ladder { Ladder, time_text }
 import ../../src/progress { LoggedDay }
-import ./cells { OutcomeBadges }
 import ./kernel { Kernel }
+import ./outcome { MoveBadge, Outcome, ResultBadge }
 import ./words { grams }
 
 // `recorded` is today's entry, once there is one.
@@ -27,11 +27,12 @@ fn target(place: Place) -> Int { place.ladder.target(place.standing.rung) }
 
 view Result(day: LoggedDay, tomorrow: Place) {
   <div class="result">
-    <OutcomeBadges
-      outcome={words.outcome(day.entry.mark, day.judged?.verdict)}
-      day={day.judged}
-      top={tomorrow.ladder.top()}
-    />
+    <span class="badges">
+      <ResultBadge outcome={Outcome(day.entry.mark, day.judged)}/>
+      if day.judged is some(judged) {
+        <MoveBadge move={move_to_announce(judged, tomorrow)} to={tomorrow.standing.rung}/>
+      }
+    </span>
     if day.entry.mark is :weighed(weights) {
       <p>"Weighed today: " <b>{words.total_and_share(weights)}</b></p>
     }
@@ -48,6 +49,11 @@ view Result(day: LoggedDay, tomorrow: Place) {
       <b>"{grams(target(tomorrow))}, {tomorrow.ladder.whole_percent}% whole"</b>
     </p>
   </div>
+}
+
+// A rise isn't announced if its rung is gone from tomorrow's ladder.
+fn move_to_announce(day: JudgedDay, tomorrow: Place) -> Move {
+  if day.move() is :up and tomorrow.standing.rung <= day.rung { :hold } else { day.move() }
 }
 
 // A kernel is filled in for each good day, so that the run can be read without the words.

@@ -8,7 +8,7 @@ import ../../share/climb { Grams, Weights }
 import ../../share/ladder { Ladder, Minutes }
 import ../../share/marks { Mark }
 import ../../src/weighing { Line }
-import ./cells { OutcomeBadges }
+import ./outcome { OutcomeBadges }
 import ./time_select { TimeWorkedSelect }
 import ./words { grams }
 
@@ -161,7 +161,7 @@ view Preview(line: Line, ladder: Ladder, weights: Weights?) {
     if weights is some(typed) {
       day = line.start.work_day(line.slot.date, typed, ladder)
       <b>{words.total_and_share(typed)}</b>
-      <OutcomeBadges outcome={words.outcome(:weighed(typed), day.verdict)} day={day}/>
+      <OutcomeBadges outcome={:weighed(day)}/>
     } else {
       <span class="muted">"Type both weights to see how the day went."</span>
     }

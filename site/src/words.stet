@@ -1,6 +1,6 @@
-// How the screens write weights, shares and results.
+// How the screens write weights, shares and entries.
 import locale
-import ../../share/climb { Verdict, Weights }
+import ../../share/climb { Weights }
 import ../../share/ladder { time_text }
 import ../../share/marks { Mark }
 
@@ -32,26 +32,6 @@ pub fn describe(mark: Mark) -> Text {
     :weighed(weights) => "{grams(weights.whole)} whole, {grams(weights.broken)} broken, in {time_text(weights.minutes)}"
     :absent => "absent"
     :blank => "not recorded"
-  }
-}
-
-// How a day went, whether or not it was weighed.
-pub table Outcome  | label: Str                | tone: Literal {
-  not_recorded     | "Not recorded"            | "muted"
-  absent           | "Absent"                  | "muted"
-  too_short        | Verdict.too_short.label() | "muted"
-  too_many_broken  | Verdict.broken.label()    | "danger"
-  careful_but_slow | Verdict.slow.label()      | "warning"
-  met_both         | Verdict.met.label()       | "success"
-}
-
-pub fn outcome(mark: Mark, verdict: Verdict?) -> Outcome {
-  match verdict {
-    some(:met) => :met_both
-    some(:slow) => :careful_but_slow
-    some(:broken) => :too_many_broken
-    some(:too_short) => :too_short
-    none => if mark is :absent { :absent } else { :not_recorded }
   }
 }
 
