@@ -6,36 +6,22 @@ import time { Date }
 import extra/data_table
 import widgets/menus
 import ../../src/progress { LoggedDay }
-import ./cells { Amount, Share, TimeWorked }
+import ./figures { figure_columns, FigureCell, Figures }
 import ./outcome { Outcome, OutcomeBadges }
 import ./words
 
 // A day, with the values that its columns sort by.
-data Row { date: Date, minutes: Int?, target: Int?, whole: Int?, broken: Int?, share: Int? }
+data Row { date: Date, figures: Figures }
 
 Row is fields.Fields
 
 fn Row.new(day: LoggedDay) -> Row {
-  weights = day.entry.mark.weights()
-  Row {
-    date: day.date,
-    minutes: weights?.minutes,
-    target: day.judged?.target,
-    whole: weights?.whole,
-    broken: weights?.broken,
-    share: weights.map(it => words.whole_tenths(it.whole, it.broken)),
-  }
+  Row { date: day.date, figures: day.judged.map(Figures.of) else Figures {} }
 }
 
 // With `links_to_sheets`, each date leads to the sheet on which that day can be corrected.
 pub view DaysTable(days: List<LoggedDay>, links_to_sheets: Bool) {
-  live columns = [
-    data_table.column("date", "Day"),
-    data_table.column("minutes", "Time"),
-    data_table.column("target", "Target"),
-    data_table.column("whole", "Whole"),
-    data_table.column("broken", "Broken"),
-    data_table.column("share", "Whole share"),
+  live columns = [data_table.column("date", "Day")] + figure_columns() + [
     data_table.column("result", "Result", cell_class: "card-top", has_data: false),
     data_table.column("by", "Recorded by", has_data: false),
   ]
@@ -55,13 +41,9 @@ pub view DaysTable(days: List<LoggedDay>, links_to_sheets: Bool) {
       day = days.first_where(it => it.date == row.date) else return
       match field {
         "date" => <DayName date={row.date} is_link={links_to_sheets}/>
-        "minutes" => <TimeWorked minutes={row.minutes}/>
-        "target" => <Amount grams={row.target}/>
-        "whole" => <Amount grams={row.whole}/>
-        "broken" => <Amount grams={row.broken}/>
-        "share" => <Share tenths={row.share}/>
         "result" => <OutcomeBadges outcome={Outcome(day.entry.mark, day.judged)}/>
-        else => <Signature day={day}/>
+        "by" => <Signature day={day}/>
+        else => <FigureCell figures={row.figures} field={field}/>
       }
     }
   </data_table.Table>

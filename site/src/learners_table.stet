@@ -19,7 +19,7 @@ Row is fields.Fields
 fn Row.new(learner: Summary, ladder: Ladder) -> Row {
   Summary { id, name, rung, week, .. } = learner
   shelled = week.whole + week.broken
-  share = if shelled > 0 { words.whole_tenths(week.whole, week.broken) } else { none }
+  share = words.whole_tenths_if_any(week.whole, week.broken)
   Row { id, name, rung, target: ladder.target(rung), shelled, share }
 }
 

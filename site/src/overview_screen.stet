@@ -98,11 +98,7 @@ view Totals(learners: List<Summary>) {
     </div>
     <div>
       <dt>"Whole in 7 days"</dt>
-      <dd>
-        <Share
-          tenths={if @whole + @broken > 0 { words.whole_tenths(@whole, @broken) } else { none }}
-        />
-      </dd>
+      <dd><Share tenths={words.whole_tenths_if_any(@whole, @broken)}/></dd>
     </div>
   </dl>
 }

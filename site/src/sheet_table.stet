@@ -5,9 +5,8 @@ import extra/data_table
 import ../../share/climb { JudgedDay }
 import ../../share/ladder { Ladder }
 import ../../src/weighing { Line }
-import ./cells { Amount, Share, TimeWorked }
+import ./figures { figure_columns, FigureCell, Figures }
 import ./outcome { Outcome, OutcomeBadges }
-import ./words
 
 // What the column "Result" goes by. It sorts in this order, and its filter shows these very names,
 // so renaming or moving a case changes the page.
@@ -27,16 +26,7 @@ fn result_name(outcome: Outcome) -> ResultName {
 }
 
 // A line of the sheet, with the values that its columns sort by.
-data Row {
-  id: Text,
-  name: Text,
-  minutes: Int?,
-  target: Int,
-  whole: Int?,
-  broken: Int?,
-  share: Int?,
-  result: ResultName,
-}
+data Row { id: Text, name: Text, figures: Figures, result: ResultName }
 
 Row is fields.Fields
 
@@ -44,32 +34,25 @@ fn judged(line: Line, ladder: Ladder) -> JudgedDay? {
   line.start.work_day(line.slot.date, try line.slot.mark.weights(), ladder)
 }
 
+// Until a learner is weighed, their only figure is the full day's target.
 fn Row.new(line: Line, ladder: Ladder) -> Row {
-  (weights, day) = (line.slot.mark.weights(), judged(line, ladder))
+  day = judged(line, ladder)
   Row {
     id: line.slot.learner_id,
     name: line.name,
-    minutes: weights?.minutes,
-    target: day?.target else ladder.target(line.start.rung),
-    whole: weights?.whole,
-    broken: weights?.broken,
-    share: weights.map(it => words.whole_tenths(it.whole, it.broken)),
+    figures: day.map(Figures.of) else Figures { target: ladder.target(line.start.rung) },
     result: result_name(Outcome(line.slot.mark, day)),
   }
 }
 
 // `on.pick` is given the id of the learner to weigh.
 pub view SheetTable(lines: List<Line>, ladder: Ladder, may_record: Bool, on.pick: Text) {
-  live columns = [
-    data_table.column("name", "Learner"),
-    data_table.column("minutes", "Time", searchable: false),
-    data_table.column("target", "Target", searchable: false),
-    data_table.column("whole", "Whole", searchable: false),
-    data_table.column("broken", "Broken", searchable: false),
-    data_table.column("share", "Whole share", cell_class: "wide-only", searchable: false),
-    data_table.column("result", "Result", filter: true, searchable: false),
-    data_table.actions_column("Record", width: 116),
-  ]
+  live columns = [data_table.column("name", "Learner")]
+    + figure_columns(share_class: "wide-only")
+    + [
+      data_table.column("result", "Result", filter: true, searchable: false),
+      data_table.actions_column("Record", width: 116),
+    ]
   live rows = lines.map(line => Row(line, ladder))
   var query = data_table.Query { page_size: 100 }
   live table = data_table.table(
@@ -102,16 +85,12 @@ pub view SheetTable(lines: List<Line>, ladder: Ladder, may_record: Bool, on.pick
         "name" => <a class="person" href="/learners/{row.id}">
           <Avatar name={row.name}/>{row.name}
         </a>
-        "minutes" => <TimeWorked minutes={row.minutes}/>
-        "target" => <Amount grams={row.target}/>
-        "whole" => <Amount grams={row.whole}/>
-        "broken" => <Amount grams={row.broken}/>
-        "share" => <Share tenths={row.share}/>
         "result" => {
           line = lines.first_where(it => it.slot.learner_id == row.id) else return
           <OutcomeBadges outcome={Outcome(line.slot.mark, judged(line, ladder))}/>
         }
-        else => if may_record { <RecordButton row={row} on.click={pick(row.id)}/> }
+        "actions" => if may_record { <RecordButton row={row} on.click={pick(row.id)}/> }
+        else => <FigureCell figures={row.figures} field={field}/>
       }
     }
   </data_table.Table>

@@ -16,6 +16,11 @@ pub fn whole_tenths(whole: Int, broken: Int) -> Int {
   whole * 1_000 / (whole + broken)
 }
 
+// A total of several days can be 0 g, which has no share.
+pub fn whole_tenths_if_any(whole: Int, broken: Int) -> Int? {
+  if whole + broken > 0 { whole_tenths(whole, broken) } else { none }
+}
+
 pub fn percent(tenths: Int) -> Text { "{locale.number(F64(tenths) / 10.0)}%" }
 
 // A day's target, with its time unless that's the full day.
