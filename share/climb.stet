@@ -57,6 +57,8 @@ pub fn Standing.on(self, ladder: Ladder) -> Standing {
 // `on` that ladder, so it's the rung to show, and is never above the top.
 pub data Place { ladder: Ladder, standing: Standing }
 
+pub fn Place.target(self) -> Target { @ladder.target(@standing.rung) }
+
 pub fn Place.is_on_top(self) -> Bool { @standing.rung == @ladder.top() }
 
 fn Standing.after(self, verdict: Verdict, top: Rung) -> Standing {

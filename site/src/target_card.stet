@@ -1,7 +1,8 @@
 // Today's target, and what it would take to move from it.
-import ../../share/climb { days_to_rise, JudgedDay, Move, Place }
-import ../../share/ladder { Ladder, time_text }
+import ../../share/climb { days_to_rise, JudgedDay, Move, Place, Standing }
+import ../../share/ladder { time_text }
 import ../../src/progress { LoggedDay }
+import ./advice { Advice }
 import ./kernel { Kernel }
 import ./outcome { MoveBadge, Outcome, ResultBadge }
 import ./words { grams }
@@ -11,19 +12,17 @@ pub view TargetCard(today: Place, tomorrow: Place, recorded: LoggedDay?) {
   <section class="card target" aria-label="Today's target">
     <div>
       <h2>"Today's target"</h2>
-      <p class="figure">{grams(target(today))}</p>
+      <p class="figure">{grams(today.target())}</p>
       <p class="care">"with at least " <b>"{today.ladder.whole_percent}% whole"</b></p>
     </div>
     if recorded is some(day) {
       <Result day={day} tomorrow={tomorrow}/>
-      <Run place={tomorrow} today={today} next_ladder={tomorrow.ladder}/>
+      <Run standing={tomorrow.standing} advice={advice.once_recorded(today, tomorrow)}/>
     } else {
-      <Run place={today} today={today} next_ladder={tomorrow.ladder}/>
+      <Run standing={today.standing} advice={advice.until_recorded(today, tomorrow.ladder)}/>
     }
   </section>
 }
-
-fn target(place: Place) -> Int { place.ladder.target(place.standing.rung) }
 
 view Result(day: LoggedDay, tomorrow: Place) {
   <div class="result">
@@ -46,7 +45,7 @@ view Result(day: LoggedDay, tomorrow: Place) {
     }
     <p>
       "Tomorrow's target: "
-      <b>"{grams(target(tomorrow))}, {tomorrow.ladder.whole_percent}% whole"</b>
+      <b>"{grams(tomorrow.target())}, {tomorrow.ladder.whole_percent}% whole"</b>
     </p>
   </div>
 }
@@ -57,57 +56,11 @@ fn move_to_announce(day: JudgedDay, tomorrow: Place) -> Move {
 }
 
 // A kernel is filled in for each good day, so that the run can be read without the words.
-view Run(place: Place, today: Place, next_ladder: Ladder) {
-  <div class="run" class.at-risk={place.standing.broken_run > 0}>
-    <span role="img" aria-label="{place.standing.good_run} of {days_to_rise} good days">
-      for day in 1..=days_to_rise { <Kernel class.hollow={day > place.standing.good_run}/> }
+view Run(standing: Standing, advice: Advice) {
+  <div class="run" class.at-risk={standing.broken_run > 0}>
+    <span role="img" aria-label="{standing.good_run} of {days_to_rise} good days">
+      for day in 1..=days_to_rise { <Kernel class.hollow={day > standing.good_run}/> }
     </span>
-    <p>{advice(place, today, next_ladder)}</p>
+    <p>{advice.text()}</p>
   </div>
-}
-
-// `place` is where the learner starts their next day's work, which is today's until it's recorded.
-// A move applies tomorrow at the earliest, so it leads to a target on tomorrow's ladder. If that
-// ladder is new, the weight can go the other way from the move, and then the rung is named.
-fn advice(place: Place, today: Place, next_ladder: Ladder) -> Text {
-  rung = place.standing.rung
-  if place.standing.broken_run > 0 {
-    if rung == 1 {
-      return "Go gently. Whole kernels matter more than the weight."
-    }
-
-    lower = min(rung - 1, next_ladder.top())
-    outcome = if next_ladder.target(lower) < target(place) {
-      "eases the target to {grams(next_ladder.target(lower))}"
-    } else {
-      "moves you down to rung {lower}"
-    }
-
-    return "Go gently. One more day with too many broken {outcome}."
-  }
-
-  if rung == place.ladder.top() {
-    if today.standing.rung == today.ladder.top() {
-      return "This is the top of the ladder. Keep those kernels whole!"
-    }
-
-    if rung > today.standing.rung {
-      return "You reach the top of the ladder tomorrow. Keep those kernels whole!"
-    }
-  }
-
-  if rung >= next_ladder.top() {
-    return "Tomorrow's ladder goes no higher. Keep those kernels whole!"
-  }
-
-  days_left = max(days_to_rise - place.standing.good_run, 1)
-  days = if days_left == days_to_rise {
-    "{days_left} good days in a row"
-  } else {
-    days_left.with_noun("more good day", "more good days")
-  }
-
-  next_target = next_ladder.target(rung + 1)
-  goal = if next_target > target(place) { grams(next_target) } else { "rung {rung + 1}" }
-  "{days} to move up to {goal}."
 }
