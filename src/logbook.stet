@@ -34,8 +34,9 @@ pub fn place_on(db: State, so_far: Climb, date: Date) -> Place? {
 // A day's latest entry, and how many entries that day has.
 pub data LatestEntry { entry: Entry, entry_count: Int }
 
-// This is none if the day has no entry. It doesn't go through the learner's other days.
-pub fn latest_entry(db: State, user: User, learner_id: Str, date: Date) -> LatestEntry? {
+// This is none if the day has no entry. It's inline since the comparison calls it for every person
+// on every day.
+pub inline fn latest_entry(db: State, user: User, learner_id: Str, date: Date) -> LatestEntry? {
   claim if user.role >= Role.weigher.rank() { succeeds }
   claim if succeeds {
     (result is none) == every number: Int { db.entries.row((learner_id, date, number)) is none }
