@@ -1,14 +1,49 @@
 import calls { Edit }
-import test_tabs
+import test_tabs { css, open_tab }
 import server/scenarios
-import ./helpers { as_trainer, day, id_of, line_of, put_down, signed_in, three_rungs, weighed }
+import ./helpers {
+  as_trainer, day, id_of, line_of, put_down, sign_in_by_form, signed_in, three_rungs, weigh_by_form,
+  weighed,
+}
 import ./ladders
 import ./people
 import ./spreadsheet
 
 test "a server with no settings starts, and says how to add a trainer" with scenarios, test_tabs {
-  scenarios.run(main, () => {
-    expect test_tabs.open_tab("/").has_text(test_tabs.css(".alert"), "ADMIN_EMAIL")
+  scenarios.run(main, () => { expect open_tab("/").has_text(css(".alert"), "ADMIN_EMAIL") })
+}
+
+test "the example in README.md runs as shown" with scenarios, test_tabs {
+  settings: [Str] = ["ADMIN_EMAIL=you@example.com", "ADMIN_PASSWORD=a long password"]
+  scenarios.run(main, settings: settings, () => {
+    tab = open_tab("/")
+    sign_in_by_form(tab, "you@example.com", "a long password")
+    for button in ["Ladder", "Set the ladder", "Save the ladder"] { tab.click(button) }
+
+    for button in ["People", "Add a person"] { tab.click(button) }
+    tab.type(css("[name=name]"), "Asha")
+    tab.type("Username or phone number", "asha")
+    tab.click("Add and make a slip")
+    code = tab.texts(css(".slip dd"))[0]
+    tab.click("Done")
+
+    for button in ["Weigh", "The day before", "The day before"] { tab.click(button) }
+    for _ in 0..2 {
+      weigh_by_form(tab, "Asha", "900", "100")
+      expect tab.texts(css("tbody .badge")) == ["Met both"]
+      tab.click("The day after")
+    }
+
+    weigh_by_form(tab, "Asha", "900", "100")
+    expect tab.texts(css("tbody .badge")) == ["Met both", "Up to rung 2"]
+
+    for button in ["Sign out", "I have a slip from my trainer"] { tab.click(button) }
+    tab.type("Code on your slip", code)
+    tab.type("New password", "her own password")
+    for button in ["Set my password", "Sign in with it"] { tab.click(button) }
+    sign_in_by_form(tab, "asha", "her own password")
+    expect tab.texts(css(".figure")) == ["1,000 g"]
+    expect tab.is_visible("Tomorrow's target: 1,500 g, 80% whole")
   })
 }
 
